@@ -1,0 +1,120 @@
+// A tree of tastes, and what falls when it's sawn.
+//
+// The tree is kept as it hangs: a row of members, with a fork between each two neighbors. That fork
+// is where their branches meet. A saw parts the row at every fork that's above it.
+import ./gaps { Gap }
+
+// `height` is how far the fork is from the twigs, in hundredths of a star. `step` says when it
+// grew, counting from 0.
+pub data Fork { gap: Gap, height: Int, step: Int }
+
+// `order` has the members' row numbers from left to right. forks[i] is between order[i] and
+// order[i + 1].
+pub type Tree { pub readonly order: List<Int>, pub readonly forks: List<Fork> }
+  claim @forks.size + 1 == @order.size and is_roll_call(@order)
+
+pub fn Tree.new(take order: List<Int>, take forks: List<Fork>) -> Tree {
+  proved require forks.size + 1 == order.size and is_roll_call(order)
+
+  Tree { order, forks }
+}
+
+// Whether a list has each of the numbers below its size just once.
+pub spec fn is_roll_call(members: [Int]) -> Bool {
+  every member: Int {
+    times_in(members, member) == if 0 <= member < members.size { 1 } else { 0 }
+  }
+}
+
+pub spec fn times_in(members: [Int], member: Int) -> Int { members.count(other => other == member) }
+
+// The members of one fallen branch. `start` is the place of its first in the tree's order.
+pub data Basket { start: Int, members: List<Int> }
+
+pub fn Basket.end(self) -> Int { @start + @members.size }
+
+// Whether a saw at this height parts the member at `place` from the one before it.
+fn Tree.parts_at(self, place: Int, height: Int) -> Bool {
+  require 0 <= place <= @order.size
+
+  place == 0 or place == @order.size or @forks[place - 1].height > height
+}
+
+// Whether a basket holds all of a branch that's below the saw, and nothing else.
+spec fn is_whole_branch(tree: Tree, basket: Basket, height: Int) -> Bool {
+  0 <= basket.start < basket.end() <= tree.order.size
+    and basket.members == tree.order[basket.start..basket.end()]
+    and tree.parts_at(basket.start, height)
+    and tree.parts_at(basket.end(), height)
+    and every place in basket.start + 1..basket.end() { not tree.parts_at(place, height) }
+}
+
+pub fn Tree.cut(self, height: Int) -> List<Basket> {
+  claim every member in 0..@order.size { result.count(basket => basket.members.has(member)) == 1 }
+  claim result.flat_map(basket => basket.members) == @order
+  claim every basket in result { is_whole_branch(self, basket, height) }
+  claim every place in 0..@order.size {
+    any basket in result { basket.start <= place < basket.end() }
+  }
+
+  var baskets = List<Basket>(), start = 0
+  for place in 1..=@order.size {
+    invariant 0 <= start < place and @parts_at(start, height)
+    invariant if place > @order.size { start == @order.size }
+    invariant every inside in start + 1..place { not @parts_at(inside, height) }
+    invariant baskets.flat_map(basket => basket.members) == @order[..start]
+    invariant every basket in baskets { is_whole_branch(self, basket, height) }
+    invariant every member in 0..@order.size {
+      baskets.count(basket => basket.members.has(member)) == times_in(@order[..start], member)
+    }
+
+    invariant every earlier in 0..start {
+      any basket in baskets { basket.start <= earlier < basket.end() }
+    }
+
+    if @parts_at(place, height) {
+      baskets.push(Basket { start, members: @order[start..place] })
+      start = place
+    }
+  }
+
+  baskets
+}
+
+spec fn is_inside(small: Basket, large: Basket) -> Bool {
+  every member in small.members { large.members.has(member) }
+}
+
+// Each basket of a lower cut comes entirely out of one basket of a higher cut.
+pub proof fn sawing_lower_only_divides(tree: Tree, high: Int, low: Int) {
+  require low <= high
+  claim every small in tree.cut(low) {
+    any large in tree.cut(high) { is_inside(small, large) }
+  }
+
+  prove every small in tree.cut(low) {
+    any large in tree.cut(high) { is_inside(small, large) }
+  } by {
+    prove any large in tree.cut(high) { large.start <= small.start < large.end() }
+    prove every large in tree.cut(high) {
+      if large.start <= small.start < large.end() { is_inside(small, large) }
+    } by {
+      branches_nest(tree, small, low, large, high)
+    }
+  }
+}
+
+// A branch that starts inside one from a higher cut can't run past its end, since the lower saw
+// parts the row there too.
+proof fn branches_nest(tree: Tree, small: Basket, low: Int, large: Basket, high: Int) {
+  require low <= high and is_whole_branch(tree, small, low) and is_whole_branch(tree, large, high)
+  claim if large.start <= small.start < large.end() { is_inside(small, large) }
+
+  if large.start <= small.start < large.end() {
+    prove tree.parts_at(large.end(), low)
+    prove small.end() <= large.end()
+    prove every i in 0..small.members.size {
+      small.members[i] == large.members[small.start - large.start + i]
+    }
+  }
+}
