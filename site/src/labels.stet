@@ -1,0 +1,115 @@
+// The books that set a basket apart from everyone else.
+import ./ratings { Ratings, rounded }
+
+const most_higher = 3
+const most_lower = 2
+
+// The ratings that some people gave one book.
+pub data Tally { total: Int = 0, raters: Int = 0 }
+
+fn Tally.add(edit self, rating: Int) {
+  @total += rating
+  @raters += 1
+}
+
+spec fn is_below(a: Tally, b: Tally) -> Bool { a.total * b.raters < b.total * a.raters }
+
+pub fn Tally.average(self) -> Int { rounded(@total, @raters) }
+
+// What the claims mean by a tally. It goes through the club's members, so none can count twice.
+spec fn is_tally(
+  counted: Tally,
+  table: Ratings,
+  book: Int,
+  members: [Int],
+  is_inside: Bool,
+) -> Bool {
+  everyone = range_list(0, table.rows.size)
+  counted.raters == everyone.count(
+    member => members.has(member) == is_inside and table.rows[member][book] is not none
+  )
+    and counted.total == everyone.sum(member => if members.has(member) == is_inside {
+      Int(table.rows[member][book] else 0)
+    } else {
+      0
+    })
+}
+
+// How a basket rated a book, and how everyone else did.
+pub data Trait { book: Int, inside: Tally, outside: Tally }
+
+// The basket's average less the others', multiplied by both counts so that it's exact.
+fn Trait.lean(self) -> Int {
+  @inside.total * @outside.raters - @outside.total * @inside.raters
+}
+
+// A difference counts for more when more people on each side stand behind it.
+fn Trait.strength(self) -> Int {
+  1000 * @lean().abs() / ((@inside.raters + 1) * (@outside.raters + 1))
+}
+
+// A book stands out if the averages differ by an eighth of the scale, which is half a star in five.
+fn Trait.stands_out(self, scale_width: Int) -> Bool {
+  @inside.raters >= 2
+    and @outside.raters >= 1
+    and 8 * @lean().abs() >= scale_width * @inside.raters * @outside.raters
+}
+
+// The books that a basket rated higher and lower than the rest did, with the strongest first.
+pub data Label { higher: List<Trait>, lower: List<Trait> }
+
+pub fn Label.is_empty(self) -> Bool { @higher.is_empty() and @lower.is_empty() }
+
+// Whether a trait's figures are those of the ratings that were given, with no blank among them.
+spec fn is_true_to(found: Trait, table: Ratings, members: [Int]) -> Bool {
+  0 <= found.book < table.column_names.size
+    and is_tally(found.inside, table, found.book, members, true)
+    and is_tally(found.outside, table, found.book, members, false)
+}
+
+pub fn trait_of(table: Ratings, members: [Int], book: Int) -> Trait {
+  require 0 <= book < table.column_names.size
+  claim result.book == book and is_true_to(result, table, members)
+
+  var inside = Tally {}, outside = Tally {}
+  for member in 0..table.rows.size {
+    rating = table.rows[member][book] else continue
+    if members.has(member) { inside.add(rating) } else { outside.add(rating) }
+  }
+
+  Trait { book, inside, outside }
+}
+
+// Whether a label may use a trait: two of the basket rated the book, and so did someone else.
+spec fn is_fair(found: Trait, table: Ratings, members: [Int]) -> Bool {
+  is_true_to(found, table, members) and found.inside.raters >= 2 and found.outside.raters >= 1
+}
+
+pub fn label(table: Ratings, members: [Int]) -> Label {
+  claim every found in result.higher { is_fair(found, table, members) }
+  claim every found in result.lower { is_fair(found, table, members) }
+
+  // No basket is said to dislike a book that it rated as well as the others did, or the reverse.
+  claim every found in result.lower { is_below(found.inside, found.outside) }
+  claim every found in result.higher { is_below(found.outside, found.inside) }
+
+  scale_width = table.scale().width()
+  var traits = List<Trait>()
+  for book in 0..table.column_names.size {
+    invariant every kept in traits { is_fair(kept, table, members) }
+
+    found = trait_of(table, members, book)
+    if found.stands_out(scale_width) { traits.push(found) }
+  }
+
+  traits.sort_by(found => -found.strength())
+  Label {
+    higher: first_few(traits.filter(found => found.lean() > 0), most_higher),
+    lower: first_few(traits.filter(found => found.lean() < 0), most_lower),
+  }
+}
+
+fn first_few(take traits: List<Trait>, most: Size) -> List<Trait> {
+  traits.truncate(most)
+  traits
+}
