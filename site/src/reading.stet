@@ -1,0 +1,135 @@
+// Reads the ratings that someone has pasted from a spreadsheet, or typed.
+import csv
+import json { Json }
+import unicode
+import ./ratings { Rating, Ratings, Row }
+
+// A tree with more twigs than this is too slow to grow and too wide to look at.
+pub const most_names = 200
+
+// What was pasted, and how to read it. Some sites write 0 for a book that wasn't rated.
+pub data Source { text: Text, has_books_in_rows: Bool = false, is_zero_blank: Bool = false }
+pub Source is Json
+
+// `skipped` has the cells that were neither ratings nor blanks, such as "DNF". They count as blank.
+pub data Reading { table: Ratings, skipped: List<Text>, has_zeros: Bool }
+
+pub type Problem =
+  | empty
+  | no_columns
+  | no_rows
+  | no_ratings
+  | too_large
+  | long_row(Text)
+  | quotes(Int)
+
+pub fn Problem.message(self) -> Text {
+  match self {
+    :empty => "Paste some ratings to begin."
+    :no_columns => "The first line needs the titles, with commas or tabs between them."
+    :no_rows => "Add a line under the titles for each member: a name, and then their ratings."
+    :no_ratings => "There are no ratings here yet. A rating is a number from 0 to 100."
+    :too_large => "A tree has room for {most_names} members and {most_names} books."
+    :long_row(name) =>
+      "The line for {name} has more cells than the first line. Is a heading missing?"
+    :quotes(line) => "Line {line} can't be read. Does it have a quotation mark that isn't closed?"
+  }
+}
+
+pub fn read(source: Source) -> Reading fails Problem {
+  lines = split_cells(source.text)
+  header = lines.first() else fail Problem.empty
+  if header.size < 2 { fail Problem.no_columns }
+  if lines.size < 2 { fail Problem.no_rows }
+  if max(header.size, lines.size) - 1 > most_names { fail Problem.too_large }
+
+  var rows = List<Row>(), skipped = List<Text>(), has_zeros = false
+  row_names = distinct_names(lines[1..].map(line => line[0]), "Row")
+  for index, line in lines[1..] {
+    if line.size > header.size { fail Problem.long_row(row_names[index]) }
+    cells = line[1..].map(text => read_cell(text))
+    skipped.extend(line[1..].filter(text => read_cell(text) == :unreadable))
+    has_zeros = has_zeros or cells.has(:rated(0))
+    rows.push(row_of(cells, header.size - 1, source.is_zero_blank))
+  }
+
+  table = Ratings { row_names, column_names: distinct_names(header[1..], "Column"), rows }
+  if table.given().is_empty() and not has_zeros { fail Problem.no_ratings }
+  Reading {
+    table: if source.has_books_in_rows { table.turned() } else { table },
+    skipped,
+    has_zeros,
+  }
+}
+
+// Returns each line's trimmed cells, without the empty ones at its end. Empty lines are left out.
+fn split_cells(text: Str) -> List<List<Text>> fails Problem {
+  separator = csv.guess_separator(text)
+  leniency = csv.Leniency { quotes: :allow_stray, trim_around_quotes: true }
+  lines = csv.rows(csv.repair(text, separator, leniency), separator) catch e {
+    fail Problem.quotes(e.line)
+  }
+
+  lines.map(line => trimmed(line)).filter(line => not line.is_empty())
+}
+
+fn trimmed(line: [Text]) -> List<Text> {
+  var cells: List<Text> = line.map(cell => unicode.words(cell).join(" "))
+  while cells.last() == "" { _ = cells.pop() }
+  cells
+}
+
+// Gives a name to whatever has none, and numbers a second Sam, so that baskets can't be confused.
+fn distinct_names(names: [Text], kind: Str) -> List<Text> {
+  var found = List<Text>(), taken = Set<Text>()
+  for index, written in names {
+    plain = if written.is_empty() { "{kind} {index + 2}" } else { written }
+    var name = plain, copies = 1
+    while taken.has(unicode.name_key(name)) {
+      copies += 1
+      name = "{plain} ({copies})"
+    }
+
+    taken.add(unicode.name_key(name))
+    found.push(name)
+  }
+
+  found
+}
+
+type Cell = rated(Rating) | blank | unreadable
+
+fn read_cell(text: Str) -> Cell {
+  if text.lower_ascii() is "" | "-" | "–" | "—" | "." | "?" | "n/a" | "na" { return :blank }
+  stars = count_stars(text) else text.replace(",", ".").to_float() else return :unreadable
+  hundredths = (stars * 100.0).round().to_int() else return :unreadable
+  :rated(Rating.of(hundredths) else return :unreadable)
+}
+
+// Reads a rating that's drawn, such as "★★★½" or "★★☆☆☆". Hollow stars alone aren't a rating.
+fn count_stars(text: Str) -> F64? {
+  var stars = 0.0
+  for character in text.chars {
+    match character {
+      '★' | '⭐' | '*' => stars += 1.0
+      '½' => stars += 0.5
+      '☆' | ' ' | '\u{fe0f}' => continue
+      else => return none
+    }
+  }
+
+  if stars > 0.0 { stars } else { none }
+}
+
+// A line that stops early has blanks for the rest.
+fn row_of(cells: [Cell], size: Size, is_zero_blank: Bool) -> Row {
+  claim result.size == size
+  claim every i in 0..size {
+    if result[i] is some(rating) { i < cells.size and cells[i] == :rated(rating) }
+  }
+
+  List.filled_by(size, i => match cells.get(i) {
+    some(:rated(rating)) if rating > 0 or not is_zero_blank => some(rating)
+    else => none
+  })
+}

@@ -1,0 +1,78 @@
+import ./tables { Reader, generated_table }
+
+fn table_in(text: Str) -> Ratings { read(Source { text }).table }
+
+test "commas, tabs and semicolons all separate cells" {
+  separator = each(",", "\t", ";")
+  table = table_in(",Dune,Emma\r\nAda,5,\r\n\r\n Bo , ,2\r\n,,\r\n".replace(",", separator))
+  expect table.row_names == ["Ada", "Bo"] and table.column_names == ["Dune", "Emma"]
+  expect table.rows == [tables.row_of("5."), tables.row_of(".2")]
+}
+
+test "a title can have a comma or quotation marks in it" {
+  expect table_in("Name, \"Girl, Woman, Other\"\nAda,4").column_names == ["Girl, Woman, Other"]
+  expect table_in("\tEat, Pray\t\"Q\" is for Quarry\nAda\t4\t3").column_names
+    == ["Eat, Pray", "\"Q\" is for Quarry"]
+}
+
+test "ratings can be decimals or drawn stars" {
+  table = table_in(";a;b;c;d;e;f\nAda;3.25;4,5;★★★½;★★☆☆☆;⭐️⭐️;100")
+  expect table.rows[0] == [325, 450, 350, 200, 200, 10_000]
+}
+
+test "dashes and short lines are blanks, and other words are blanks that are reported" {
+  reading = read(Source { text: ",a,b,c,d,e\nAda,-,N/A,4\nBo,DNF,-1,101,☆☆,nan" })
+  expect reading.table.rows == [tables.row_of("..4.."), tables.row_of(".....")]
+  expect reading.skipped == ["DNF", "-1", "101", "☆☆", "nan"]
+}
+
+test "a zero is a rating, unless it's said to be a blank" {
+  text = ",a,b\nAda,0,4"
+  expect read(Source { text }).table.rows == [tables.row_of("04")]
+  expect read(Source { text, is_zero_blank: true }).table.rows == [tables.row_of(".4")]
+  expect read(Source { text, is_zero_blank: true }).has_zeros
+  expect not read(Source { text: ",a,b\nAda,,4" }).has_zeros
+}
+
+test "books can be in the rows" {
+  table = read(Source { text: ",Ada,Bo\nDune,5,1", has_books_in_rows: true }).table
+  expect table.row_names == ["Ada", "Bo"] and table.rows == [tables.row_of("5"), tables.row_of("1")]
+}
+
+test "names that are missing or repeated are made distinct" {
+  table = table_in(",a,,a\nSam,1\nsam,2\n,3\nSam,4")
+  expect table.row_names == ["Sam", "sam (2)", "Row 4", "Sam (3)"]
+  expect table.column_names == ["a", "Column 3", "a (2)"]
+}
+
+test "what can't be a table is refused, with the reason" {
+  expect table_in(" \n") fails Problem.empty
+  expect table_in("Ada 5 4\nBo 3 2") fails Problem.no_columns
+  expect table_in("Name,Dune") fails Problem.no_rows
+  expect table_in("Name,Dune\nAda,") fails Problem.no_ratings
+  expect table_in("Dune,Emma\nAda,4,5") fails Problem.long_row("Ada")
+  expect table_in("Name,Dune\n\"Ada,4") fails Problem.quotes(2)
+}
+
+test "there's room for 200 members and 200 books, and no more" {
+  expect table_in(",a" + "\nx,1".repeat(200)).rows.size == 200
+  expect table_in(",a".repeat(200) + "\nx,1").column_names.size == 200
+  expect table_in(",a" + "\nx,1".repeat(201)) fails Problem.too_large
+  expect table_in(",a".repeat(201) + "\nx,1") fails Problem.too_large
+}
+
+test "a table that's written out reads back the same" (first: Reader, others: List<Reader>) {
+  table = generated_table(first, others)
+  if table.given().is_empty() { return }
+  var text = "\t" + table.column_names.join("\t")
+  for index, row in table.rows {
+    cells = row.map(cell => cell.map(rating => ratings.show(rating)) else "")
+    text += "\n{table.row_names[index]}\t{cells.join("\t")}"
+  }
+
+  expect table_in(text) == table
+}
+
+test "no text makes it panic" (text: Text) {
+  _ = table_in(text) catch _ { return }
+}
