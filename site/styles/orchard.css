@@ -1,0 +1,25 @@
+/* The tree and its surroundings. In dark mode it's dusk. */
+.picture {
+  --bark: light-dark(#6b4a2f, #9a7352);
+  --fruit: #c5d9a0;
+}
+
+.orchard { background: linear-gradient(light-dark(#d5ebe9, #141f33), light-dark(#fdf3d8, #3a3550) 72%); }
+.far-hills { fill: light-dark(#e3e8bf, #30394a); }
+.near-hills { fill: light-dark(#cddfa3, #2a3d3b); }
+.lawn { fill: light-dark(#a5c676, #294630); }
+
+.trunk, .limb { fill: var(--bark); }
+.bough { fill: none; stroke: var(--bark); }
+.grain { fill: none; stroke: #0003; stroke-width: 2; stroke-linecap: round; }
+.limb.rope { fill: #cdb58855; stroke: #a58a58; stroke-width: 1.5; stroke-dasharray: 4 3; }
+
+.shade-0 { fill: light-dark(#4a7c40, #2c5535); }
+.shade-1 { fill: light-dark(#659a4b, #3b6b3f); }
+.shade-2 { fill: light-dark(#86b559, #4e8249); }
+.leaves.shade-0 { fill: light-dark(#578c46, #5c9455); }
+
+.member .skin { fill: var(--fruit); stroke: color-mix(in srgb, var(--fruit) 68%, #3a2008); stroke-width: 1.5; vector-effect: non-scaling-stroke; }
+.member .shine { fill: none; stroke: #fff9; stroke-width: 6; stroke-linecap: round; }
+.member text { fill: var(--ink); font-size: 13px; font-weight: 700; text-anchor: middle; dominant-baseline: central; }
+.member text.pod { font-size: 12px; }

@@ -1,0 +1,45 @@
+/* The page's colors and type, and the frame round its pictures. */
+:root {
+  --font-heading: "Iowan Old Style", "Palatino Linotype", Palatino, Georgia, "Liberation Serif", serif;
+  --radius: 10px;
+  --paper: light-dark(#faf5e9, #171a17);
+  --sheet: light-dark(#fffdf7, #222622);
+  --ink: #2b2015;
+}
+
+html, body { background: var(--paper); }
+
+main {
+  display: grid;
+  grid-template-columns: minmax(0, 1fr);
+  gap: 12px;
+  box-sizing: content-box;
+  max-width: 1320px;
+  margin: auto;
+  padding: 16px 8px 48px;
+}
+
+main > :not(.picture) { margin-inline: 8px; }
+
+.masthead {
+  display: flex;
+  flex-wrap: wrap;
+  gap: 10px 24px;
+  align-items: center;
+  justify-content: space-between;
+}
+
+.masthead h1 { font-size: 2.1rem; line-height: 1.1; letter-spacing: -0.01em; }
+
+.picture {
+  position: relative;
+  width: fit-content;
+  max-width: 100%;
+  margin-inline: auto;
+  overflow: auto hidden;
+  border-radius: 18px;
+  box-shadow: 0 1px 2px #0002, 0 10px 30px -14px #3b2a1266;
+  user-select: none;
+}
+
+.picture > svg { display: block; max-width: none; }
