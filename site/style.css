@@ -1,5 +1,6 @@
 @import "stet/look";
 @import "./styles/page.css";
 @import "./styles/orchard.css";
+@import "./styles/saw.css";
 
 @palette { color: #3f6b35; gray: warm }

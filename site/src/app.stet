@@ -1,6 +1,10 @@
+import ./club
 import ./orchard { Orchard }
+import ./sawyer { sawyer }
 
 view Page() {
+  live members = sawyer(club.table)
+
   <main>
     <header class="masthead">
       <hgroup>
@@ -8,6 +12,6 @@ view Page() {
         <p>"Your book club, grown into a tree. The nearer two twigs, the closer the tastes."</p>
       </hgroup>
     </header>
-    <Orchard/>
+    <Orchard work={@members}/>
   </main>
 }

@@ -6,5 +6,8 @@ test "everyone in the sample hangs from the tree" {
   tab = open_tab("/")
   expect tab.texts(css(".member")).sorted().join(" ")
     == "Ada Bea Dot Femi Hugo Ines Kenji Leo Maya Noor Omar Ravi Tess Wren"
-  expect tab.count(css(".limb")) == 27
+  expect tab.count(css(".basket")) == 5
+
+  // The tree has 27 limbs, and five of them are in two pieces.
+  expect tab.count(css(".limb")) == 32
 }

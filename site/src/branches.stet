@@ -1,6 +1,7 @@
 // Draws limbs, and the members who hang from them.
 import unicode
 import ./frame { Frame }
+import ./harvest { Fruit }
 import ./limbs { Piece }
 import ./scene
 
@@ -15,16 +16,30 @@ pub view Wood(pieces: [Piece], frame: Frame) {
   }
 }
 
-// A member, at the tip of their twig.
-pub view Member(name: Str, frame: Frame, place: Int) {
+// A fruit that's 100 across, and hangs from the origin.
+fn outline_of(fruit: Fruit?) -> Str {
+  match fruit {
+    some(:apple | :cherry) => "M 0 10 C 28 -8 54 16 48 54 C 44 88 20 104 0 95 C -20 104 -44 88 -48 54 C -54 16 -28 -8 0 10 Z"
+    some(:pear | :fig) => "M 0 -4 C 22 -4 20 18 34 32 C 62 60 46 100 0 100 C -46 100 -62 60 -34 32 C -20 18 -22 -4 0 -4 Z"
+    some(:lemon | :lime | :plum) => "M 0 -2 C 8 -2 8 4 16 8 C 58 24 58 80 14 94 Q 0 106 -14 94 C -58 80 -58 24 -16 8 C -8 4 -8 -2 0 -2 Z"
+    some(:blueberry | :orange | :sloe) | none => "M 0 2 a 48 48 0 0 1 0 96 a 48 48 0 0 1 0 -96 Z"
+  }
+}
+
+// A member, at the tip of their twig. They aren't any kind of fruit until they're in a basket.
+pub view Member(name: Str, fruit: Fruit?, frame: Frame, place: Int) {
   live size = scene.hang_for(frame.slot)
   live girth = min(frame.slot - 3.0, 28.0)
 
-  <g class="member" transform="translate({frame.middle(place)} {frame.bottom})">
+  <g
+    class="member"
+    style.--fruit={fruit?.color}
+    transform="translate({frame.middle(place)} {frame.bottom})"
+  >
     if scene.is_round(frame.slot) {
       <g transform="scale({@size / 100.0})">
-        <circle class="skin" cy="50" r="48"/>
-        <path class="shine" d="M -32 34 q 4 -12 15 -16"/>
+        <path class="skin" d={outline_of(fruit)}/>
+        <path class="shine" d="M -27 36 q 4 -9 12 -14"/>
       </g>
       <text y={@size * 0.54}>{unicode.truncate(name, 7)}</text>
     } else {

@@ -14,7 +14,11 @@ pub fn reach_of(tree: Tree) -> Reach {
 // The height that's a fraction of the way down from the highest to the lowest.
 pub fn Reach.height_at(self, fraction: F64) -> Int {
   height = F64(@highest) - fraction * F64(@highest - @lowest)
-  height.floor().to_int_clamped(@lowest, @highest)
+  height.round().to_int_clamped(@lowest, @highest)
+}
+
+pub fn Reach.fraction_of(self, height: Int) -> F64 {
+  F64(@highest - height) / F64(@highest - @lowest)
 }
 
 // A tree hangs from `top` to `bottom`. Each member has a slot, and the first starts at `left`.
@@ -27,7 +31,4 @@ pub fn Frame.middle(self, place: Int) -> F64 { @edge(place) + @slot / 2.0 }
 
 pub fn Frame.right(self) -> F64 { @edge(@count) }
 
-pub fn Frame.y_of(self, height: Int) -> F64 {
-  fraction = F64(@reach.highest - height) / F64(@reach.highest - @reach.lowest)
-  @top + fraction * (@bottom - @top)
-}
+pub fn Frame.y_of(self, height: Int) -> F64 { @top + @reach.fraction_of(height) * (@bottom - @top) }

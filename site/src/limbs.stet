@@ -1,6 +1,6 @@
 // The shapes of a tree's limbs and leaves.
 import ./frame { Frame }
-import ./tree { Tree }
+import ./tree { Basket, Tree }
 
 pub data Point { x: F64, y: F64 }
 
@@ -74,8 +74,35 @@ fn Limb.heading(self, along: F64) -> F64 {
 
 fn Limb.radius(self, along: F64) -> F64 { @width * (0.72 - 0.24 * along) }
 
+// How far along the limb it passes the level `y`.
+fn Limb.along_at(self, y: F64) -> F64 {
+  if y <= @from.y { return 0.0 }
+  if y >= @to.y { return 1.0 }
+  ((y - @from.y) / (@to.y - @from.y)).pow(1.0 / droop)
+}
+
 // The part of a limb from one fraction of its length to another.
 pub data Piece { limb: Limb, first: F64 = 0.0, last: F64 = 1.0 }
+
+fn Limb.is_within(self, basket: Basket) -> Bool { basket.start <= @start and @end <= basket.end() }
+
+fn Limb.holds(self, basket: Basket) -> Bool { basket.start == @start and @end == basket.end() }
+
+// What's left on the tree after a saw at `saw_y` has filled these baskets.
+pub fn standing(limbs: [Limb], baskets: [Basket], saw_y: F64) -> List<Piece> {
+  limbs.filter_map(limb => match baskets.first_where(basket => limb.is_within(basket)) {
+    some(basket) if limb.holds(basket) => some(Piece { limb, last: limb.along_at(saw_y) })
+    some(_) => none
+    none => some(Piece { limb })
+  })
+}
+
+// What falls into one basket.
+pub fn fallen(limbs: [Limb], basket: Basket, saw_y: F64) -> List<Piece> {
+  limbs
+    .filter(limb => limb.is_within(basket))
+    .map(limb => Piece { limb, first: if limb.holds(basket) { limb.along_at(saw_y) } else { 0.0 } })
+}
 
 const quarter_turn = 1.5707963
 const outline_steps = 14

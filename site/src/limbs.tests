@@ -21,3 +21,12 @@ test "limbs run from fork to fork, and each fork is drawn at its height" {
     "60 300 > 70 404",
   ]
 }
+
+test "a saw shares the wood between the tree and the baskets, and parts it at the blade" {
+  all = four_limbs()
+  baskets = [Basket { start: 0, members: [0, 2] }, Basket { start: 2, members: [1, 3] }]
+  (left_on, dropped) = (standing(all, baskets, 200.0), fallen(all, baskets[1], 200.0))
+  expect left_on.map(piece => piece.limb) == [all[0], all[1], all[4]]
+  expect dropped.map(piece => piece.limb) == [all[4], all[5], all[6]]
+  expect all[4].at(left_on[2].last).y.is_near(200.0, 0.001) and dropped[0].first == left_on[2].last
+}

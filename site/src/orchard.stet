@@ -1,25 +1,49 @@
 // The members' tree, where it stands in the orchard.
 import ./branches { Member, Wood }
-import ./club
-import ./limbs { Piece }
+import ./harvest { Crop }
+import ./limbs { Limb }
+import ./saw { Saw, SawControl }
+import ./sawyer { sawyer }
 import ./scene { Scene }
 import ./scenery
 import ./screen
 
-pub view Orchard() {
-  live layout = Scene(club.member_tree, screen.room)
+pub view Orchard(work: sawyer) {
+  live layout = Scene(work.tree, screen.room)
   live frame = @layout.frame
-  live all_limbs = limbs.limbs_of(club.member_tree, @frame)
+  live all_limbs = limbs.limbs_of(work.tree, @frame)
+  live saw_y = @frame.y_of(work.height)
+  live baskets = work.crops.map(crop => crop.basket)
 
   <div class="picture orchard">
     <svg width={@layout.width} height={@layout.height()} role="img" aria-label="The members' tree">
       <scenery.Landscape scene={@layout}/>
       <scenery.Trunk scene={@layout} root={@all_limbs[0]}/>
+      <Wood pieces={limbs.standing(@all_limbs, @baskets, @saw_y)} frame={@frame}/>
       <scenery.Canopy scene={@layout}/>
-      <Wood pieces={@all_limbs.map(limb => Piece { limb })} frame={@frame}/>
-      for place, member in club.member_tree.order key place {
-        <Member name={club.table.row_names[member]} frame={@frame} place={place}/>
+      // A branch is drawn anew when its members change, which makes it fall again.
+      for crop in work.crops key "{crop.basket.start}-{crop.basket.end()}" {
+        <Fallen crop={crop} layout={@layout} all_limbs={@all_limbs} saw_y={@saw_y}/>
       }
+      <Saw frame={@frame} work={work}/>
     </svg>
+    <SawControl work={work} frame={@frame}/>
   </div>
+}
+
+// A sawn branch, in its basket.
+view Fallen(crop: Crop, layout: Scene, all_limbs: [Limb], saw_y: F64) {
+  live frame = layout.frame
+  live left = @frame.edge(crop.basket.start) + 1.5
+  live width = @frame.edge(crop.basket.end()) - 1.5 - @left
+
+  <g class="crop" style.--fruit={crop.fruit().color}>
+    <g class="falling" style.--drop="{scene.drop}px">
+      <Wood pieces={limbs.fallen(all_limbs, crop.basket, saw_y)} frame={@frame}/>
+      for i, name in crop.names key i {
+        <Member name={name} fruit={crop.fruit()} frame={@frame} place={crop.basket.start + i}/>
+      }
+    </g>
+    <g transform="translate({@left} {layout.rim()})"><scenery.Wicker width={@width}/></g>
+  </g>
 }

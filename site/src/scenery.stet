@@ -13,6 +13,14 @@ fn slope(scene: Scene, y: F64, swell: F64, stride: F64) -> Text {
 }
 
 pub view Landscape(scene: Scene) {
+  <defs>
+    <pattern id="wicker" width="24" height="12" patternUnits="userSpaceOnUse">
+      <rect class="wicker-shadow" width="24" height="12"/>
+      for i, middle in [(12, 3), (0, 9), (24, 9)] key i {
+        <ellipse class="wicker-strand" cx={middle.0} cy={middle.1} rx="12.5" ry="3"/>
+      }
+    </pattern>
+  </defs>
   <path class="far-hills" d={slope(scene, scene.rim() - 70.0, 70.0, 460.0)}/>
   <path class="near-hills" d={slope(scene, scene.rim() - 12.0, -44.0, 370.0)}/>
   <path class="lawn" d={slope(scene, scene.ground() - 20.0, 10.0, 290.0)}/>
@@ -71,4 +79,20 @@ fn foliage(clumps: Int, layer: Int) -> Text {
   }
 
   path
+}
+
+// A basket, whose rim has the color of its fruit. Its top left corner is at the origin.
+pub view Wicker(width: F64) {
+  live taper = min(width / 6.0, 14.0)
+  live base = width - 4.0 * @taper
+
+  <g class="basket">
+    <ellipse class="basket-shadow" cx={width / 2.0} cy="48" rx={width / 2.0} ry="6"/>
+    <path
+      class="basket-body"
+      fill="url(#wicker)"
+      d="M 2 4 Q {@taper / 2.0} 48 {2.0 * @taper} 48 h {@base} Q {width - @taper / 2.0} 48 {width - 2.0} 4 Z"
+    />
+    <rect class="basket-rim" width={width} height="10" rx="5"/>
+  </g>
 }

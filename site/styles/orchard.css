@@ -23,3 +23,27 @@
 .member .shine { fill: none; stroke: #fff9; stroke-width: 6; stroke-linecap: round; }
 .member text { fill: var(--ink); font-size: 13px; font-weight: 700; text-anchor: middle; dominant-baseline: central; }
 .member text.pod { font-size: 12px; }
+
+.wicker-shadow { fill: #8f6230; }
+.wicker-strand { fill: light-dark(#e0b46f, #bd9458); stroke: #a9783c; stroke-width: 0.6; }
+.basket-body { stroke: #7d5428; stroke-width: 1.5; }
+.basket-rim { fill: var(--fruit); stroke: color-mix(in srgb, var(--fruit) 60%, #3a2008); stroke-width: 1.5; }
+.basket-shadow { fill: #1c2d0c33; }
+
+.falling { translate: 0 var(--drop); }
+
+@media (prefers-reduced-motion: no-preference) {
+  .falling { animation: fall 0.6s; }
+  .basket { animation: catch 0.6s; transform-box: fill-box; transform-origin: bottom; }
+}
+
+@keyframes fall {
+  0% { translate: 0 0; animation-timing-function: ease-in; }
+  50% { translate: 0 var(--drop); animation-timing-function: ease-out; }
+  72% { translate: 0 calc(var(--drop) - 8px); animation-timing-function: ease-in; }
+}
+
+@keyframes catch {
+  45%, 85% { scale: 1; }
+  58% { scale: 1.02 0.9; }
+}

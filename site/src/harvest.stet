@@ -1,0 +1,40 @@
+// A cut as the page presents it: each basket with a name, a color and a label.
+import ./labels { Label }
+import ./ratings { Ratings }
+import ./tree { Basket, Tree }
+
+pub table Fruit | plural: Str   | color: Literal {
+  apple         | "Apples"      | "#f2765f"
+  blueberry     | "Blueberries" | "#85acf0"
+  pear          | "Pears"       | "#b9d04f"
+  plum          | "Plums"       | "#bf94e0"
+  orange        | "Oranges"     | "#f8a63f"
+  lime          | "Limes"       | "#5fcba0"
+  lemon         | "Lemons"      | "#f7df58"
+  cherry        | "Cherries"    | "#f08bb8"
+  fig           | "Figs"        | "#bfa08e"
+  sloe          | "Sloes"       | "#8fc9d6"
+}
+
+// `number` counts the baskets in the order that a descending saw makes them. So when one is
+// divided, its left part keeps its fruit, and no other basket's changes.
+pub data Crop { key number: Size, basket: Basket, names: List<Text>, label: Label }
+
+pub fn harvest(table: Ratings, tree: Tree, height: Int) -> List<Crop> {
+  claim result.map(crop => crop.basket) == tree.cut(height)
+  claim every crop in result { crop.label == labels.label(table, crop.basket.members) }
+
+  tree.cut(height).map(basket => Crop {
+    number: if basket.start == 0 { 0 } else { tree.forks.size - tree.forks[basket.start - 1].step },
+    basket,
+    names: basket.members.map(member => table.row_names[member]),
+    label: labels.label(table, basket.members),
+  })
+}
+
+pub fn Crop.fruit(self) -> Fruit { Fruit.all[@number % Fruit.all.size] }
+
+pub fn Crop.title(self) -> Text {
+  round = @number / Fruit.all.size + 1
+  if round == 1 { "The {@fruit().plural}" } else { "The {@fruit().plural} {round}" }
+}

@@ -1,0 +1,29 @@
+import ./growing
+import ./notches
+import ./tables { Reader, generated_table, table_of }
+
+test "a basket keeps its name as the saw goes down, and no two have the same" (
+  first: Reader,
+  others: List<Reader>,
+) {
+  table = generated_table(first, others)
+  tree = growing.grow(table)
+  var before = List<Crop>()
+  for height in notches.notches(tree) {
+    crops = harvest(table, tree, height)
+    expect Set.of(crops.map(crop => crop.title())).size == crops.size
+    for earlier in before {
+      expect crops.any(
+        crop => crop.title() == earlier.title() and crop.names[0] == earlier.names[0]
+      )
+    }
+
+    before = crops
+  }
+}
+
+test "the fruits come round again with a number" {
+  table = table_of(["3"; 12])
+  titles = harvest(table, growing.grow(table), -1).map(crop => crop.title())
+  expect titles.has("The Apples") and titles.has("The Blueberries 2")
+}

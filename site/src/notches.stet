@@ -1,0 +1,40 @@
+// The heights at which a saw comes to rest: one for each different way to cut a tree.
+import ./frame
+import ./tree { Fork, Tree }
+
+// Returns the different heights of some forks, from the top down.
+fn levels(forks: [Fork]) -> List<Int> {
+  var found = List<Int>()
+  for height in forks.map(fork => fork.height).sorted().reversed() {
+    if found.last() != height { found.push(height) }
+  }
+
+  found
+}
+
+fn halfway(upper: Int, lower: Int) -> Int { (upper + lower).floor_div(2) }
+
+// Returns the notches from the top down. Each is halfway between two levels of forks.
+pub fn notches(tree: Tree) -> List<Int> {
+  reach = frame.reach_of(tree)
+  bounds = [reach.highest] + levels(tree.forks) + [reach.lowest]
+  List.filled_by(bounds.size - 1, i => halfway(bounds[i], bounds[i + 1]))
+}
+
+// The notch that's `steps` nearer the twigs than a saw at this height, as far as there are any.
+pub fn stepped(tree: Tree, height: Int, steps: Int) -> Int {
+  all = notches(tree)
+  current = levels(tree.forks).count(level => level > height)
+  all[(current + steps).clamp(0, all.size - 1)]
+}
+
+// A good first cut goes through the longest stretch of bare wood, where the groups below are much
+// closer within than between. Only the upper half is tried, since a lower cut leaves few together.
+// Ropes are always cut.
+pub fn suggested(tree: Tree) -> Int {
+  wooden = levels(tree.forks.filter(fork => fork.gap.shared > 0))
+  upper_half = List.filled_by(wooden.size / 2, i => i)
+  longest = upper_half.max_by(i => wooden[i] - wooden[i + 1])
+  below = if longest is some(i) { wooden[i + 1] } else { wooden.first() else -1 }
+  stepped(tree, below, 0)
+}

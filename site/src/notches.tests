@@ -1,0 +1,32 @@
+import ./growing
+import ./tables { Reader, generated_table, table_of }
+
+fn first_cut(rows: [Str]) -> List<List<Int>> {
+  tree = growing.grow(table_of(rows))
+  tree.cut(suggested(tree)).map(basket => basket.members)
+}
+
+test "the first cut finds camps that are plain to see" {
+  expect first_cut(["511", "521", "151", "153", "115", "215"]).map(camp => camp.sorted()).sorted()
+    == [[0, 1], [2, 3], [4, 5]]
+}
+
+test "the first cut keeps twins together, and strangers apart" {
+  expect first_cut(["55", "55", "55"]) == [[0, 1, 2]]
+  expect first_cut(["5.", "4.", ".5"]) == [[0, 1], [2]]
+  expect first_cut(["5.", ".5"]) == [[0], [1]]
+  expect first_cut(["5"]) == [[0]]
+}
+
+test "the notches give every cut that a saw can make, once each and in order" (
+  first: Reader,
+  others: List<Reader>,
+) {
+  tree = growing.grow(generated_table(first, others))
+  reach = frame.reach_of(tree)
+  var counts = Set<Int>()
+  for height in reverse reach.lowest..=reach.highest { counts.add(tree.cut(height).size) }
+  found = notches(tree).map(height => tree.cut(height).size)
+  expect Set.of(found) == counts and found.size == counts.size and found == found.sorted()
+  expect found.first() == 1 and found.last() == tree.order.size
+}

@@ -1,0 +1,53 @@
+// The state of one tree and its saw.
+import ./frame
+import ./growing
+import ./harvest
+import ./notches
+import ./ratings { Ratings }
+
+// A pointer that's dragging the saw. `offset` keeps the saw from jumping to the pointer's middle,
+// and `before` is where to put it back.
+data Grip { pointer: Int, offset: F64, before: Int? }
+
+pub helper sawyer(ratings: Ratings) {
+  var chosen: Int? = none
+  var grip: Grip? = none
+
+  pub live table = ratings
+  pub live tree = growing.grow(ratings)
+  pub live reach = frame.reach_of(@tree)
+  pub live height = @chosen else notches.suggested(@tree)
+
+  // The labels are only worked out again when the saw passes a fork.
+  live notch = notches.stepped(@tree, @height, 0)
+  pub live crops = harvest.harvest(ratings, @tree, @notch)
+
+  pub live is_held = @grip is not none
+  pub live is_untouched = @chosen is none
+
+  pub fn step(steps: Int) { @chosen = notches.stepped(@tree, @height, steps) }
+
+  // `fraction` is how far down the pointer is. If it missed the saw, the saw comes to it.
+  pub fn grab(pointer: Int, fraction: F64, is_on_saw: Bool) {
+    if @grip is some(held) and held.pointer != pointer { return }
+    offset = if is_on_saw { @reach.fraction_of(@height) - fraction } else { 0.0 }
+    @grip = Grip { pointer, offset, before: @chosen }
+    drag(pointer, fraction)
+  }
+
+  pub fn drag(pointer: Int, fraction: F64) {
+    if @grip is some(held) and held.pointer == pointer {
+      @chosen = @reach.height_at(fraction + held.offset)
+    }
+  }
+
+  pub fn release(pointer: Int) {
+    if @grip?.pointer == pointer { @grip = none }
+  }
+
+  pub fn put_back() {
+    held = @grip else return
+    @chosen = held.before
+    @grip = none
+  }
+}
