@@ -2,5 +2,6 @@
 @import "./styles/page.css";
 @import "./styles/orchard.css";
 @import "./styles/saw.css";
+@import "./styles/cards.css";
 
 @palette { color: #3f6b35; gray: warm }

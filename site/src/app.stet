@@ -1,9 +1,11 @@
+import ./cards { Cards }
 import ./club
 import ./orchard { Orchard }
 import ./sawyer { sawyer }
+import ./toolbar { Toolbar }
 
 view Page() {
-  live members = sawyer(club.table)
+  live members = sawyer(club.table, :members)
 
   <main>
     <header class="masthead">
@@ -12,6 +14,8 @@ view Page() {
         <p>"Your book club, grown into a tree. The nearer two twigs, the closer the tastes."</p>
       </hgroup>
     </header>
+    <Toolbar work={@members}/>
     <Orchard work={@members}/>
+    <Cards work={@members}/>
   </main>
 }

@@ -38,3 +38,10 @@ pub fn suggested(tree: Tree) -> Int {
   below = if longest is some(i) { wooden[i + 1] } else { wooden.first() else -1 }
   stepped(tree, below, 0)
 }
+
+// Round heights for a ruler to mark. It stops below any ropes, whose heights measure nothing.
+pub fn ruler_marks(tree: Tree) -> List<Int> {
+  tallest = levels(tree.forks.filter(fork => fork.gap.shared > 0)).first() else 0
+  spacing = [10, 25, 50, 100, 200, 500, 1000].first_where(step => tallest <= 5 * step) else 2000
+  List.filled_by(tallest / spacing + 1, i => i * spacing)
+}

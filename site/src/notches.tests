@@ -30,3 +30,5 @@ test "the notches give every cut that a saw can make, once each and in order" (
   expect Set.of(found) == counts and found.size == counts.size and found == found.sorted()
   expect found.first() == 1 and found.last() == tree.order.size
 }
+
+expect ruler_marks(growing.grow(table_of(["51.", "33.", "..4"]))) == [0, 50, 100, 150, 200]

@@ -1,7 +1,10 @@
 // The members' tree, where it stands in the orchard.
 import ./branches { Member, Wood }
+import ./cards { Tag }
 import ./harvest { Crop }
 import ./limbs { Limb }
+import ./notches
+import ./ratings
 import ./saw { Saw, SawControl }
 import ./sawyer { sawyer }
 import ./scene { Scene }
@@ -18,6 +21,7 @@ pub view Orchard(work: sawyer) {
   <div class="picture orchard">
     <svg width={@layout.width} height={@layout.height()} role="img" aria-label="The members' tree">
       <scenery.Landscape scene={@layout}/>
+      <Ruler work={work} layout={@layout}/>
       <scenery.Trunk scene={@layout} root={@all_limbs[0]}/>
       <Wood pieces={limbs.standing(@all_limbs, @baskets, @saw_y)} frame={@frame}/>
       <scenery.Canopy scene={@layout}/>
@@ -27,6 +31,9 @@ pub view Orchard(work: sawyer) {
       }
       <Saw frame={@frame} work={work}/>
     </svg>
+    for crop in work.crops {
+      if not crop.label.is_empty() { <Tag crop={crop} work={work} layout={@layout}/> }
+    }
     <SawControl work={work} frame={@frame}/>
   </div>
 }
@@ -45,5 +52,19 @@ view Fallen(crop: Crop, layout: Scene, all_limbs: [Limb], saw_y: F64) {
       }
     </g>
     <g transform="translate({@left} {layout.rim()})"><scenery.Wicker width={@width}/></g>
+  </g>
+}
+
+// Marks how far apart the tastes are that meet at each height.
+view Ruler(work: sawyer, layout: Scene) {
+  live frame = layout.frame
+
+  <g class="ruler">
+    for height in notches.ruler_marks(work.tree) {
+      <path d="M {layout.width} {@frame.y_of(height)} h -6"/>
+      <text x={layout.width - 9.0} y={@frame.y_of(height)}>{ratings.show(height)}</text>
+    }
+    <text x={layout.width - 5.0} y={@frame.bottom + 14.0}>{work.scale.unit()}</text>
+    <text x={layout.width - 5.0} y={@frame.bottom + 27.0}>"apart"</text>
   </g>
 }

@@ -4,16 +4,19 @@ import ./growing
 import ./harvest
 import ./notches
 import ./ratings { Ratings }
+import ./words { Subject }
 
 // A pointer that's dragging the saw. `offset` keeps the saw from jumping to the pointer's middle,
 // and `before` is where to put it back.
 data Grip { pointer: Int, offset: F64, before: Int? }
 
-pub helper sawyer(ratings: Ratings) {
+pub helper sawyer(ratings: Ratings, about: Subject) {
   var chosen: Int? = none
   var grip: Grip? = none
 
   pub live table = ratings
+  pub live subject = about
+  pub live scale = ratings.scale()
   pub live tree = growing.grow(ratings)
   pub live reach = frame.reach_of(@tree)
   pub live height = @chosen else notches.suggested(@tree)

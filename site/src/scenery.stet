@@ -28,7 +28,7 @@ pub view Landscape(scene: Scene) {
 
 // The trunk stands to one side, and leans over to hold the tree by its `root` limb.
 pub view Trunk(scene: Scene, root: Limb) {
-  live x = min(scene.frame.left - 22.0, 52.0)
+  live x = (scene.frame.left - 22.0).clamp(5.0, 58.0)
   live girth = root.width * 1.44
 
   <path

@@ -9,6 +9,10 @@
 .near-hills { fill: light-dark(#cddfa3, #2a3d3b); }
 .lawn { fill: light-dark(#a5c676, #294630); }
 
+.ruler { color: light-dark(#55634f, #b3bcc9); }
+.ruler path { stroke: currentColor; }
+.ruler text { fill: currentColor; font-size: 11px; text-anchor: end; dominant-baseline: central; }
+
 .trunk, .limb { fill: var(--bark); }
 .bough { fill: none; stroke: var(--bark); }
 .grain { fill: none; stroke: #0003; stroke-width: 2; stroke-linecap: round; }

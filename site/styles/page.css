@@ -5,6 +5,8 @@
   --paper: light-dark(#faf5e9, #171a17);
   --sheet: light-dark(#fffdf7, #222622);
   --ink: #2b2015;
+  --liked: light-dark(#3c8133, #86c873);
+  --disliked: light-dark(#b5452c, #f0907a);
 }
 
 html, body { background: var(--paper); }
@@ -20,6 +22,8 @@ main {
 }
 
 main > :not(.picture) { margin-inline: 8px; }
+
+h1, h2, h3, h4 { margin: 0; font-family: var(--font-heading); }
 
 .masthead {
   display: flex;
@@ -43,3 +47,9 @@ main > :not(.picture) { margin-inline: 8px; }
 }
 
 .picture > svg { display: block; max-width: none; }
+
+.toolbar { display: flex; flex-wrap: wrap; gap: 6px 16px; align-items: center; }
+.stepper { display: flex; gap: 6px; align-items: center; }
+.stepper button { border-radius: 50%; }
+.stepper h2 { min-width: 10em; font-size: 1.25rem; text-align: center; }
+.caption { flex: 1 1 18rem; color: var(--muted-foreground); }

@@ -1,0 +1,87 @@
+// The baskets' labels: a short tag on each in the picture, and a card with the figures behind it.
+import ./harvest { Crop }
+import ./labels { Tally, Trait }
+import ./ratings { Scale }
+import ./sawyer { sawyer }
+import ./scene { Scene }
+import ./words
+
+// Has room for the two strongest likes, and the strongest dislike.
+pub view Tag(crop: Crop, work: sawyer, layout: Scene) {
+  live titles = work.table.column_names
+
+  <ul
+    class="tag"
+    class.narrow={not scene.is_round(layout.frame.slot)}
+    aria-hidden="true"
+    style.left="{(layout.frame.edge(crop.basket.start) + layout.frame.edge(crop.basket.end())) / 2.0}px"
+    style.top="{layout.rim() + 30.0}px"
+    style.max-width="{F64(crop.names.size) * layout.frame.slot - 3.0}px"
+  >
+    for i, found in crop.label.higher key found.book {
+      if i < 2 { <li class="higher">{@titles[found.book]}</li> }
+    }
+    if crop.label.lower.first() is some(found) { <li class="lower">{@titles[found.book]}</li> }
+  </ul>
+}
+
+pub view Cards(work: sawyer) {
+  <section class="cards" aria-label="Baskets of {work.subject.many}">
+    for crop in work.crops { <Card crop={crop} work={work}/> }
+  </section>
+}
+
+view Card(crop: Crop, work: sawyer) {
+  <article class="crop-card" style.--fruit={crop.fruit().color}>
+    <header>
+      <h3>{crop.title()}</h3>
+      <small>{crop.names.size.with_noun(work.subject.one, work.subject.many)}</small>
+    </header>
+    <ul class="names">
+      for name in crop.names { <li>{name}</li> }
+    </ul>
+    <Traits traits={crop.label.higher} is_higher={true} work={work}/>
+    <Traits traits={crop.label.lower} is_higher={false} work={work}/>
+    if crop.label.is_empty() {
+      <p class="muted">
+        {words.explain_no_label(crop.names.size, work.table.rows.size, work.subject)}
+      </p>
+    }
+  </article>
+}
+
+view Traits(traits: [Trait], is_higher: Bool, work: sawyer) {
+  if traits.is_empty() { return }
+
+  <div class="traits" class.liked={is_higher}>
+    <h4 class={if is_higher { "higher" } else { "lower" }}>
+      {if is_higher { work.subject.higher } else { work.subject.lower }}
+    </h4>
+    <ul>
+      for found in traits key found.book {
+        <li>
+          <b>{work.table.column_names[found.book]}</b>
+          <Comparison found={found} scale={work.scale}/>
+          <small>
+            "{average(found.inside)} from {found.inside.raters} here, {average(found.outside)} elsewhere"
+          </small>
+        </li>
+      }
+    </ul>
+  </div>
+}
+
+fn average(tally: Tally) -> Text { words.average(tally.total, tally.raters) }
+
+// The two averages on the club's scale. The basket's has its color, and the others' is hollow.
+view Comparison(found: Trait, scale: Scale) {
+  live here = 6.0 + 60.0 * scale.fraction(found.inside.average())
+  live elsewhere = 6.0 + 60.0 * scale.fraction(found.outside.average())
+
+  <svg viewBox="0 0 72 12" aria-hidden="true">
+    <path class="scale" d="M 6 6 H 66"/>
+    <path class="span" d="M {@elsewhere} 6 H {@here}"/>
+    <circle class="elsewhere" cx={@elsewhere} cy="6" r="3"/>
+    <circle class="here" cx={@here} cy="6" r="5"/>
+  </svg>
+}

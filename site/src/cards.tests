@@ -1,0 +1,66 @@
+// The answers here were worked out from sample.csv by a separate program.
+import test_tabs { css, open_tab }
+
+with test_tabs
+
+const first_card = ".crop-card:first-child"
+
+test "the cards list who is in each basket" {
+  tab = open_tab("/")
+  expect tab.texts(css(".crop-card h3"))
+    == ["The Apples", "The Plums", "The Blueberries", "The Pears", "The Oranges"]
+  expect tab.texts(css(".names"))
+    == ["Ada Ines Hugo", "Femi Maya Noor", "Bea Dot Leo", "Kenji Omar Ravi", "Tess Wren"]
+  expect tab.texts(css(".crop-card header small")).last() == "2 members"
+}
+
+test "a card gives the books that set its basket apart, with both averages" {
+  tab = open_tab("/")
+  expect tab.texts(css("{first_card} .liked b")) == ["Middlemarch", "Emma", "Jane Eyre"]
+  expect tab.texts(css("{first_card} .traits:not(.liked) b")) == ["The Road", "Dune"]
+  expect tab.texts(css("{first_card} .traits small")) == [
+    "5.0 from 3 here, 2.2 elsewhere",
+    "4.7 from 3 here, 2.4 elsewhere",
+    "5.0 from 3 here, 2.8 elsewhere",
+    "1.3 from 3 here, 4.1 elsewhere",
+    "1.7 from 3 here, 3.6 elsewhere",
+  ]
+
+  // Femi left The Hobbit blank, so the average is Maya's 2 and Noor's 1.
+  expect tab.texts(css(".crop-card:nth-child(2) .traits li")).last()
+    == "The Hobbit 1.5 from 2 here, 3.9 elsewhere"
+
+  // Middlemarch's 5 is at the end of the scale, and 2.22 is 30.5% of the way along.
+  expect tab.attribute(css("{first_card} .liked li:first-child .here"), "cx") == "66"
+  cx = tab.attribute(css("{first_card} .liked li:first-child .elsewhere"), "cx") else ""
+  expect (cx.to_float() else 0.0).is_near(24.3, 0.01)
+}
+
+test "each basket's tag has its strongest books" {
+  tab = open_tab("/")
+  expect tab.texts(css(".tag .higher"))[..4] == ["Middlemarch", "Emma", "Normal People", "Beloved"]
+  expect tab.texts(css(".tag .lower"))
+    == ["The Road", "The Martian", "Piranesi", "Jane Eyre", "In Cold Blood"]
+}
+
+test "a basket with no label says why" {
+  tab = open_tab("/")
+  tab.press_in("Saw", "home")
+  expect tab.is_visible("With no other basket, there's nothing to be set apart from.")
+  expect tab.is_disabled("Fewer baskets of members")
+  tab.press("end")
+  expect tab.count(css(".crop-card p", text: "One of a kind. A label needs two members.")) == 14
+  expect tab.count(css(".tag")) == 0 and tab.is_disabled("More baskets of members")
+}
+
+test "the toolbar steps the saw, and says how far apart the baskets are" {
+  tab = open_tab("/")
+  expect tab.texts(css(".caption"))
+    == ["Branches are parted if their ratings differ by more than 1.03 stars on average."]
+  tab.click("Fewer baskets of members")
+  expect tab.is_visible("4 baskets of members") and tab.has_text(css(".caption"), "1.34 stars")
+  expect tab.texts(css(".names")).last() == "Kenji Omar Ravi Tess Wren"
+  tab.click("More baskets of members")
+  tab.click("More baskets of members")
+  expect tab.texts(css(".names"))[4..] == ["Tess", "Wren"]
+}

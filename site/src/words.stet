@@ -1,0 +1,43 @@
+// What the page says about a tree. The same rules grow both trees, and only the words differ.
+import ./ratings { Scale }
+import ./tree { Tree }
+
+pub table Subject | one: Str | many: Str | other: Str | others: Str | higher: Str                  | lower: Str {
+  members         | "member" | "members" | "book"     | "books"     | "Rated higher than the rest" | "Rated lower than the rest"
+  books           | "book"   | "books"   | "member"   | "members"   | "Their fans"                 | "Their critics"
+}
+
+// An average, which is in hundredths, to one decimal place.
+pub fn average(total: Int, count: Int) -> Text {
+  (F64(ratings.rounded(total, count * 10)) / 10.0).to_fixed(1)
+}
+
+// A distance such as "0.82 stars".
+pub fn distance(hundredths: Int, scale: Scale) -> Text {
+  "{(F64(hundredths) / 100.0).to_fixed(2)} {scale.unit()}"
+}
+
+// Says what a saw at this height does.
+pub fn describe_cut(tree: Tree, height: Int, scale: Scale, subject: Subject) -> Text {
+  sawn = tree.forks.filter(fork => fork.height > height)
+  if sawn.is_empty() {
+    return "Nothing is parted, so all the {subject.many} fall together."
+  }
+
+  if sawn.size == tree.forks.size { return "Every {subject.one} falls alone." }
+  if sawn.all(fork => fork.gap.shared == 0) {
+    return "Only branches with no {subject.other} in common are parted."
+  }
+
+  "Branches are parted if their ratings differ by more than {distance(height, scale)} on average."
+}
+
+// Says why a basket has no label.
+pub fn explain_no_label(size: Int, everyone: Int, subject: Subject) -> Text {
+  if size == 1 { return "One of a kind. A label needs two {subject.many}." }
+  if size == everyone {
+    return "With no other basket, there's nothing to be set apart from."
+  }
+
+  "No {subject.other} sets them apart. That takes two ratings here that stand out from the rest."
+}

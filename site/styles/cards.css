@@ -1,0 +1,69 @@
+/* The baskets' tags and cards. */
+.higher::before { content: "▲" / ""; color: var(--liked); }
+.lower::before { content: "▼" / ""; color: var(--disliked); }
+.higher::before, .lower::before { margin-right: 0.5em; font-size: 0.75em; }
+
+.tag {
+  position: absolute;
+  margin: 0;
+  padding: 7px 12px 6px;
+  border-radius: 4px;
+  background: #fffaea;
+  box-shadow: 0 2px 4px #0004;
+  color: var(--ink);
+  --liked: #3c8133;
+  --disliked: #b5452c;
+  font: 600 15px/1.25 var(--font-heading);
+  list-style: none;
+  translate: -50%;
+  rotate: -1.5deg;
+}
+
+.tag:nth-of-type(even) { rotate: 1.2deg; }
+.tag li { margin: 0; overflow: hidden; text-overflow: ellipsis; white-space: nowrap; }
+.tag.narrow { padding: 5px 3px; font-size: 11px; }
+.tag.narrow li::before { margin-right: 0.2em; }
+
+.cards {
+  display: grid;
+  grid-template-columns: repeat(auto-fill, minmax(230px, 1fr));
+  gap: 12px;
+}
+
+.crop-card {
+  display: grid;
+  grid-template-columns: minmax(0, 1fr);
+  gap: 12px;
+  align-content: start;
+  padding: 12px 14px 14px;
+  border-top: 6px solid var(--fruit);
+  border-radius: 10px;
+  background: var(--sheet);
+  box-shadow: 0 1px 3px #3b2a1233;
+  overflow-wrap: anywhere;
+}
+
+.crop-card header { display: flex; gap: 8px; align-items: baseline; justify-content: space-between; }
+.crop-card h3 { font-size: 1.2rem; }
+.crop-card ul { margin: 0; padding: 0; list-style: none; }
+.crop-card li { margin: 0; }
+.crop-card small { color: var(--muted-foreground); }
+.crop-card header small { flex: none; }
+
+.names { display: flex; flex-wrap: wrap; gap: 5px; }
+.names li { padding: 2px 10px; border-radius: 13px; background: var(--fruit); color: var(--ink); font-weight: 600; }
+
+.traits h4 { color: var(--muted-foreground); font: 600 0.75rem var(--font-sans); }
+.traits li { display: grid; grid-template-columns: minmax(0, 1fr) 72px; gap: 0 6px; align-items: center; margin-top: 6px; line-height: 1.25; }
+.traits b { font: 600 1rem/1.2 var(--font-heading); }
+.traits small { grid-column: 1 / -1; }
+.traits .scale { stroke: var(--border); stroke-width: 2; stroke-linecap: round; }
+.traits .span { stroke: var(--fruit); stroke-width: 3; }
+.traits .here { fill: var(--fruit); stroke: color-mix(in srgb, var(--fruit) 60%, #3a2008); }
+.traits .elsewhere { fill: var(--sheet); stroke: var(--muted-foreground); stroke-width: 1.5; }
+
+@media (prefers-reduced-motion: no-preference) {
+  .tag, .crop-card { animation: appear 0.4s; }
+}
+
+@keyframes appear { from { opacity: 0; } }
