@@ -7,6 +7,8 @@ import ./toolbar { Toolbar }
 view Page() {
   live members = sawyer(club.table, :members)
 
+  task sprout { @members.growth.play(false) }
+
   <main>
     <header class="masthead">
       <hgroup>

@@ -2,7 +2,8 @@
 import unicode
 import ./frame { Frame }
 import ./harvest { Fruit }
-import ./limbs { Piece }
+import ./limbs { Limb, Piece }
+import ./sawyer { sawyer }
 import ./scene
 
 pub view Wood(pieces: [Piece], frame: Frame) {
@@ -27,7 +28,7 @@ fn outline_of(fruit: Fruit?) -> Str {
 }
 
 // A member, at the tip of their twig. They aren't any kind of fruit until they're in a basket.
-pub view Member(name: Str, fruit: Fruit?, frame: Frame, place: Int) {
+pub view Member(name: Str, fruit: Fruit?, frame: Frame, place: Int, ...g) {
   live size = scene.hang_for(frame.slot)
   live girth = min(frame.slot - 3.0, 28.0)
 
@@ -35,6 +36,7 @@ pub view Member(name: Str, fruit: Fruit?, frame: Frame, place: Int) {
     class="member"
     style.--fruit={fruit?.color}
     transform="translate({frame.middle(place)} {frame.bottom})"
+    ...
   >
     if scene.is_round(frame.slot) {
       <g transform="scale({@size / 100.0})">
@@ -49,4 +51,21 @@ pub view Member(name: Str, fruit: Fruit?, frame: Frame, place: Int) {
       </text>
     }
   </g>
+}
+
+// Draws a tree that's still growing, with the two branches that are being joined picked out.
+pub view Sapling(work: sawyer, frame: Frame, all_limbs: [Limb]) {
+  live joining = work.growth.join.map(join => join.left + join.right) else []
+  level = work.growth.level else return
+
+  <Wood pieces={limbs.grown(all_limbs, frame.y_at(level))} frame={frame}/>
+  for place, member in work.tree.order key place {
+    <Member
+      name={work.table.row_names[member]}
+      fruit={none}
+      frame={frame}
+      place={place}
+      class.joining={@joining.has(member)}
+    />
+  }
 }

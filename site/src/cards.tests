@@ -1,12 +1,13 @@
 // The answers here were worked out from sample.csv by a separate program.
-import test_tabs { css, open_tab }
+import test_tabs { css }
+import ./visits { open_grown }
 
 with test_tabs
 
 const first_card = ".crop-card:first-child"
 
 test "the cards list who is in each basket" {
-  tab = open_tab("/")
+  tab = open_grown()
   expect tab.texts(css(".crop-card h3"))
     == ["The Apples", "The Plums", "The Blueberries", "The Pears", "The Oranges"]
   expect tab.texts(css(".names"))
@@ -15,7 +16,7 @@ test "the cards list who is in each basket" {
 }
 
 test "a card gives the books that set its basket apart, with both averages" {
-  tab = open_tab("/")
+  tab = open_grown()
   expect tab.texts(css("{first_card} .liked b")) == ["Middlemarch", "Emma", "Jane Eyre"]
   expect tab.texts(css("{first_card} .traits:not(.liked) b")) == ["The Road", "Dune"]
   expect tab.texts(css("{first_card} .traits small")) == [
@@ -37,14 +38,14 @@ test "a card gives the books that set its basket apart, with both averages" {
 }
 
 test "each basket's tag has its strongest books" {
-  tab = open_tab("/")
+  tab = open_grown()
   expect tab.texts(css(".tag .higher"))[..4] == ["Middlemarch", "Emma", "Normal People", "Beloved"]
   expect tab.texts(css(".tag .lower"))
     == ["The Road", "The Martian", "Piranesi", "Jane Eyre", "In Cold Blood"]
 }
 
 test "a basket with no label says why" {
-  tab = open_tab("/")
+  tab = open_grown()
   tab.press_in("Saw", "home")
   expect tab.is_visible("With no other basket, there's nothing to be set apart from.")
   expect tab.is_disabled("Fewer baskets of members")
@@ -54,7 +55,7 @@ test "a basket with no label says why" {
 }
 
 test "the toolbar steps the saw, and says how far apart the baskets are" {
-  tab = open_tab("/")
+  tab = open_grown()
   expect tab.texts(css(".caption"))
     == ["Branches are parted if their ratings differ by more than 1.03 stars on average."]
   tab.click("Fewer baskets of members")

@@ -31,4 +31,6 @@ pub fn Frame.middle(self, place: Int) -> F64 { @edge(place) + @slot / 2.0 }
 
 pub fn Frame.right(self) -> F64 { @edge(@count) }
 
-pub fn Frame.y_of(self, height: Int) -> F64 { @top + @reach.fraction_of(height) * (@bottom - @top) }
+pub fn Frame.y_at(self, fraction: F64) -> F64 { @top + fraction * (@bottom - @top) }
+
+pub fn Frame.y_of(self, height: Int) -> F64 { @y_at(@reach.fraction_of(height)) }

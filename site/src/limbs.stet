@@ -104,6 +104,11 @@ pub fn fallen(limbs: [Limb], basket: Basket, saw_y: F64) -> List<Piece> {
     .map(limb => Piece { limb, first: if limb.holds(basket) { limb.along_at(saw_y) } else { 0.0 } })
 }
 
+// The wood that has grown, from the twigs up to `y`.
+pub fn grown(limbs: [Limb], y: F64) -> List<Piece> {
+  limbs.filter(limb => limb.to.y >= y).map(limb => Piece { limb, first: limb.along_at(y) })
+}
+
 const quarter_turn = 1.5707963
 const outline_steps = 14
 

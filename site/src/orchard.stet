@@ -1,5 +1,5 @@
 // The members' tree, where it stands in the orchard.
-import ./branches { Member, Wood }
+import ./branches { Member, Sapling, Wood }
 import ./cards { Tag }
 import ./harvest { Crop }
 import ./limbs { Limb }
@@ -23,18 +23,24 @@ pub view Orchard(work: sawyer) {
       <scenery.Landscape scene={@layout}/>
       <Ruler work={work} layout={@layout}/>
       <scenery.Trunk scene={@layout} root={@all_limbs[0]}/>
-      <Wood pieces={limbs.standing(@all_limbs, @baskets, @saw_y)} frame={@frame}/>
-      <scenery.Canopy scene={@layout}/>
-      // A branch is drawn anew when its members change, which makes it fall again.
-      for crop in work.crops key "{crop.basket.start}-{crop.basket.end()}" {
-        <Fallen crop={crop} layout={@layout} all_limbs={@all_limbs} saw_y={@saw_y}/>
+      if work.is_grown {
+        <Wood pieces={limbs.standing(@all_limbs, @baskets, @saw_y)} frame={@frame}/>
+        // A branch is drawn anew when its members change, which makes it fall again.
+        for crop in work.crops key "{crop.basket.start}-{crop.basket.end()}" {
+          <Fallen crop={crop} layout={@layout} all_limbs={@all_limbs} saw_y={@saw_y}/>
+        }
+      } else {
+        <Sapling work={work} frame={@frame} all_limbs={@all_limbs}/>
       }
-      <Saw frame={@frame} work={work}/>
+      <scenery.Canopy scene={@layout}/>
+      if work.is_grown { <Saw frame={@frame} work={work}/> }
     </svg>
-    for crop in work.crops {
-      if not crop.label.is_empty() { <Tag crop={crop} work={work} layout={@layout}/> }
+    if work.is_grown {
+      for crop in work.crops {
+        if not crop.label.is_empty() { <Tag crop={crop} work={work} layout={@layout}/> }
+      }
+      <SawControl work={work} frame={@frame}/>
     }
-    <SawControl work={work} frame={@frame}/>
   </div>
 }
 

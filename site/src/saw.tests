@@ -1,4 +1,5 @@
-import test_tabs { BrowserTab, css, open_blank_tab, open_tab }
+import test_tabs { BrowserTab, css, open_blank_tab }
+import ./visits { open_grown }
 
 with test_tabs
 
@@ -8,7 +9,7 @@ const grip = css(".saw-grip")
 fn baskets(tab: BrowserTab) -> Int { tab.count(css(".basket")) }
 
 test "the keys move the saw a fork at a time, and stop at each end" {
-  tab = open_tab("/")
+  tab = open_grown()
   tab.press_in("Saw", "up")
   expect baskets(tab) == 4 and tab.attribute("Saw", "aria-valuetext") == "4 baskets"
   tab.press("home")
@@ -22,7 +23,7 @@ test "the keys move the saw a fork at a time, and stop at each end" {
 }
 
 test "branches fall while the saw is dragged, and it stays where it's let go" {
-  tab = open_tab("/")
+  tab = open_grown()
   tab.point_at(track, 200.0, 2.0)
   expect baskets(tab) == 5
   tab.pointer_down()
@@ -35,7 +36,7 @@ test "branches fall while the saw is dragged, and it stays where it's let go" {
 }
 
 test "taking hold of the saw doesn't move it, and Escape puts it back" {
-  tab = open_tab("/")
+  tab = open_grown()
   height = tab.attribute("Saw", "aria-valuenow")
   tab.point_at(grip, 200.0, 44.0)
   tab.pointer_down()
@@ -51,6 +52,7 @@ test "a finger has to be on the saw, and a drag that's interrupted is undone" {
   tab = open_blank_tab()
   tab.add_touch_screen()
   tab.visit("/")
+  tab.click("Skip")
   tab.finger_down(track, 200.0, 250.0)
   tab.finger_up()
   expect baskets(tab) == 5

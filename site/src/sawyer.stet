@@ -1,6 +1,7 @@
 // The state of one tree and its saw.
 import ./frame
 import ./growing
+import ./growth
 import ./harvest
 import ./notches
 import ./ratings { Ratings }
@@ -18,6 +19,8 @@ pub helper sawyer(ratings: Ratings, about: Subject) {
   pub live subject = about
   pub live scale = ratings.scale()
   pub live tree = growing.grow(ratings)
+  pub live growth = growth.growth(@tree)
+  pub live is_grown = @growth.level is none
   pub live reach = frame.reach_of(@tree)
   pub live height = @chosen else notches.suggested(@tree)
 
@@ -28,7 +31,10 @@ pub helper sawyer(ratings: Ratings, about: Subject) {
   pub live is_held = @grip is not none
   pub live is_untouched = @chosen is none
 
-  pub fn step(steps: Int) { @chosen = notches.stepped(@tree, @height, steps) }
+  pub fn step(steps: Int) {
+    @growth.finish()
+    @chosen = notches.stepped(@tree, @height, steps)
+  }
 
   // `fraction` is how far down the pointer is. If it missed the saw, the saw comes to it.
   pub fn grab(pointer: Int, fraction: F64, is_on_saw: Bool) {

@@ -6,6 +6,11 @@ import ./words
 pub view Toolbar(work: sawyer) {
   live count = work.crops.size
   live many = work.subject.many
+  live caption = match work.growth.join {
+    some(join) => words.describe_join(join, work.table.row_names, work.scale, work.subject)
+    none if work.is_grown => words.describe_cut(work.tree, work.height, work.scale, work.subject)
+    none => "Joining the most alike {@many}, again and again…"
+  }
 
   <div class="toolbar">
     <div class="stepper">
@@ -27,6 +32,18 @@ pub view Toolbar(work: sawyer) {
         <Icon name={icons.plus}/>
       </button>
     </div>
-    <p class="caption">{words.describe_cut(work.tree, work.height, work.scale, work.subject)}</p>
+    <p class="caption" class.telling={not work.is_grown}>{@caption}</p>
+    <button
+      class="ghost"
+      on.click={if work.is_grown { work.growth.play(true) } else { work.growth.finish() }}
+    >
+      if work.is_grown {
+        <Icon name={icons.sprout}/>
+        "Watch it grow"
+      } else {
+        <Icon name={icons.skip_forward}/>
+        "Skip"
+      }
+    </button>
   </div>
 }

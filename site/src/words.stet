@@ -1,4 +1,5 @@
 // What the page says about a tree. The same rules grow both trees, and only the words differ.
+import ./joins { Join }
 import ./ratings { Scale }
 import ./tree { Tree }
 
@@ -40,4 +41,21 @@ pub fn explain_no_label(size: Int, everyone: Int, subject: Subject) -> Text {
   }
 
   "No {subject.other} sets them apart. That takes two ratings here that stand out from the rest."
+}
+
+pub fn describe_join(join: Join, names: [Text], scale: Scale, subject: Subject) -> Text {
+  sides = "{name_a_few(join.left, names)} + {name_a_few(join.right, names)}"
+  gap = join.fork.gap
+  apart =
+    gap.average() else return "{sides}: no {subject.other} in common, so they're only tied on."
+  "{sides}: {distance(apart, scale)} apart, over {gap.shared.with_noun("pair", "pairs")} of ratings."
+}
+
+fn name_a_few(members: [Int], names: [Text]) -> Text {
+  match members {
+    [a, b] => "{names[a]} and {names[b]}"
+    [a, b, c] => "{names[a]}, {names[b]} and {names[c]}"
+    [a, b, ..] => "{names[a]}, {names[b]} and {members.size - 2} more"
+    else => names[members[0]]
+  }
 }

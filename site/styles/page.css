@@ -52,4 +52,5 @@ h1, h2, h3, h4 { margin: 0; font-family: var(--font-heading); }
 .stepper { display: flex; gap: 6px; align-items: center; }
 .stepper button { border-radius: 50%; }
 .stepper h2 { min-width: 10em; font-size: 1.25rem; text-align: center; }
-.caption { flex: 1 1 18rem; color: var(--muted-foreground); }
+.caption { flex: 1 1 18rem; margin: 0; color: var(--muted-foreground); }
+.caption.telling { color: var(--foreground); font-weight: 600; }

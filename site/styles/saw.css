@@ -34,6 +34,7 @@
 .saw-track:focus-visible span { outline: 3px solid var(--foreground); outline-offset: 2px; }
 
 @media (prefers-reduced-motion: no-preference) {
+  .saw, .saw-grip { animation: appear 0.4s; }
   .saw:not(.held) { transition: translate 0.15s; }
   .saw-grip:not(.held) { transition: top 0.15s, left 0.15s; }
   .saw.held .stroke { animation: sawing 0.18s ease-in-out infinite alternate; }
