@@ -1,23 +1,36 @@
+import widgets/toasts
 import ./cards { Cards }
 import ./club
+import ./editor { Editor }
 import ./orchard { Orchard }
+import ./ratings { Ratings }
 import ./sawyer { sawyer }
 import ./toolbar { Toolbar }
 
 view Page() {
-  live members = sawyer(club.table, :members)
-
-  task sprout { @members.growth.play(false) }
-
   <main>
     <header class="masthead">
       <hgroup>
         <h1>"Saw the Taste Tree"</h1>
-        <p>"Your book club, grown into a tree. The nearer two twigs, the closer the tastes."</p>
+        <p>
+          if club.is_sample { "A made-up book club" } else { "Your book club" }
+          ", grown into a tree. The lower two branches meet, the closer their tastes."
+        </p>
       </hgroup>
+      <div class="row"><Editor/></div>
     </header>
-    <Toolbar work={@members}/>
-    <Orchard work={@members}/>
-    <Cards work={@members}/>
+    // New ratings get new trees and saws.
+    <Trees key={club.source} table={club.table}/>
   </main>
+  <toasts.ToastList/>
+}
+
+view Trees(table: Ratings) {
+  live members = sawyer(table, :members)
+
+  task sprout { @members.growth.play(false) }
+
+  <Toolbar work={@members}/>
+  <Orchard work={@members}/>
+  <Cards work={@members}/>
 }

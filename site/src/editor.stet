@@ -1,0 +1,141 @@
+// The dialog in which a club pastes its ratings.
+import icons { Icon }
+import uploads
+import widgets/dialog
+import ./club
+import ./preview { Preview }
+import ./reading { Reading, Source }
+import ./sample
+
+const example = "Name, Dune, Emma, Beloved\nAda, 2, 5, 4\nKenji, 5, , 3\nMaya, , 3, 5"
+
+type Outcome = ready(Reading) | refused(reading.Problem)
+
+var is_open = false
+
+// The draft outlasts a slip of Escape or a click outside. Only Cancel throws it away.
+var draft = Source { text: "" }
+var has_draft = false
+var is_file_unreadable = false
+
+fn open() {
+  if not @has_draft { @draft = club.source }
+  (@is_open, @is_file_unreadable) = (true, false)
+}
+
+fn close(keeps_draft: Bool) {
+  @has_draft = keeps_draft and @draft != club.source
+  @is_open = false
+}
+
+fn try_reading(source: Source) -> Outcome {
+  :ready(reading.read(source) catch problem { return :refused(problem) })
+}
+
+action open_file(file: File) {
+  restart if running
+
+  contents = await Files.read_text(file)
+  @is_file_unreadable = contents is none
+  if contents is some(text) { @draft.text = text }
+}
+
+pub view Editor() {
+  <button class="primary" on.click={open()}>
+    <Icon name={icons.clipboard_paste}/>
+    if club.is_sample { "Paste your ratings" } else { "Edit your ratings" }
+  </button>
+  if @is_open {
+    <dialog.Dialog class="editor" aria-label="Your club's ratings" on.close={close(true)}>
+      <Form/>
+    </dialog.Dialog>
+  }
+}
+
+view Form() {
+  live outcome = try_reading(@draft)
+
+  fn submit() {
+    if @outcome is not :ready(_) { return }
+    club.plant(@draft)
+    close(false)
+  }
+
+  <form on.submit={submit()}>
+    <h2>"Your club's ratings"</h2>
+    <p class="muted">
+      "Copy them from a spreadsheet, with the titles along the top and a row for each member. "
+      "Leave a cell blank if someone hasn't read a book. It all stays in your browser."
+    </p>
+    <Field/>
+    match @outcome {
+      :ready(found) => <Findings found={found}/>
+      :refused(:empty) => <p class="muted">{reading.Problem.empty.message()}</p>
+      :refused(problem) => <p class="alert danger" role="alert">{problem.message()}</p>
+    }
+    <footer>
+      if not club.is_sample {
+        <button
+          type="button"
+          class="ghost"
+          on.click={
+            club.plant(Source { text: "" })
+            close(false)
+          }
+        >
+          "Forget my ratings"
+        </button>
+      }
+      <button type="button" on.click={close(false)}>"Cancel"</button>
+      <button class="primary" disabled={@outcome is not :ready(_)}>"Grow the tree"</button>
+    </footer>
+  </form>
+}
+
+view Field() {
+  <uploads.DropZone class="stack" on.files={if value.first() is some(file) { open_file(file) }}>
+    <textarea
+      autofocus
+      aria-label="Ratings"
+      wrap="off"
+      spellcheck="false"
+      placeholder={example}
+      value={edit @draft.text}
+    ></textarea>
+    <div class="row">
+      <uploads.FileButton
+        class="small"
+        accept=".csv,.tsv,.txt"
+        multiple={false}
+        on.files={if value.first() is some(file) { open_file(file) }}
+      >
+        "Open a CSV file"
+      </uploads.FileButton>
+      if @draft.text.is_blank() {
+        <button type="button" class="small" on.click={@draft = sample.source()}>
+          "Start from the sample"
+        </button>
+      }
+    </div>
+    if @is_file_unreadable {
+      <p class="alert danger" role="alert">
+        "That file isn't UTF-8 text. Try copying its cells here."
+      </p>
+    }
+  </uploads.DropZone>
+}
+
+// Shows how the text was understood, with the choices that could change that.
+view Findings(found: Reading) {
+  <label>
+    <input type="checkbox" checked={edit @draft.has_books_in_rows}/>
+    "My rows are books, and my columns are members"
+  </label>
+  if found.has_zeros {
+    <label>
+      <input type="checkbox" checked={edit @draft.is_zero_blank}/>
+      "A 0 means that they haven't rated it"
+    </label>
+  }
+  <Preview found={found}/>
+}

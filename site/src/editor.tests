@@ -1,0 +1,113 @@
+import test_tabs { BrowserTab, css, role, wait }
+import ./visits { open_grown, plant }
+
+with test_tabs
+
+const two_camps = "Name,Dune,Emma\nAl,5,1\nBo,1,5\nCy,5,\nDi,2,5"
+
+fn baskets(tab: BrowserTab) -> List<Text> { tab.texts(css(".names")) }
+
+fn start_typing(text: Str) -> BrowserTab {
+  tab = open_grown()
+  tab.click("Paste your ratings")
+  tab.type("Ratings", text)
+  tab
+}
+
+test "pasted ratings grow a tree with a saw of its own, and are there after a reload" {
+  tab = open_grown()
+  tab.press_in("Saw", "end")
+  plant(tab, two_camps)
+  expect baskets(tab) == ["Al Cy", "Bo Di"]
+
+  // Only Al rated Emma, so it can't label their basket.
+  expect tab.texts(css(".tag")) == ["Dune", "Emma Dune"]
+  tab.reload()
+  expect baskets(tab) == ["Al Cy", "Bo Di"] and tab.is_visible("Edit your ratings")
+}
+
+test "the preview shows how the text was read" {
+  tab = start_typing("Name,Dune,Emma\nAl,4.5,DNF\nBo,,2")
+  expect tab.texts(css(".summary"))
+    == ["2 members and 2 books, with 2 ratings from 2 to 4.5 and 2 blanks."]
+  expect tab.is_visible("Counted as blank: 1 cell that isn't a rating, such as “DNF”.")
+  expect tab.texts(css(".preview td")) == ["Al", "4.5", "", "Bo", "", "2"]
+  tab.click("My rows are books, and my columns are members")
+  expect tab.texts(css(".preview td")) == ["Dune", "4.5", "", "Emma", "", "2"]
+}
+
+test "zeros can be made blanks" {
+  tab = start_typing("Name,Dune,Emma\nAl,5,0\nBo,1,1\nCy,5,5")
+  tab.click("A 0 means that they haven't rated it")
+  tab.click("Grow the tree")
+  expect baskets(tab) == ["Al Cy", "Bo"]
+}
+
+test "text that isn't a table can't be grown, and the page says why" {
+  tab = start_typing("")
+  expect tab.is_disabled("Grow the tree") and tab.is_visible("Paste some ratings to begin.")
+  tab.type("Ratings", "Dune,Emma\nAl,5,1")
+  expect tab.is_disabled("Grow the tree") and tab.has_text(role(:alert), "The line for Al")
+}
+
+test "Escape keeps a draft, Cancel drops it, and neither changes the tree" {
+  tab = start_typing(two_camps)
+  tab.press("escape")
+  tab.click("Paste your ratings")
+  expect tab.value("Ratings") == two_camps
+  tab.click("Cancel")
+  tab.click("Paste your ratings")
+  expect tab.value("Ratings") == "" and baskets(tab).size == 5
+}
+
+test "forgetting the ratings brings back the sample, and can be undone" {
+  tab = open_grown()
+  plant(tab, two_camps)
+  tab.click("Edit your ratings")
+  tab.click("Forget my ratings")
+  expect baskets(tab).size == 5
+  tab.click("Undo")
+  expect baskets(tab) == ["Al Cy", "Bo Di"]
+}
+
+test "a file can be dropped, and one that isn't text leaves the draft alone" {
+  tab = start_typing("")
+  tab.add_file("club.csv", "text/csv", two_camps.bytes)
+  tab.add_file("club.xlsx", "application/zip", [0x50, 0xff, 0xfe])
+  tab.drop_files("Ratings", ["club.csv"])
+  tab.drop_files("Ratings", ["club.xlsx"])
+  expect tab.value("Ratings") == two_camps and tab.has_text(role(:alert), "isn't UTF-8")
+}
+
+test "another tab's ratings arrive in the middle of growing" {
+  tab = open_grown()
+  tab.click("Watch it grow")
+  wait(1s)
+  tab.store(:local, "ratings", `{"text":"Name,Dune\nAl,5"}`)
+  wait(2s)
+  expect baskets(tab) == ["Al"] and tab.count(css(".basket")) == 1
+}
+
+test "saved text that isn't a table gives the sample" {
+  tab = open_grown()
+  tab.store(:local, "ratings", `{"text":"Oops"}`)
+  expect baskets(tab).size == 5
+}
+
+test "an old Undo doesn't lose newer ratings" {
+  tab = open_grown()
+  plant(tab, "Name,Dune\nFirst,5")
+  plant(tab, "Name,Dune\nSecond,5")
+  tab.store(:local, "ratings", `{"text":"Name,Dune\nThird,5"}`)
+  tab.click("Undo")
+  expect baskets(tab) == ["First"]
+  tab.click("Undo")
+  expect baskets(tab) == ["Third"]
+}
+
+test "the tree grows even if the ratings can't be saved" {
+  tab = open_grown()
+  tab.set_storage_full(true)
+  plant(tab, two_camps)
+  expect baskets(tab) == ["Al Cy", "Bo Di"]
+}

@@ -1,0 +1,21 @@
+/* The dialogs. */
+dialog h2 { font-size: 1.5rem; }
+dialog p { margin: 0; }
+
+dialog.editor { width: min(52rem, 100vw - 1.5rem); max-width: none; }
+.editor form { display: grid; grid-template-columns: minmax(0, 1fr); gap: 12px; max-width: none; }
+.editor .stack { --gap: 8px; }
+.editor footer .ghost { margin-right: auto; }
+
+.editor textarea {
+  field-sizing: fixed;
+  width: 100%;
+  height: 9.5rem;
+  font-family: ui-monospace, monospace;
+  text-overflow: clip;
+  white-space: pre;
+}
+
+.summary { font-weight: 600; }
+.editor .preview { max-height: 12rem; }
+.preview th, .preview td { white-space: nowrap; }
