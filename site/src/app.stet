@@ -1,11 +1,16 @@
+import icons { Icon }
 import widgets/toasts
+import widgets/tooltips
 import ./cards { Cards }
 import ./club
 import ./editor { Editor }
+import ./loom { Loom }
 import ./orchard { Orchard }
 import ./ratings { Ratings }
 import ./sawyer { sawyer }
 import ./toolbar { Toolbar }
+
+var is_turned = false
 
 view Page() {
   <main>
@@ -17,20 +22,41 @@ view Page() {
           ", grown into a tree. The lower two branches meet, the closer their tastes."
         </p>
       </hgroup>
-      <div class="row"><Editor/></div>
+      <div class="row">
+        <button on.click={@is_turned = not @is_turned}>
+          <Icon name={icons.rotate_cw_square}/>
+          if @is_turned { "Turn it back" } else { "Turn the table around" }
+        </button>
+        <Editor/>
+      </div>
     </header>
     // New ratings get new trees and saws.
     <Trees key={club.source} table={club.table}/>
   </main>
   <toasts.ToastList/>
+  <tooltips.Tooltips/>
 }
 
 view Trees(table: Ratings) {
   live members = sawyer(table, :members)
+  live books = sawyer(table.turned(), :books)
 
-  task sprout { @members.growth.play(false) }
+  task sprout_members { @members.growth.play(false) }
 
-  <Toolbar work={@members}/>
-  <Orchard work={@members}/>
-  <Cards work={@members}/>
+  task sprout_books {
+    run while @is_turned
+
+    @members.growth.finish()
+    @books.growth.play(false)
+  }
+
+  if @is_turned {
+    <Toolbar work={@books}/>
+    <Loom members={@members} books={@books}/>
+    <Cards work={@books}/>
+  } else {
+    <Toolbar work={@members}/>
+    <Orchard work={@members}/>
+    <Cards work={@members}/>
+  }
 }

@@ -55,7 +55,6 @@ pub view Member(name: Str, fruit: Fruit?, frame: Frame, place: Int, ...g) {
 
 // Draws a tree that's still growing, with the two branches that are being joined picked out.
 pub view Sapling(work: sawyer, frame: Frame, all_limbs: [Limb]) {
-  live joining = work.growth.join.map(join => join.left + join.right) else []
   level = work.growth.level else return
 
   <Wood pieces={limbs.grown(all_limbs, frame.y_at(level))} frame={frame}/>
@@ -65,7 +64,7 @@ pub view Sapling(work: sawyer, frame: Frame, all_limbs: [Limb]) {
       fruit={none}
       frame={frame}
       place={place}
-      class.joining={@joining.has(member)}
+      class.joining={work.growth.is_joining(member)}
     />
   }
 }

@@ -32,7 +32,7 @@ pub view Cards(work: sawyer) {
 }
 
 view Card(crop: Crop, work: sawyer) {
-  <article class="crop-card" style.--fruit={crop.fruit().color}>
+  <article class="crop-card" style.--fruit={crop.color()}>
     <header>
       <h3>{crop.title()}</h3>
       <small>{crop.names.size.with_noun(work.subject.one, work.subject.many)}</small>

@@ -46,7 +46,7 @@ test "each basket's tag has its strongest books" {
 
 test "a basket with no label says why" {
   tab = open_grown()
-  tab.press_in("Saw", "home")
+  tab.press_in("Saw for the members", "home")
   expect tab.is_visible("With no other basket, there's nothing to be set apart from.")
   expect tab.is_disabled("Fewer baskets of members")
   tab.press("end")

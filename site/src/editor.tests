@@ -16,7 +16,7 @@ fn start_typing(text: Str) -> BrowserTab {
 
 test "pasted ratings grow a tree with a saw of its own, and are there after a reload" {
   tab = open_grown()
-  tab.press_in("Saw", "end")
+  tab.press_in("Saw for the members", "end")
   plant(tab, two_camps)
   expect baskets(tab) == ["Al Cy", "Bo Di"]
 

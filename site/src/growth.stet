@@ -13,6 +13,10 @@ pub helper growth(tree: Tree) {
   // The join that's being explained, when the growth is played slowly.
   pub var join: Join? = none
 
+  pub fn is_joining(member: Int) -> Bool {
+    @join is some(join) and (join.left.has(member) or join.right.has(member))
+  }
+
   pub action play(is_explained: Bool) {
     restart if running
 

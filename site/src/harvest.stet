@@ -2,6 +2,7 @@
 import ./labels { Label }
 import ./ratings { Ratings }
 import ./tree { Basket, Tree }
+import ./words { Subject }
 
 pub table Fruit | plural: Str   | color: Literal {
   apple         | "Apples"      | "#f2765f"
@@ -16,16 +17,35 @@ pub table Fruit | plural: Str   | color: Literal {
   sloe          | "Sloes"       | "#8fc9d6"
 }
 
+// Baskets of books have colors of their own, so that none seems to belong to a basket of members.
+table Binding | color: Literal {
+  sand        | "#e2c68f"
+  sage        | "#aec7a2"
+  rose        | "#e6b0ae"
+  slate       | "#aebbd2"
+  clay        | "#dca584"
+  mist        | "#abd4d0"
+  heather     | "#cbb5d6"
+  moss        | "#c6c888"
+}
+
 // `number` counts the baskets in the order that a descending saw makes them. So when one is
 // divided, its left part keeps its fruit, and no other basket's changes.
-pub data Crop { key number: Size, basket: Basket, names: List<Text>, label: Label }
+pub data Crop {
+  key number: Size,
+  subject: Subject,
+  basket: Basket,
+  names: List<Text>,
+  label: Label,
+}
 
-pub fn harvest(table: Ratings, tree: Tree, height: Int) -> List<Crop> {
+pub fn harvest(table: Ratings, tree: Tree, height: Int, subject: Subject) -> List<Crop> {
   claim result.map(crop => crop.basket) == tree.cut(height)
   claim every crop in result { crop.label == labels.label(table, crop.basket.members) }
 
   tree.cut(height).map(basket => Crop {
     number: if basket.start == 0 { 0 } else { tree.forks.size - tree.forks[basket.start - 1].step },
+    subject,
     basket,
     names: basket.members.map(member => table.row_names[member]),
     label: labels.label(table, basket.members),
@@ -34,7 +54,20 @@ pub fn harvest(table: Ratings, tree: Tree, height: Int) -> List<Crop> {
 
 pub fn Crop.fruit(self) -> Fruit { Fruit.all[@number % Fruit.all.size] }
 
+fn Crop.binding(self) -> Binding { Binding.all[@number % Binding.all.size] }
+
+pub fn Crop.color(self) -> Literal {
+  match @subject {
+    :members => @fruit().color
+    :books => @binding().color
+  }
+}
+
 pub fn Crop.title(self) -> Text {
-  round = @number / Fruit.all.size + 1
-  if round == 1 { "The {@fruit().plural}" } else { "The {@fruit().plural} {round}" }
+  (name, kinds) = match @subject {
+    :members => ("The {@fruit().plural}", Fruit.all.size)
+    :books => ("The {@binding().name} basket", Binding.all.size)
+  }
+
+  if @number < kinds { name } else { "{name} {@number / kinds + 1}" }
 }

@@ -10,7 +10,7 @@ test "a basket keeps its name as the saw goes down, and no two have the same" (
   tree = growing.grow(table)
   var before = List<Crop>()
   for height in notches.notches(tree) {
-    crops = harvest(table, tree, height)
+    crops = harvest(table, tree, height, :members)
     expect Set.of(crops.map(crop => crop.title())).size == crops.size
     for earlier in before {
       expect crops.any(
@@ -24,6 +24,6 @@ test "a basket keeps its name as the saw goes down, and no two have the same" (
 
 test "the fruits come round again with a number" {
   table = table_of(["3"; 12])
-  titles = harvest(table, growing.grow(table), -1).map(crop => crop.title())
+  titles = harvest(table, growing.grow(table), -1, :members).map(crop => crop.title())
   expect titles.has("The Apples") and titles.has("The Blueberries 2")
 }

@@ -32,7 +32,8 @@ fn limbs_below(
   is_rope: Bool,
 ) -> List<Limb> {
   to = crotch(tree, frame, start, end)
-  thickest = (frame.slot * F64(frame.count) / 45.0).clamp(9.0, 22.0)
+  thickest =
+    min(frame.slot * F64(frame.count) / 45.0, (frame.bottom - frame.top) / 11.0).clamp(9.0, 22.0)
   width = max(thickest * (F64(end - start) / F64(frame.count)).pow(0.72), 1.6)
   limb = Limb { start, end, from, to, width, is_rope }
   fork = top_fork(tree, start, end) else return [limb]

@@ -28,13 +28,13 @@ pub fn stepped(tree: Tree, height: Int, steps: Int) -> Int {
   all[(current + steps).clamp(0, all.size - 1)]
 }
 
-// A good first cut goes through the longest stretch of bare wood, where the groups below are much
-// closer within than between. Only the upper half is tried, since a lower cut leaves few together.
-// Ropes are always cut.
+// A good first cut goes through the stretch of bare wood that's longest for its height, since the
+// groups below it are much closer within than between. Only the upper half is tried, because a
+// lower cut leaves few together. Ropes are always cut.
 pub fn suggested(tree: Tree) -> Int {
   wooden = levels(tree.forks.filter(fork => fork.gap.shared > 0))
   upper_half = List.filled_by(wooden.size / 2, i => i)
-  longest = upper_half.max_by(i => wooden[i] - wooden[i + 1])
+  longest = upper_half.max_by(i => 1000 * (wooden[i] - wooden[i + 1]) / wooden[i])
   below = if longest is some(i) { wooden[i + 1] } else { wooden.first() else -1 }
   stepped(tree, below, 0)
 }

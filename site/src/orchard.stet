@@ -50,7 +50,7 @@ view Fallen(crop: Crop, layout: Scene, all_limbs: [Limb], saw_y: F64) {
   live left = @frame.edge(crop.basket.start) + 1.5
   live width = @frame.edge(crop.basket.end()) - 1.5 - @left
 
-  <g class="crop" style.--fruit={crop.fruit().color}>
+  <g class="crop" style.--fruit={crop.color()}>
     <g class="falling" style.--drop="{scene.drop}px">
       <Wood pieces={limbs.fallen(all_limbs, crop.basket, saw_y)} frame={@frame}/>
       for i, name in crop.names key i {

@@ -32,13 +32,21 @@ fn blade(length: F64) -> Text {
 }
 
 // Lies over the tree, and moves the saw with a pointer or the keys.
-pub view SawControl(work: sawyer, frame: Frame) {
+pub view SawControl(work: sawyer, frame: Frame, is_sideways: Bool = false) {
   live baskets = work.crops.size.with_noun("basket", "baskets")
+  live along = (frame.left - 16.0, frame.right() - frame.left + 32.0)
+  live across = (frame.top, frame.bottom - frame.top)
+  live horizontal = if is_sideways { @across } else { @along }
+  live vertical = if is_sideways { @along } else { @across }
+
+  fn fraction(event: PointerEvent) -> F64 {
+    if is_sideways { event.x / event.width } else { event.y / event.height }
+  }
 
   fn grab(event: PointerEvent) {
     // A finger that misses the saw is scrolling the page.
     if event.button != 0 or (event.touch and event.target_is_self) { return }
-    work.grab(event.id, event.y / event.height, not event.target_is_self)
+    work.grab(event.id, fraction(event), not event.target_is_self)
   }
 
   fn press(event: KeyEvent) {
@@ -58,18 +66,18 @@ pub view SawControl(work: sawyer, frame: Frame) {
     class="saw-track"
     role="slider"
     tabindex="0"
-    aria-label="Saw"
-    aria-orientation="vertical"
+    aria-label="Saw for the {work.subject.many}"
+    aria-orientation={if is_sideways { "horizontal" } else { "vertical" }}
     aria-valuemin={work.reach.lowest}
     aria-valuemax={work.reach.highest}
     aria-valuenow={work.height}
     aria-valuetext={@baskets}
-    style.left="{frame.left - 16.0}px"
-    style.top="{frame.top}px"
-    style.width="{frame.right() - frame.left + 32.0}px"
-    style.height="{frame.bottom - frame.top}px"
+    style.left="{@horizontal.0}px"
+    style.width="{@horizontal.1}px"
+    style.top="{@vertical.0}px"
+    style.height="{@vertical.1}px"
     on.pointerdown={grab(event)}
-    on.pointermove={work.drag(event.id, event.y / event.height)}
+    on.pointermove={work.drag(event.id, fraction(event))}
     on.pointerup={work.release(event.id)}
     on.pointercancel={work.put_back()}
     on.keydown={press(event)}
@@ -77,7 +85,7 @@ pub view SawControl(work: sawyer, frame: Frame) {
     <div
       class="saw-grip"
       class.held={work.is_held}
-      style.top="{frame.y_of(work.height) - frame.top}px"
+      style.--at="{frame.y_of(work.height) - frame.top}px"
     >
       <span class.beckoning={work.is_untouched}>
         if work.is_untouched { "↕ Drag the saw" } else { "↕ {@baskets}" }

@@ -10,8 +10,8 @@ fn baskets(tab: BrowserTab) -> Int { tab.count(css(".basket")) }
 
 test "the keys move the saw a fork at a time, and stop at each end" {
   tab = open_grown()
-  tab.press_in("Saw", "up")
-  expect baskets(tab) == 4 and tab.attribute("Saw", "aria-valuetext") == "4 baskets"
+  tab.press_in("Saw for the members", "up")
+  expect baskets(tab) == 4 and tab.attribute("Saw for the members", "aria-valuetext") == "4 baskets"
   tab.press("home")
   tab.press("up")
   expect baskets(tab) == 1
@@ -37,15 +37,15 @@ test "branches fall while the saw is dragged, and it stays where it's let go" {
 
 test "taking hold of the saw doesn't move it, and Escape puts it back" {
   tab = open_grown()
-  height = tab.attribute("Saw", "aria-valuenow")
+  height = tab.attribute("Saw for the members", "aria-valuenow")
   tab.point_at(grip, 200.0, 44.0)
   tab.pointer_down()
-  expect tab.attribute("Saw", "aria-valuenow") == height
+  expect tab.attribute("Saw for the members", "aria-valuenow") == height
   tab.point_at(track, 200.0, 300.0)
   expect baskets(tab) == 14
   tab.press("escape")
   tab.point_at(track, 200.0, 250.0)
-  expect tab.attribute("Saw", "aria-valuenow") == height
+  expect tab.attribute("Saw for the members", "aria-valuenow") == height
 }
 
 test "a finger has to be on the saw, and a drag that's interrupted is undone" {

@@ -26,7 +26,7 @@ pub helper sawyer(ratings: Ratings, about: Subject) {
 
   // The labels are only worked out again when the saw passes a fork.
   live notch = notches.stepped(@tree, @height, 0)
-  pub live crops = harvest.harvest(ratings, @tree, @notch)
+  pub live crops = harvest.harvest(ratings, @tree, @notch, about)
 
   pub live is_held = @grip is not none
   pub live is_untouched = @chosen is none

@@ -28,6 +28,8 @@
   display: grid;
   grid-template-columns: repeat(auto-fill, minmax(230px, 1fr));
   gap: 12px;
+  align-items: start;
+  min-height: 25rem;
 }
 
 .crop-card {

@@ -54,3 +54,20 @@ h1, h2, h3, h4 { margin: 0; font-family: var(--font-heading); }
 .stepper h2 { min-width: 10em; font-size: 1.25rem; text-align: center; }
 .caption { flex: 1 1 18rem; margin: 0; color: var(--muted-foreground); }
 .caption.telling { color: var(--foreground); font-weight: 600; }
+
+/* The caption keeps one height as its words change, or the tree would jump under a dragged saw. */
+@media (width < 1100px) {
+  .toolbar { justify-content: space-between; column-gap: 0; }
+  .caption { flex-basis: 100%; order: 1; min-height: 2lh; }
+}
+
+@media (width < 480px) {
+  .masthead h1 { font-size: 1.8rem; }
+  .stepper { gap: 0; }
+  .stepper h2 { font-size: 1rem; }
+  .toolbar > button { padding-inline: 4px; }
+}
+
+@media (width < 360px) {
+  .caption { min-height: 3lh; }
+}

@@ -9,7 +9,7 @@
 
 .saw-grip {
   position: absolute;
-  inset-inline: 0;
+  inset: var(--at) 0 auto;
   display: grid;
   place-items: center;
   height: 48px;
@@ -21,6 +21,8 @@
 .saw-grip.held { cursor: grabbing; }
 
 .saw-grip span {
+  position: sticky;
+  inset-inline: 8px;
   padding: 3px 14px;
   border-radius: 999px;
   background: #b53c25;
@@ -30,6 +32,10 @@
   font-weight: 700;
   white-space: nowrap;
 }
+
+.saw-track[aria-orientation=horizontal] { cursor: ew-resize; }
+[aria-orientation=horizontal] .saw-grip { inset: 0 auto 0 var(--at); width: 48px; height: auto; margin: 0 0 0 -11px; }
+[aria-orientation=horizontal] .saw-grip span { padding: 14px 3px; writing-mode: vertical-rl; }
 
 .saw-track:focus-visible span { outline: 3px solid var(--foreground); outline-offset: 2px; }
 
