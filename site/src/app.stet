@@ -6,6 +6,7 @@ import ./club
 import ./editor { Editor }
 import ./loom { Loom }
 import ./orchard { Orchard }
+import ./portrait { Portrait }
 import ./ratings { Ratings }
 import ./sawyer { sawyer }
 import ./toolbar { Toolbar }
@@ -32,6 +33,7 @@ view Page() {
     </header>
     // New ratings get new trees and saws.
     <Trees key={club.source} table={club.table}/>
+    <Explanation/>
   </main>
   <toasts.ToastList/>
   <tooltips.Tooltips/>
@@ -59,4 +61,26 @@ view Trees(table: Ratings) {
     <Orchard work={@members}/>
     <Cards work={@members}/>
   }
+  <Portrait work={@members}/>
+  <Portrait work={@books}/>
+}
+
+view Explanation() {
+  <footer class="explanation">
+    <p>
+      <b>"How it grows. "</b>
+      "The two most alike members or groups are joined, again and again. Each fork's height is how "
+      "much the two sides' ratings differ on average. Pick any name to see who is closest."
+    </p>
+    <p>
+      <b>"Blanks aren't dislikes. "</b>
+      "Two people are only compared on books that they both rated. Branches with none in common are "
+      "tied on at the very top, with dotted rope."
+    </p>
+    <p>
+      <b>"It takes two to make a label. "</b>
+      "A book can only label a basket if at least two of its members rated it, and their average "
+      "stands well apart from everyone else's."
+    </p>
+  </footer>
 }

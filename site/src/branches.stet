@@ -27,7 +27,8 @@ fn outline_of(fruit: Fruit?) -> Str {
   }
 }
 
-// A member, at the tip of their twig. They aren't any kind of fruit until they're in a basket.
+// A member, at the tip of their twig. They aren't any kind of fruit until they're in a basket. A
+// click on them is only a shortcut, since their card has a button that the keys can reach.
 pub view Member(name: Str, fruit: Fruit?, frame: Frame, place: Int, ...g) {
   live size = scene.hang_for(frame.slot)
   live girth = min(frame.slot - 3.0, 28.0)
@@ -36,6 +37,8 @@ pub view Member(name: Str, fruit: Fruit?, frame: Frame, place: Int, ...g) {
     class="member"
     style.--fruit={fruit?.color}
     transform="translate({frame.middle(place)} {frame.bottom})"
+    role="presentation"
+    data-tip={name}
     ...
   >
     if scene.is_round(frame.slot) {
@@ -64,6 +67,7 @@ pub view Sapling(work: sawyer, frame: Frame, all_limbs: [Limb]) {
       fruit={none}
       frame={frame}
       place={place}
+      on.click={work.pick(member)}
       class.joining={work.growth.is_joining(member)}
     />
   }

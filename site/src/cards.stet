@@ -38,7 +38,11 @@ view Card(crop: Crop, work: sawyer) {
       <small>{crop.names.size.with_noun(work.subject.one, work.subject.many)}</small>
     </header>
     <ul class="names">
-      for name in crop.names { <li>{name}</li> }
+      for i, name in crop.names key name {
+        <li>
+          <button class="plain chip" on.click={work.pick(crop.basket.members[i])}>{name}</button>
+        </li>
+      }
     </ul>
     <Traits traits={crop.label.higher} is_higher={true} work={work}/>
     <Traits traits={crop.label.lower} is_higher={false} work={work}/>

@@ -33,6 +33,7 @@ pub view Loom(members: sawyer, books: sawyer) {
               fruit={crop.fruit()}
               frame={@layout.members}
               place={crop.basket.start + i}
+              on.click={members.pick(crop.basket.members[i])}
             />
           }
         }
@@ -78,7 +79,9 @@ view Spines(books: sawyer, layout: Cloth) {
         class.joining={books.growth.is_joining(crop.basket.members[i])}
         style.--fruit={if books.is_grown { some(crop.color()) } else { none }}
         transform="translate({@left} {layout.books.middle(crop.basket.start + i)})"
+        role="presentation"
         data-tip={title}
+        on.click={books.pick(crop.basket.members[i])}
       >
         <rect y={-@thickness / 2.0} width={@length} height={@thickness} rx="3"/>
         <path d="M 5 {-@thickness / 2.0} v {@thickness} M {@length - 5.0} {-@thickness / 2.0} v {@thickness}"/>

@@ -27,7 +27,13 @@ pub view Orchard(work: sawyer) {
         <Wood pieces={limbs.standing(@all_limbs, @baskets, @saw_y)} frame={@frame}/>
         // A branch is drawn anew when its members change, which makes it fall again.
         for crop in work.crops key "{crop.basket.start}-{crop.basket.end()}" {
-          <Fallen crop={crop} layout={@layout} all_limbs={@all_limbs} saw_y={@saw_y}/>
+          <Fallen
+            crop={crop}
+            layout={@layout}
+            all_limbs={@all_limbs}
+            saw_y={@saw_y}
+            on.pick={work.pick(value)}
+          />
         }
       } else {
         <Sapling work={work} frame={@frame} all_limbs={@all_limbs}/>
@@ -45,7 +51,7 @@ pub view Orchard(work: sawyer) {
 }
 
 // A sawn branch, in its basket.
-view Fallen(crop: Crop, layout: Scene, all_limbs: [Limb], saw_y: F64) {
+view Fallen(crop: Crop, layout: Scene, all_limbs: [Limb], saw_y: F64, on.pick: Int) {
   live frame = layout.frame
   live left = @frame.edge(crop.basket.start) + 1.5
   live width = @frame.edge(crop.basket.end()) - 1.5 - @left
@@ -54,7 +60,13 @@ view Fallen(crop: Crop, layout: Scene, all_limbs: [Limb], saw_y: F64) {
     <g class="falling" style.--drop="{scene.drop}px">
       <Wood pieces={limbs.fallen(all_limbs, crop.basket, saw_y)} frame={@frame}/>
       for i, name in crop.names key i {
-        <Member name={name} fruit={crop.fruit()} frame={@frame} place={crop.basket.start + i}/>
+        <Member
+          name={name}
+          fruit={crop.fruit()}
+          frame={@frame}
+          place={crop.basket.start + i}
+          on.click={on.pick(crop.basket.members[i])}
+        />
       }
     </g>
     <g transform="translate({@left} {layout.rim()})"><scenery.Wicker width={@width}/></g>

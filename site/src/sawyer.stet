@@ -15,6 +15,9 @@ pub helper sawyer(ratings: Ratings, about: Subject) {
   var chosen: Int? = none
   var grip: Grip? = none
 
+  // The member whose portrait is open.
+  pub var picked: Int? = none
+
   pub live table = ratings
   pub live subject = about
   pub live scale = ratings.scale()
@@ -30,6 +33,8 @@ pub helper sawyer(ratings: Ratings, about: Subject) {
 
   pub live is_held = @grip is not none
   pub live is_untouched = @chosen is none
+
+  pub fn pick(member: Int?) { @picked = member }
 
   pub fn step(steps: Int) {
     @growth.finish()

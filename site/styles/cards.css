@@ -53,7 +53,8 @@
 .crop-card header small { flex: none; }
 
 .names { display: flex; flex-wrap: wrap; gap: 5px; }
-.names li { padding: 2px 10px; border-radius: 13px; background: var(--fruit); color: var(--ink); font-weight: 600; }
+.chip { padding: 2px 10px; border-radius: 13px; background: var(--fruit); color: var(--ink); font-weight: 600; }
+button.chip:hover { filter: brightness(1.08); text-decoration: underline; }
 
 .traits h4 { color: var(--muted-foreground); font: 600 0.75rem var(--font-sans); }
 .traits li { display: grid; grid-template-columns: minmax(0, 1fr) 72px; gap: 0 6px; align-items: center; margin-top: 6px; line-height: 1.25; }

@@ -19,3 +19,14 @@ dialog.editor { width: min(52rem, 100vw - 1.5rem); max-width: none; }
 .summary { font-weight: 600; }
 .editor .preview { max-height: 12rem; }
 .preview th, .preview td { white-space: nowrap; }
+
+dialog.portrait { width: min(30rem, 100vw - 1.5rem); overflow-wrap: anywhere; }
+.portrait .stack { --gap: 10px; }
+.portrait header { display: flex; align-items: start; justify-content: space-between; }
+.portrait hgroup p { margin-top: 6px; }
+.portrait .chip { margin-right: 4px; }
+.portrait h3 { margin-top: 8px; font-size: 1.1rem; }
+.portrait .neighbors { max-height: min(20rem, 42vh); }
+.suggestions { margin: 0; padding: 0; list-style: none; }
+.suggestions li { display: flex; gap: 12px; align-items: baseline; justify-content: space-between; }
+.suggestions small { flex: none; color: var(--muted-foreground); }

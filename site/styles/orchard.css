@@ -24,6 +24,8 @@
 .leaves.shade-0 { fill: light-dark(#578c46, #5c9455); }
 
 .member .skin { fill: var(--fruit); stroke: color-mix(in srgb, var(--fruit) 68%, #3a2008); stroke-width: 1.5; vector-effect: non-scaling-stroke; }
+.member, .spine { cursor: pointer; }
+.member:hover, .spine:hover { filter: brightness(1.08); }
 .member.joining { --fruit: #ffd54a; }
 .member .shine { fill: none; stroke: #fff9; stroke-width: 6; stroke-linecap: round; }
 .member text { fill: var(--ink); font-size: 13px; font-weight: 700; text-anchor: middle; dominant-baseline: central; }

@@ -71,3 +71,15 @@ h1, h2, h3, h4 { margin: 0; font-family: var(--font-heading); }
 @media (width < 360px) {
   .caption { min-height: 3lh; }
 }
+
+.explanation {
+  display: grid;
+  grid-template-columns: repeat(auto-fit, minmax(16rem, 1fr));
+  gap: 8px 32px;
+  margin-top: 16px;
+  padding-top: 20px;
+  border-top: 1px solid var(--border);
+  color: var(--muted-foreground);
+}
+
+.explanation b { color: var(--foreground); }

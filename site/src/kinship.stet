@@ -1,0 +1,41 @@
+// What the ratings say about one member: who is like them, and what they might read next.
+import ./gaps { Gap }
+import ./labels { Trait }
+import ./ratings { Ratings }
+
+const most_suggestions = 3
+
+pub data Neighbor { member: Int, gap: Gap }
+
+// Everyone else, from the closest to the furthest. Those with nothing in common come last.
+pub fn neighbors(table: Ratings, member: Int) -> List<Neighbor> {
+  var found = List<Neighbor>()
+  for other, row in table.rows {
+    if other == member { continue }
+    found.push(Neighbor { member: other, gap: gaps.between(table.rows[member], row) })
+  }
+
+  found.sort_with((a, b) => a.gap.is_closer_than(b.gap))
+  found
+}
+
+// The books that a member hasn't rated, and that their basket put in the top third of the scale.
+pub fn suggestions(table: Ratings, member: Int, basket: [Int]) -> List<Trait> {
+  claim every found in result {
+    table.rows[member].get(found.book) == some(none) and found.inside.raters >= 1
+  }
+
+  scale = table.scale()
+  var liked = List<Trait>()
+  for book, rating in table.rows[member] {
+    if rating is not none { continue }
+    found = labels.trait_of(table, basket, book)
+    if found.inside.raters >= 1 and 3 * (scale.highest - found.inside.average()) <= scale.width() {
+      liked.push(found)
+    }
+  }
+
+  liked.sort_by(found => (-found.inside.average(), -found.inside.raters))
+  liked.truncate(most_suggestions)
+  liked
+}

@@ -1,0 +1,43 @@
+import test_tabs { css, role }
+import ./visits { open_grown, plant }
+
+with test_tabs
+
+test "picking a fruit shows who is closest, and what to read next" {
+  tab = open_grown()
+  tab.click(css(".member", text: "Ada"))
+  expect tab.texts(css(".portrait hgroup")) == ["Ada The Apples 14 ratings"]
+  expect tab.texts(css(".neighbors td"))[..9]
+    == ["Ines", "0.33 stars", "12", "Hugo", "0.64 stars", "11", "Wren", "1.00 stars", "11"]
+  expect tab.is_visible("The rest of this basket has nothing new to suggest.")
+  tab.click("Close")
+  expect tab.count(role(:dialog)) == 0
+}
+
+const club = "Name,Dune,Emma,Solaris,Ulysses\nAl,5,1,,\nBo,1,5,2,\nCy,5,1,4.5,\nDi,,,,3"
+
+test "a suggestion comes from the member's own basket, and a stranger's distance is unknown" {
+  tab = open_grown()
+  plant(tab, club)
+  tab.click(role(:button, "Al"))
+  expect tab.texts(css(".suggestions li")) == ["Solaris 4.5 from 1 rating in this basket"]
+  expect tab.texts(css(".neighbors td"))
+    == ["Cy", "0.00 stars", "2", "Bo", "4.00 stars", "2", "Di", "Unknown", "0"]
+}
+
+test "picking a book shows who might like it" {
+  tab = open_grown()
+  plant(tab, club)
+  tab.click("Turn the table around")
+  tab.click(css(".spine", text: "Solaris"))
+  expect tab.is_visible("Who might like it")
+  expect tab.texts(css(".suggestions li")) == ["Al 5.0 from 1 rating in this basket"]
+}
+
+test "new ratings close a portrait, since its member may have gone" {
+  tab = open_grown()
+  tab.click(role(:button, "Wren"))
+  expect tab.count(role(:dialog)) == 1
+  tab.store(:local, "ratings", `{"text":"Name,Dune\nAl,5"}`)
+  expect tab.count(role(:dialog)) == 0
+}
