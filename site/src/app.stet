@@ -9,6 +9,7 @@ import ./orchard { Orchard }
 import ./portrait { Portrait }
 import ./ratings { Ratings }
 import ./sawyer { sawyer }
+import ./sharing { LinkNotice }
 import ./toolbar { Toolbar }
 
 var is_turned = false
@@ -19,7 +20,11 @@ view Page() {
       <hgroup>
         <h1>"Saw the Taste Tree"</h1>
         <p>
-          if club.is_sample { "A made-up book club" } else { "Your book club" }
+          match club.origin {
+            :made_up => "A made-up book club"
+            :own => "Your book club"
+            :shared => "A book club"
+          }
           ", grown into a tree. The lower two branches meet, the closer their tastes."
         </p>
       </hgroup>
@@ -31,6 +36,7 @@ view Page() {
         <Editor/>
       </div>
     </header>
+    <LinkNotice/>
     // New ratings get new trees and saws.
     <Trees key={club.source} table={club.table}/>
     <Explanation/>

@@ -1,33 +1,57 @@
-// The club whose ratings the page is showing. They're kept in this browser, and sent nowhere.
+// The club whose ratings the page is showing: one from a link, or else the one that's saved in this
+// browser, or else the sample.
+import router
 import storage
 import widgets/toasts
+import ./links
 import ./ratings { Ratings }
 import ./reading { Source }
 import ./sample
 
-live saved = storage.slot("ratings", Source { text: "" })
+pub type Origin = shared | own | made_up
 
-// Text that can't be read isn't saved by this page, but storage can be written by hand.
+const no_source = Source { text: "" }
+
+live saved = storage.slot("ratings", no_source)
+
+// Links get cut short and storage can be written by hand, so either may not be a table.
 live own_table = table_in(@saved.value)
+live link = links.unpack(router.fragment()) else no_source
+live shared_table = table_in(@link)
 
-pub live source = @saved.value
-pub live is_sample = @own_table is none
-pub live table = @own_table else sample.table()
+pub live origin: Origin = if @shared_table is not none {
+  :shared
+} else if @own_table is not none {
+  :own
+} else {
+  :made_up
+}
+
+pub live source = if @origin == :shared { @link } else { @saved.value }
+pub live table = @shared_table else @own_table else sample.table()
+pub live is_link_broken = links.is_packed(router.fragment()) and @origin != :shared
 
 fn table_in(source: Source) -> Ratings? {
   found = reading.read(source) catch _ { return none }
   found.table
 }
 
+pub fn leave_link() {
+  if links.is_packed(router.fragment()) { router.push("#") }
+}
+
+pub fn forget() { plant(no_source) }
+
 // Saves new ratings. If that replaces others, it offers to bring them back.
 pub action plant(next: Source) {
   overlap if running
 
-  (before, was_sample) = (copy @source, @is_sample)
+  (before, had_ratings) = (copy @saved.value, @own_table is not none)
   @saved.set(next)
-  if was_sample or before == next { return }
+  leave_link()
+  if not had_ratings or before == next { return }
   if await toasts.show_with_button("Your earlier ratings were replaced.", "Undo") {
     // If the ratings have changed again since, the newest get their own Undo.
-    if @source == next { @saved.set(before) } else { plant(before) }
+    if @saved.value == next { @saved.set(before) } else { plant(before) }
   }
 }

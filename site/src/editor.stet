@@ -43,7 +43,11 @@ action open_file(file: File) {
 pub view Editor() {
   <button class="primary" on.click={open()}>
     <Icon name={icons.clipboard_paste}/>
-    if club.is_sample { "Paste your ratings" } else { "Edit your ratings" }
+    match club.origin {
+      :made_up => "Paste your ratings"
+      :own => "Edit your ratings"
+      :shared => "Edit these ratings"
+    }
   </button>
   if @is_open {
     <dialog.Dialog class="editor" aria-label="Your club's ratings" on.close={close(true)}>
@@ -74,12 +78,12 @@ view Form() {
       :refused(problem) => <p class="alert danger" role="alert">{problem.message()}</p>
     }
     <footer>
-      if not club.is_sample {
+      if club.origin == :own {
         <button
           type="button"
           class="ghost"
           on.click={
-            club.plant(Source { text: "" })
+            club.forget()
             close(false)
           }
         >

@@ -1,6 +1,7 @@
 // Says what a saw has done, and moves it by buttons.
 import icons { Icon }
 import ./sawyer { sawyer }
+import ./sharing { ShareMenu }
 import ./words
 
 pub view Toolbar(work: sawyer) {
@@ -35,15 +36,17 @@ pub view Toolbar(work: sawyer) {
     <p class="caption" class.telling={not work.is_grown}>{@caption}</p>
     <button
       class="ghost"
+      aria-label={if work.is_grown { "Watch it grow" } else { "Skip" }}
       on.click={if work.is_grown { work.growth.play(true) } else { work.growth.finish() }}
     >
       if work.is_grown {
         <Icon name={icons.sprout}/>
-        "Watch it grow"
+        <span class="wide-only">"Watch it grow"</span>
       } else {
         <Icon name={icons.skip_forward}/>
         "Skip"
       }
     </button>
+    <ShareMenu work={work}/>
   </div>
 }

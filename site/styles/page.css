@@ -57,15 +57,16 @@ h1, h2, h3, h4 { margin: 0; font-family: var(--font-heading); }
 
 /* The caption keeps one height as its words change, or the tree would jump under a dragged saw. */
 @media (width < 1100px) {
-  .toolbar { justify-content: space-between; column-gap: 0; }
+  .toolbar { column-gap: 0; }
+  .stepper { margin-right: auto; }
   .caption { flex-basis: 100%; order: 1; min-height: 2lh; }
 }
 
 @media (width < 480px) {
   .masthead h1 { font-size: 1.8rem; }
   .stepper { gap: 0; }
-  .stepper h2 { font-size: 1rem; }
-  .toolbar > button { padding-inline: 4px; }
+  .stepper h2 { font-size: 1.05rem; }
+  .toolbar > button { padding-inline: 8px; }
 }
 
 @media (width < 360px) {
@@ -83,3 +84,5 @@ h1, h2, h3, h4 { margin: 0; font-family: var(--font-heading); }
 }
 
 .explanation b { color: var(--foreground); }
+
+.link-notice { display: flex; flex-wrap: wrap; gap: 4px 12px; justify-content: space-between; margin-block: 0; }

@@ -1,0 +1,59 @@
+import test_tabs { css, open_tab }
+import ./reading { Source }
+import ./visits { open_grown, plant }
+
+with test_tabs
+
+const two_camps = "Name,Dune,Emma\nAl,5,1\nBo,1,5\nZoë,5,\nDi,2,5"
+
+fn link_to(text: Str) -> Text { "/#{links.pack(Source { text })}" }
+
+test "the baskets are copied with their labels" {
+  tab = open_grown()
+  plant(tab, two_camps)
+  tab.click("Share")
+  tab.click("Copy the baskets as text")
+  expect tab.copied() == """
+    The Apples: Al, Zoë
+    Rated higher than the rest: Dune
+
+    The Blueberries: Bo, Di
+    Rated higher than the rest: Emma
+    Rated lower than the rest: Dune
+    """
+}
+
+test "a copied link grows the same tree in another browser" {
+  tab = open_grown()
+  plant(tab, two_camps)
+  tab.click("Share")
+  tab.click("Copy a link to these ratings")
+  link = tab.copied() else ""
+  expect link.starts_with("http")
+  friend = open_tab("/#{link.cut('#').1 else ""}", browser: "phone")
+  expect friend.texts(css(".names")) == ["Al Zoë", "Bo Di"]
+}
+
+test "opening a link leaves one's own ratings alone" {
+  tab = open_grown()
+  plant(tab, "Name,Dune\nMine,5")
+  tab.visit(link_to("Name,Dune\nTheirs,5"))
+  expect tab.texts(css(".names")) == ["Theirs"]
+  tab.click("Leave the link")
+  expect tab.texts(css(".names")) == ["Mine"] and tab.count(css(".link-notice")) == 0
+}
+
+test "shared ratings that are edited become one's own" {
+  tab = open_grown(link_to(two_camps))
+  tab.click("Edit these ratings")
+  expect tab.value("Ratings") == two_camps
+  tab.type("Ratings", "Name,Dune\nMine,5")
+  tab.click("Grow the tree")
+  tab.reload()
+  expect tab.texts(css(".names")) == ["Mine"]
+}
+
+test "a link that was cut short says so" {
+  tab = open_grown(link_to(two_camps)[..40])
+  expect tab.has_text(css(".link-notice"), "can't be read") and tab.count(css(".basket")) == 5
+}
