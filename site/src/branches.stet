@@ -1,7 +1,7 @@
 // Draws limbs, and the members who hang from them.
-import unicode
 import ./frame { Frame }
 import ./harvest { Fruit }
+import ./lettering
 import ./limbs { Limb, Piece }
 import ./sawyer { sawyer }
 import ./scene
@@ -46,14 +46,27 @@ pub view Member(name: Str, fruit: Fruit?, frame: Frame, place: Int, ...g) {
         <path class="skin" d={outline_of(fruit)}/>
         <path class="shine" d="M -27 36 q 4 -9 12 -14"/>
       </g>
-      <text y={@size * 0.54}>{unicode.truncate(name, 7)}</text>
+      <Name words={lettering.fit(name, @size - 8.0, true)} placement="translate(0 {@size * 0.54})"/>
     } else {
       <rect class="skin" x={-@girth / 2.0} width={@girth} height={@size} rx={@girth / 2.0}/>
-      <text class="pod" transform="translate(0 {@size * 0.46}) rotate(-90)">
-        {unicode.truncate(name, 9)}
-      </text>
+      <Name
+        words={lettering.fit(name, @size - 12.0, false)}
+        placement="translate(0 {@size * 0.48}) rotate(-90)"
+      />
     }
   </g>
+}
+
+view Name(words: lettering.Lettering, placement: Str) {
+  for i, line in words.lines key i {
+    <text
+      transform={placement}
+      y={(F64(i) - F64(words.lines.size - 1) / 2.0) * words.font_size}
+      font-size={words.font_size}
+    >
+      {line}
+    </text>
+  }
 }
 
 // Draws a tree that's still growing, with the two branches that are being joined picked out.

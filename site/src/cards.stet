@@ -9,14 +9,15 @@ import ./words
 // Has room for the two strongest likes, and the strongest dislike.
 pub view Tag(crop: Crop, work: sawyer, layout: Scene) {
   live titles = work.table.column_names
+  live room = F64(crop.names.size) * layout.frame.slot - 3.0
 
   <ul
     class="tag"
-    class.narrow={not scene.is_round(layout.frame.slot)}
+    class.narrow={@room < 120.0}
     aria-hidden="true"
     style.left="{(layout.frame.edge(crop.basket.start) + layout.frame.edge(crop.basket.end())) / 2.0}px"
     style.top="{layout.rim() + 30.0}px"
-    style.max-width="{F64(crop.names.size) * layout.frame.slot - 3.0}px"
+    style.max-width="{@room}px"
   >
     for i, found in crop.label.higher key found.book {
       if i < 2 { <li class="higher">{@titles[found.book]}</li> }

@@ -35,7 +35,7 @@ fn limbs_below(
   thickest =
     min(frame.slot * F64(frame.count) / 45.0, (frame.bottom - frame.top) / 11.0).clamp(9.0, 22.0)
   width = max(thickest * (F64(end - start) / F64(frame.count)).pow(0.72), 1.6)
-  limb = Limb { start, end, from, to, width, is_rope }
+  limb = Limb { start, end, from, to, width: if is_rope { 4.0 } else { width }, is_rope }
   fork = top_fork(tree, start, end) else return [limb]
   are_strangers = tree.forks[fork].gap.shared == 0
   [limb]

@@ -19,7 +19,7 @@
 .cell:hover rect { stroke: var(--foreground); stroke-width: 2; }
 .cell text, .spine text { fill: var(--ink); text-anchor: middle; dominant-baseline: central; }
 .cell text { font-size: 12px; font-weight: 600; }
-.cell text.long { font-size: 10px; }
+.cell text.long { font-size: 9px; }
 .tone-0 + text, .tone-4 + text { fill: white; }
 
 .spine.joining { --fruit: #ffd54a; }

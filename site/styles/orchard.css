@@ -16,7 +16,7 @@
 .trunk, .limb { fill: var(--bark); }
 .bough { fill: none; stroke: var(--bark); }
 .grain { fill: none; stroke: #0003; stroke-width: 2; stroke-linecap: round; }
-.limb.rope { fill: #cdb58855; stroke: #a58a58; stroke-width: 1.5; stroke-dasharray: 4 3; }
+.limb.rope { fill: #dcc594; stroke: #8d7040; stroke-width: 1.5; stroke-dasharray: 3 3; }
 
 .shade-0 { fill: light-dark(#4a7c40, #2c5535); }
 .shade-1 { fill: light-dark(#659a4b, #3b6b3f); }
@@ -28,8 +28,7 @@
 .member:hover, .spine:hover { filter: brightness(1.08); }
 .member.joining { --fruit: #ffd54a; }
 .member .shine { fill: none; stroke: #fff9; stroke-width: 6; stroke-linecap: round; }
-.member text { fill: var(--ink); font-size: 13px; font-weight: 700; text-anchor: middle; dominant-baseline: central; }
-.member text.pod { font-size: 12px; }
+.member text { fill: var(--ink); font-weight: 700; text-anchor: middle; dominant-baseline: central; }
 
 .wicker-shadow { fill: #8f6230; }
 .wicker-strand { fill: light-dark(#e0b46f, #bd9458); stroke: #a9783c; stroke-width: 0.6; }
