@@ -41,14 +41,17 @@ pub data Crop {
 
 pub fn harvest(table: Ratings, tree: Tree, height: Int, subject: Subject) -> List<Crop> {
   claim result.map(crop => crop.basket) == tree.cut(height)
-  claim every crop in result { crop.label == labels.label(table, crop.basket.members) }
+  claim every crop in result {
+    crop.label == labels.label(table, crop.basket.members, table.scale())
+  }
 
+  scale = table.scale()
   tree.cut(height).map(basket => Crop {
     number: if basket.start == 0 { 0 } else { tree.forks.size - tree.forks[basket.start - 1].step },
     subject,
     basket,
     names: basket.members.map(member => table.row_names[member]),
-    label: labels.label(table, basket.members),
+    label: labels.label(table, basket.members, scale),
   })
 }
 

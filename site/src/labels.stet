@@ -1,5 +1,5 @@
 // The books that set a basket apart from everyone else.
-import ./ratings { Ratings, rounded }
+import ./ratings { Ratings, Scale, rounded }
 
 const most_higher = 3
 const most_lower = 2
@@ -85,7 +85,7 @@ spec fn is_fair(found: Trait, table: Ratings, members: [Int]) -> Bool {
   is_true_to(found, table, members) and found.inside.raters >= 2 and found.outside.raters >= 1
 }
 
-pub fn label(table: Ratings, members: [Int]) -> Label {
+pub fn label(table: Ratings, members: [Int], scale: Scale) -> Label {
   claim every found in result.higher { is_fair(found, table, members) }
   claim every found in result.lower { is_fair(found, table, members) }
 
@@ -93,13 +93,12 @@ pub fn label(table: Ratings, members: [Int]) -> Label {
   claim every found in result.lower { is_below(found.inside, found.outside) }
   claim every found in result.higher { is_below(found.outside, found.inside) }
 
-  scale_width = table.scale().width()
   var traits = List<Trait>()
   for book in 0..table.column_names.size {
     invariant every kept in traits { is_fair(kept, table, members) }
 
     found = trait_of(table, members, book)
-    if found.stands_out(scale_width) { traits.push(found) }
+    if found.stands_out(scale.width()) { traits.push(found) }
   }
 
   traits.sort_by(found => -found.strength())

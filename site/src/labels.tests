@@ -1,39 +1,41 @@
 import ./tables { Reader, generated_table, table_of }
 
+fn label_of(table: Ratings, members: [Int]) -> Label { label(table, members, table.scale()) }
+
 fn books(traits: [Trait]) -> List<Int> { traits.map(found => found.book) }
 
 test "a label has the books that a basket rated higher and lower, with the strongest first" {
-  found = label(table_of(["45131", "45231", "31532", "31532"]), [0, 1])
+  found = label_of(table_of(["45131", "45231", "31532", "31532"]), [0, 1])
   expect books(found.higher) == [1, 0] and books(found.lower) == [2, 4]
   expect found.lower[0].inside.average() == 150 and found.lower[0].outside.average() == 500
 }
 
 test "one member's passion isn't a label, however strong" {
-  expect books(label(table_of(["54", ".4", "13"]), [0, 1]).higher) == [1]
-  expect label(table_of(["51", "15"]), [0]).is_empty()
+  expect books(label_of(table_of(["54", ".4", "13"]), [0, 1]).higher) == [1]
+  expect label_of(table_of(["51", "15"]), [0]).is_empty()
 }
 
 test "a book that a basket skipped isn't one that it disliked" {
-  expect label(table_of([".51", ".51", "...", "551"]), [0, 1, 2]).is_empty()
-  expect label(table_of(["51", "51", ".1", "51"]), [0, 1, 2]).is_empty()
+  expect label_of(table_of([".51", ".51", "...", "551"]), [0, 1, 2]).is_empty()
+  expect label_of(table_of(["51", "51", ".1", "51"]), [0, 1, 2]).is_empty()
 }
 
 test "a book that the others skipped isn't one that they disliked" {
-  expect label(table_of(["51", "51", ".1"]), [0, 1]).is_empty()
+  expect label_of(table_of(["51", "51", ".1"]), [0, 1]).is_empty()
 }
 
 test "half a star stands out, and a third of one doesn't" {
-  found = label(table_of(["551", "441", ".41", "441"]), [0, 1, 2])
+  found = label_of(table_of(["551", "441", ".41", "441"]), [0, 1, 2])
   expect books(found.higher) == [0]
 }
 
 test "a difference that many people stand behind beats a slightly larger one that few do" {
-  found = label(table_of(["54", "54", ".4", ".4", "11", ".1", ".1"]), [0, 1, 2, 3])
+  found = label_of(table_of(["54", "54", ".4", ".4", "11", ".1", ".1"]), [0, 1, 2, 3])
   expect books(found.higher) == [1, 0]
 }
 
 test "a label has at most three books that are higher, and two that are lower" {
-  found = label(table_of(["5555111", "5555111", "1111555"]), [0, 1])
+  found = label_of(table_of(["5555111", "5555111", "1111555"]), [0, 1])
   expect books(found.higher) == [0, 1, 2] and books(found.lower) == [4, 5]
 }
 
@@ -49,6 +51,6 @@ test "a member who has rated nothing changes no label, whichever side they're on
     rows: table.rows + [List<ratings.Rating?>.filled(4, none)],
   }
 
-  expect label(with_newcomer, [0, 1]) == label(table, [0, 1])
-  expect label(with_newcomer, [0, 1, newcomer]) == label(table, [0, 1])
+  expect label_of(with_newcomer, [0, 1]) == label_of(table, [0, 1])
+  expect label_of(with_newcomer, [0, 1, newcomer]) == label_of(table, [0, 1])
 }

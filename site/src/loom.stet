@@ -7,7 +7,7 @@ import ./limbs
 import ./saw { Saw, SawControl }
 import ./sawyer { sawyer }
 import ./screen
-import ./weave { Legend, Weave }
+import ./weave { Legend, Slits, Weave }
 
 // Mirrors a drawing in its diagonal, which lays a hanging tree on its side.
 const sideways = "matrix(0 1 1 0 0 0)"
@@ -16,13 +16,24 @@ pub view Loom(members: sawyer, books: sawyer) {
   live layout = Cloth(members.tree, books.tree, screen.room)
 
   <div class="picture loom">
+    // The cloth is a layer of its own, so that it isn't painted again whenever a tree changes.
     <svg
+      class="cloth"
       width={@layout.width}
       height={@layout.height()}
       role="img"
-      aria-label="The ratings, woven between the members' tree and the books' tree"
+      aria-label="The ratings, woven between the two trees"
     >
       <Weave members={members} books={books} layout={@layout}/>
+    </svg>
+    <svg
+      class="trees"
+      width={@layout.width}
+      height={@layout.height()}
+      role="img"
+      aria-label="The members' tree and the books' tree"
+    >
+      <Slits members={members} books={books} layout={@layout}/>
       <Boughs work={members} frame={@layout.members}/>
       <g transform={sideways}><Boughs work={books} frame={@layout.books}/></g>
       <g transform="translate(0 {cloth.drop})">

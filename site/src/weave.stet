@@ -4,6 +4,9 @@ import ./cloth { Cloth }
 import ./ratings { Ratings, Scale, show }
 import ./sawyer { sawyer }
 
+// Moving a cloth with more cells than this makes the page stutter.
+const most_sliding_cells = 1200
+
 pub view Weave(members: sawyer, books: sawyer, layout: Cloth) {
   live across = layout.members
   live down = layout.books
@@ -21,7 +24,10 @@ pub view Weave(members: sawyer, books: sawyer, layout: Cloth) {
   }
   for place, book in books.tree.order key place {
     // A row slides in from where it was in the pasted table.
-    <g class="row-of-stitches" style.--from="{F64(book - place) * @down.slot}px">
+    <g
+      class.sliding={@across.count * @down.count <= most_sliding_cells}
+      style.--from="{F64(book - place) * @down.slot}px"
+    >
       <path
         class="weft"
         d="M {@across.left - 10.0} {@down.middle(place)} H {@across.right() + 14.0}"
@@ -29,8 +35,13 @@ pub view Weave(members: sawyer, books: sawyer, layout: Cloth) {
       <Stitches members={members} book={book} place={place} layout={layout}/>
     </g>
   }
+}
 
-  // The cloth is cut wherever a saw has parted two neighbors.
+// The cloth is cut wherever a saw has parted two neighbors.
+pub view Slits(members: sawyer, books: sawyer, layout: Cloth) {
+  live across = layout.members
+  live down = layout.books
+
   for crop in members.crops[1..] {
     <path class="slit" d="M {@across.edge(crop.basket.start)} {@down.left} V {@down.right()}"/>
   }

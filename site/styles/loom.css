@@ -4,6 +4,10 @@
   background: var(--linen);
 }
 
+.loom .cloth { will-change: transform; }
+.loom .trees { position: absolute; top: 0; left: 0; pointer-events: none; will-change: transform; }
+.loom .member, .spine { pointer-events: auto; }
+
 .tone-0 { --dye: #b4532f; }
 .tone-1 { --dye: #e0a47c; }
 .tone-2 { --dye: #e6dbb9; }
@@ -34,7 +38,7 @@
 
 @media (prefers-reduced-motion: no-preference) {
   .loom { animation: turn 0.5s ease-out; }
-  .row-of-stitches { animation: sort 1.3s 0.4s ease-in-out backwards; }
+  .sliding { animation: sort 1.3s 0.4s ease-in-out backwards; }
 }
 
 @keyframes turn { from { transform: perspective(1800px) rotateY(70deg) scale(0.9); opacity: 0; } }
