@@ -1,5 +1,5 @@
-import test_tabs { css }
-import ./visits { open_grown }
+import test_tabs { css, open_tab }
+import ./visits { link_to, open_grown }
 
 with test_tabs
 
@@ -11,4 +11,51 @@ test "everyone in the sample hangs from the tree" {
 
   // The tree has 27 limbs, and five of them are in two pieces.
   expect tab.count(css(".limb")) == 32
+}
+
+test "odd clubs can be sawn from top to bottom, and turned around" {
+  text = each(",a\nAl,3", ",a,b\nAl,3,3\nBo,3,3", ",a,b\nAl,5\nBo,,1\nCy", ",a\nAl,0\nBo,100")
+  tab = open_grown(link_to(text))
+  everyone = tab.texts(css(".member"))
+  expect everyone.size == text.lines().size - 1
+  tab.press_in("Saw for the members", "home")
+  expect tab.texts(css(".names")) == [everyone.join(" ")]
+  tab.press("end")
+  expect tab.texts(css(".names")) == everyone
+  tab.click("Turn the table around")
+  expect tab.count(css(".cell")) == everyone.size * tab.count(css(".spine"))
+}
+
+test "members with no book in common hang by ropes, and the page says what cutting those does" {
+  tab = open_grown(link_to(",a,b\nAl,5\nBo,4\nCy,,1"))
+  expect tab.texts(css(".names")) == ["Al Bo", "Cy"] and tab.count(css(".rope")) == 4
+  expect tab.is_visible("Only branches with no book in common are parted.")
+}
+
+test "the largest club is all there" {
+  set_time_limit(3m)
+  var text = ",book".repeat(200)
+  for member in 0..200 {
+    text += "\n{member}"
+    for book in 0..200 { text += ",{(member % 7 * book + member / 50) % 5 + 1}" }
+  }
+
+  tab = open_grown(link_to(text))
+  expect tab.count(css(".member")) == 200 and tab.count(css(".names li")) == 200
+}
+
+test "the page fits a phone, and the tree stays still while the saw moves" {
+  tab = open_grown()
+  tab.resize(390, 800)
+  top = tab.bounding_box(css(".picture")).y
+  expect not tab.overflows_horizontally(css(".picture"))
+  tab.press_in("Saw for the members", "end")
+  expect tab.bounding_box(css(".picture")).y == top and not tab.overflows_horizontally(css("html"))
+}
+
+test "no sequence of clicks breaks the page" {
+  set_time_limit(3m)
+  tab = open_tab("/")
+  tab.set_frame_rate(4)
+  tab.run_random_steps(80)
 }

@@ -15,6 +15,10 @@ test "a title can have a comma or quotation marks in it" {
     == ["Eat, Pray", "\"Q\" is for Quarry"]
 }
 
+test "blanks beside a quoted cell keep their places" {
+  expect table_in("\ta\tb\tc\nAda\t\t\"4\"\t").rows == [tables.row_of(".4.")]
+}
+
 test "ratings can be decimals or drawn stars" {
   table = table_in(";a;b;c;d;e;f\nAda;3.25;4,5;★★★½;★★☆☆☆;⭐️⭐️;100")
   expect table.rows[0] == [325, 450, 350, 200, 200, 10_000]

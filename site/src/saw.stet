@@ -39,6 +39,9 @@ pub view SawControl(work: sawyer, frame: Frame, is_sideways: Bool = false) {
   live horizontal = if is_sideways { @across } else { @along }
   live vertical = if is_sideways { @along } else { @across }
 
+  // An earlier control that was removed in the middle of a drag never heard its pointer lift.
+  task drop_old_grip { work.put_back() }
+
   fn fraction(event: PointerEvent) -> F64 {
     if is_sideways { event.x / event.width } else { event.y / event.height }
   }
@@ -50,6 +53,7 @@ pub view SawControl(work: sawyer, frame: Frame, is_sideways: Bool = false) {
   }
 
   fn press(event: KeyEvent) {
+    if event.alt or event.ctrl or event.meta { return }
     match event.key {
       "ArrowUp" | "ArrowLeft" => work.step(-1)
       "ArrowDown" | "ArrowRight" => work.step(1)

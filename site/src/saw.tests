@@ -1,4 +1,4 @@
-import test_tabs { BrowserTab, css, open_blank_tab }
+import test_tabs { BrowserTab, css, open_blank_tab, wait }
 import ./visits { open_grown }
 
 with test_tabs
@@ -61,4 +61,33 @@ test "a finger has to be on the saw, and a drag that's interrupted is undone" {
   expect baskets(tab) == 14
   tab.cancel_touch()
   expect baskets(tab) == 5
+}
+
+test "a saw that was held when the table was turned can be taken hold of again" {
+  tab = open_blank_tab()
+  tab.add_touch_screen()
+  tab.visit("/")
+  tab.click("Skip")
+  tab.finger_down(grip, 200.0, 20.0)
+  tab.press_in("Turn the table around", "enter")
+  tab.finger_up()
+  tab.press_in("Turn it back", "enter")
+  tab.finger_down(grip, 200.0, 20.0)
+  tab.finger_move(track, 200.0, 300.0)
+  expect baskets(tab) == 14
+}
+
+test "the saw is drawn at its height on the ruler, with the fallen fruit in their baskets" {
+  tab = open_grown()
+  wait(1s)
+
+  // The saw is at 1.03 stars, and the ruler's marks are 0, 0.5, 1 and 1.5.
+  marks = tab.bounding_boxes(css(".ruler path"))
+  expected = marks[2].y + (marks[3].y - marks[2].y) * 0.06
+  expect (tab.bounding_box(css(".blade")).y - expected).abs() < 4.0
+
+  wicker = tab.bounding_boxes(css(".basket-rim"))
+  fruit = tab.bounding_boxes(css(".member"))
+  expect fruit.map(one => wicker.find_where(rim => rim.overlaps(one)) else -1)
+    == [0, 0, 0, 1, 1, 1, 2, 2, 2, 3, 3, 3, 4, 4]
 }

@@ -1,12 +1,9 @@
 import test_tabs { css, open_tab }
-import ./reading { Source }
-import ./visits { open_grown, plant }
+import ./visits { link_to, open_grown, plant }
 
 with test_tabs
 
 const two_camps = "Name,Dune,Emma\nAl,5,1\nBo,1,5\nZoë,5,\nDi,2,5"
-
-fn link_to(text: Str) -> Text { "/#{links.pack(Source { text })}" }
 
 test "the baskets are copied with their labels" {
   tab = open_grown()

@@ -1,5 +1,7 @@
 // Ways for page tests to begin.
 import test_tabs { BrowserTab, css, open_tab }
+import ./links
+import ./reading { Source }
 
 // Opens the page, and skips the tree's growth.
 pub fn open_grown(address: Str = "/") -> BrowserTab {
@@ -15,3 +17,5 @@ pub fn plant(tab: BrowserTab, text: Str) {
   tab.click("Grow the tree")
   tab.click("Skip")
 }
+
+pub fn link_to(text: Str) -> Text { "/#{links.pack(Source { text })}" }
