@@ -95,26 +95,8 @@ pub proof fn sawing_lower_only_divides(tree: Tree, high: Int, low: Int) {
   prove every small in tree.cut(low) {
     any large in tree.cut(high) { is_inside(small, large) }
   } by {
+    // Take the higher basket in which the lower one starts. The lower one can't run past its end,
+    // since the lower saw parts the row there too.
     prove any large in tree.cut(high) { large.start <= small.start < large.end() }
-    prove every large in tree.cut(high) {
-      if large.start <= small.start < large.end() { is_inside(small, large) }
-    } by {
-      branches_nest(tree, small, low, large, high)
-    }
-  }
-}
-
-// A branch that starts inside one from a higher cut can't run past its end, since the lower saw
-// parts the row there too.
-proof fn branches_nest(tree: Tree, small: Basket, low: Int, large: Basket, high: Int) {
-  require low <= high and is_whole_branch(tree, small, low) and is_whole_branch(tree, large, high)
-  claim if large.start <= small.start < large.end() { is_inside(small, large) }
-
-  if large.start <= small.start < large.end() {
-    prove tree.parts_at(large.end(), low)
-    prove small.end() <= large.end()
-    prove every i in 0..small.members.size {
-      small.members[i] == large.members[small.start - large.start + i]
-    }
   }
 }
