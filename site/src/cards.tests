@@ -65,3 +65,13 @@ test "the toolbar steps the saw, and says how far apart the baskets are" {
   tab.click("More baskets of members")
   expect tab.texts(css(".names"))[4..] == ["Tess", "Wren"]
 }
+
+test "each tag hangs in the middle of its own basket" {
+  tab = open_grown()
+  rims = tab.bounding_boxes(css(".basket-rim"))
+  tags = tab.bounding_boxes(css(".tag"))
+  expect tags.size == 5
+  for i, tag in tags {
+    expect (tag.x + tag.width / 2.0 - rims[i].x - rims[i].width / 2.0).abs() < 2.0
+  }
+}

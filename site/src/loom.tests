@@ -39,12 +39,18 @@ test "each stitch is where its member and its book cross, and a blank has none" 
   expect tab.texts(css(".tone-4 + text")) == ["5", "5", "4.5", "5"]
   expect tab.attribute(css(".cell:has(.bare)"), "data-tip") == "Cy hasn't rated Emma"
 
+  expect tab.texts(css(".dyes span")) == ["1", "5"]
+  expect tab.texts(css("[fill*=dye-0] + text")) == ["1", "1"]
+
+  wait(2s)
   blank = tab.bounding_box(css(".bare"))
   (cy, emma) = (tab.bounding_boxes(css(".member"))[1], tab.bounding_boxes(css(".spine"))[2])
-  wait(2s)
   expect blank.x < cy.x + cy.width / 2.0 < blank.x + blank.width
-  settled = tab.bounding_box(css(".bare"))
-  expect settled.y < emma.y + emma.height / 2.0 < settled.y + settled.height
+  expect blank.y < emma.y + emma.height / 2.0 < blank.y + blank.height
+
+  // The cloth is slit after Cy and before Emma, which is along two sides of that blank.
+  slits = tab.bounding_boxes(css(".slit"))
+  expect (slits[0].x - blank.x - blank.width).abs() < 6.0 and (slits[1].y - blank.y).abs() < 6.0
 }
 
 test "each tree has its own saw, which stays put when the table is turned" {

@@ -41,3 +41,10 @@ test "new ratings close a portrait, since its member may have gone" {
   tab.store(:local, "ratings", `{"text":"Name,Dune\nAl,5"}`)
   expect tab.count(role(:dialog)) == 0
 }
+
+test "a fruit on the loom opens its own member's portrait" {
+  tab = open_grown()
+  tab.click("Turn the table around")
+  tab.click(css(".member", text: "Noor"))
+  expect tab.texts(css(".portrait h2")) == ["Noor"]
+}

@@ -81,7 +81,8 @@ test "the saw is drawn at its height on the ruler, with the fallen fruit in thei
   tab = open_grown()
   wait(1s)
 
-  // The saw is at 1.03 stars, and the ruler's marks are 0, 0.5, 1 and 1.5.
+  // The saw is at 1.03 stars.
+  expect tab.texts(css(".ruler text")) == ["0", "0.5", "1", "1.5", "stars", "apart"]
   marks = tab.bounding_boxes(css(".ruler path"))
   expected = marks[2].y + (marks[3].y - marks[2].y) * 0.06
   expect (tab.bounding_box(css(".blade")).y - expected).abs() < 4.0
