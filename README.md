@@ -38,7 +38,8 @@ It's written in Stet, whose pages are experimental. It has only been tried in Ch
 
 ## Its rules
 
-These are proved for every table. They hold for the books' tree too, with the words swapped.
+These are proved for every table, of each call that returns. They hold for the books' tree too, with
+the words swapped.
 
 | Rule | What's proved | Where |
 |-|-|-|

@@ -25,7 +25,7 @@ view Page() {
             :own => "Your book club"
             :shared => "A book club"
           }
-          ", grown into a tree. The lower two branches meet, the closer their tastes."
+          ", grown into a tree. Similar tastes share a branch."
         </p>
       </hgroup>
       <div class="row">

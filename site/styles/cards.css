@@ -21,12 +21,16 @@
 
 .tag:nth-of-type(even) { rotate: 1.2deg; }
 .tag li { margin: 0; overflow: hidden; text-overflow: ellipsis; white-space: nowrap; }
-.tag.narrow { padding: 5px 3px; font-size: 11px; }
-.tag.narrow li::before { margin-right: 0.2em; }
+
+/* A narrow tag has one like and one dislike, and gives each two lines. */
+.tag.narrow { width: max-content; padding: 4px 2px; font-size: 10px; text-align: center; }
+.tag.narrow li { display: -webkit-box; -webkit-box-orient: vertical; -webkit-line-clamp: 2; white-space: normal; }
+.tag.narrow li::before { margin-right: 0.1em; }
+.tag.narrow .higher + .higher { display: none; }
 
 .cards {
   display: grid;
-  grid-template-columns: repeat(auto-fill, minmax(230px, 1fr));
+  grid-template-columns: repeat(auto-fit, minmax(230px, 1fr));
   gap: 12px;
   align-items: start;
   min-height: 25rem;
@@ -57,7 +61,7 @@
 button.chip:hover { filter: brightness(1.08); text-decoration: underline; }
 
 .traits h4 { color: var(--muted-foreground); font: 600 0.75rem var(--font-sans); }
-.traits li { display: grid; grid-template-columns: minmax(0, 1fr) 72px; gap: 0 6px; align-items: center; margin-top: 6px; line-height: 1.25; }
+.traits li { max-width: 22rem; display: grid; grid-template-columns: minmax(0, 1fr) 72px; gap: 0 6px; align-items: center; margin-top: 6px; line-height: 1.25; }
 .traits b { font: 600 1rem/1.2 var(--font-heading); }
 .traits small { grid-column: 1 / -1; }
 .traits .scale { stroke: var(--border); stroke-width: 2; stroke-linecap: round; }
