@@ -1,4 +1,4 @@
-import ./tables { Reader, generated_table, table_of }
+import ./tables { Club, table_of }
 
 test "the closest join first, and a group is compared by all of its ratings" {
   // A and C differ by 0.5, B and D by 1, and the two pairs by 26 stars in 8 comparisons.
@@ -39,10 +39,9 @@ fn mean(numbers: [Int]) -> F64 {
 }
 
 test "every step joins two groups that are as close as any, and no lower than the last" (
-  first: Reader,
-  others: List<Reader>,
+  club: Club,
 ) {
-  table = generated_table(first, others)
+  table = club.table()
   tree = grow(table)
   var groups = tree.order.map(member => List.filled(1, member)), last_height = 0
   for step in 0..tree.forks.size {

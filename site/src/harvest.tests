@@ -1,12 +1,9 @@
 import ./growing
 import ./notches
-import ./tables { Reader, generated_table, table_of }
+import ./tables { Club, table_of }
 
-test "a basket keeps its name as the saw goes down, and no two have the same" (
-  first: Reader,
-  others: List<Reader>,
-) {
-  table = generated_table(first, others)
+test "a basket keeps its name as the saw goes down, and no two have the same" (club: Club) {
+  table = club.table()
   tree = growing.grow(table)
   var before = List<Crop>()
   for height in notches.notches(tree) {

@@ -1,4 +1,4 @@
-import ./tables { Reader, generated_table, table_of }
+import ./tables { Club, table_of }
 
 fn label_of(table: Ratings, members: [Int]) -> Label { label(table, members, table.scale()) }
 
@@ -39,16 +39,13 @@ test "a label has at most three books that are higher, and two that are lower" {
   expect books(found.higher) == [0, 1, 2] and books(found.lower) == [4, 5]
 }
 
-test "a member who has rated nothing changes no label, whichever side they're on" (
-  first: Reader,
-  others: List<Reader>,
-) {
-  table = generated_table(first, others)
+test "a member who has rated nothing changes no label, whichever side they're on" (club: Club) {
+  table = club.table()
   newcomer = table.rows.size
   with_newcomer = Ratings {
     ..table,
     row_names: table.row_names + ["New"],
-    rows: table.rows + [List<ratings.Rating?>.filled(4, none)],
+    rows: table.rows + [List<ratings.Rating?>.filled(club.books, none)],
   }
 
   expect label_of(with_newcomer, [0, 1]) == label_of(table, [0, 1])

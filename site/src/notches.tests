@@ -1,5 +1,5 @@
 import ./growing
-import ./tables { Reader, generated_table, table_of }
+import ./tables { Club, table_of }
 
 fn first_cut(rows: [Str]) -> List<List<Int>> {
   tree = growing.grow(table_of(rows))
@@ -18,11 +18,8 @@ test "the first cut keeps twins together, and strangers apart" {
   expect first_cut(["5"]) == [[0]]
 }
 
-test "the notches give every cut that a saw can make, once each and in order" (
-  first: Reader,
-  others: List<Reader>,
-) {
-  tree = growing.grow(generated_table(first, others))
+test "the notches give every cut that a saw can make, once each and in order" (club: Club) {
+  tree = growing.grow(club.table())
   reach = frame.reach_of(tree)
   var counts = Set<Int>()
   for height in reverse reach.lowest..=reach.highest { counts.add(tree.cut(height).size) }

@@ -1,4 +1,4 @@
-import ./tables { Reader, generated_table }
+import ./tables { Club }
 
 fn table_in(text: Str) -> Ratings { read(Source { text }).table }
 
@@ -65,8 +65,8 @@ test "there's room for 200 members and 200 books, and no more" {
   expect table_in(",a".repeat(201) + "\nx,1") fails Problem.too_large
 }
 
-test "a table that's written out reads back the same" (first: Reader, others: List<Reader>) {
-  table = generated_table(first, others)
+test "a table that's written out reads back the same" (club: Club) {
+  table = club.table()
   if table.given().is_empty() { return }
   var text = "\t" + table.column_names.join("\t")
   for index, row in table.rows {

@@ -6,20 +6,46 @@ pub fn row_of(digits: Str) -> Row {
   digits.bytes.map(digit => Rating.of(100 * try digit.to_digit(10)))
 }
 
-// The rows are named A, B and so on, and the columns 1, 2 and so on.
+// The rows are named A to Z and then AA, and the columns 1, 2 and so on.
 pub fn table_of(rows: [Str]) -> Ratings { named(rows.map(row => row_of(row))) }
 
-// A table for generated tests, with few enough values that ties and blanks are common.
-pub type Stars = Int where 1 <= it <= 5
-pub data Reader { ratings: [Stars?; 4] }
+// The ways that clubs rate, in hundredths. The coarse ones make ties common, and the finest puts
+// forks a hundredth apart.
+pub table Marking | lowest: Int | step: Int | choices: Int {
+  whole_stars     | 100         | 100       | 5
+  yes_or_no       | 0           | 100       | 2
+  half_stars      | 0           | 50        | 11
+  out_of_ten      | 0           | 100       | 11
+  out_of_hundred  | 0           | 100       | 101
+  hundredths      | 0           | 1         | 9
+}
 
-pub fn generated_table(first: Reader, others: [Reader]) -> Ratings {
-  readers = [first] + others[..min(others.size, 11)]
-  named(readers.map(reader => reader.ratings.map(stars => Rating.of(100 * try stars))))
+pub type Mark = Int where 0 <= it <= 100
+pub type BookCount = Int where 1 <= it <= 12
+pub data Reader { marks: [Mark?; 12] }
+
+// A club for generated tests, with up to 12 books and 30 members. In a sparse one, each member
+// skips two books in three, so that many have none in common.
+pub data Club {
+  marking: Marking,
+  books: BookCount,
+  is_sparse: Bool,
+  first: Reader,
+  others: List<Reader>,
+}
+
+pub fn Club.table(self) -> Ratings {
+  readers = [@first] + @others[..min(@others.size, 29)]
+  named(List.filled_by(readers.size, member => List.filled_by(@books, book => {
+    if @is_sparse and (member + book) % 3 != 0 { return none }
+    mark = try readers[member].marks[book]
+    Rating.of(@marking.lowest + mark % @marking.choices * @marking.step)
+  })))
 }
 
 fn named(take rows: List<Row>) -> Ratings {
-  row_names = List.filled_by(rows.size, index => "{Char(u8(65 + index % 26))}")
+  row_names =
+    List.filled_by(rows.size, index => "{Char(u8(65 + index % 26))}".repeat(index / 26 + 1))
   column_names = List.filled_by(rows[0].size, index => "{index + 1}")
   Ratings { row_names, column_names, rows }
 }
