@@ -64,13 +64,30 @@ pub fn read(source: Source) -> Reading fails Problem {
 
 // Returns each line's trimmed cells, without the empty ones at its end. Empty lines are left out.
 fn split_cells(text: Str) -> List<List<Text>> fails Problem {
-  separator = csv.guess_separator(text)
+  separator = find_separator(text)
   leniency = csv.Leniency { quotes: :allow_stray, trim_around_quotes: true }
   lines = csv.rows(csv.repair(text, separator, leniency), separator) catch e {
     fail Problem.quotes(e.line)
   }
 
   lines.map(line => trimmed(line)).filter(line => not line.is_empty())
+}
+
+// A spreadsheet doesn't quote the commas in titles, names and decimals unless commas part its
+// cells. They can outnumber the real separator, so a guess by the counts is the last resort.
+fn find_separator(text: Str) -> csv.Separator {
+  lines = text.lines().filter(line => not line.is_blank())
+  header = lines.first() else return ','
+  likely: [csv.Separator; 4] = [';', '\t', '|', ',']
+  likely.first_where(mark => header.has(mark) and lines[1..].any(line => parts_ratings(mark, line)))
+    else csv.guess_separator(text)
+}
+
+// Whether a mark sets a rating apart in this line. Tabs that follow commas only line them up.
+fn parts_ratings(mark: csv.Separator, line: Str) -> Bool {
+  cells = line.split(mark).map(cell => cell.trim())
+  cells[1..].any(cell => read_cell(cell) is :rated(_))
+    and not cells.any(cell => cell.ends_with(","))
 }
 
 fn trimmed(line: [Text]) -> List<Text> {

@@ -15,6 +15,21 @@ test "a title can have a comma or quotation marks in it" {
     == ["Eat, Pray", "\"Q\" is for Quarry"]
 }
 
+test "commas in titles, names and decimals aren't taken for the separator" {
+  separator = each(";", "\t")
+  table = table_in("|Eat, Pray, Love\nAda|4,5\nBo\nCy|3,5".replace("|", separator))
+  expect table.row_names == ["Ada", "Bo", "Cy"] and table.rows == [[450], [none], [350]]
+
+  // Split at its commas, this gave a rating of 1 that nobody had given.
+  text = "|Smith, A|Smith, B\nEat, Pray, 1\nEat, Pray, 2\nEat, Pray, 3|N/A|0"
+  expect table_in(text.replace("|", separator)).rows == [[none, none], [none, none], [none, 0]]
+}
+
+test "tabs that line up the cells, and a semicolon in a title, aren't taken for it either" {
+  table = table_in(each("Name,\ta,\tb\nAda,\t,\t4", "Name;\ta;\tb\nAda;\t;\t4", ",a; or,b\nAda,,4"))
+  expect table.row_names == ["Ada"] and table.rows == [tables.row_of(".4")]
+}
+
 test "blanks beside a quoted cell keep their places" {
   expect table_in("\ta\tb\tc\nAda\t\t\"4\"\t").rows == [tables.row_of(".4.")]
 }
@@ -75,6 +90,63 @@ test "a table that's written out reads back the same" (club: Club) {
   }
 
   expect table_in(text) == table
+}
+
+// How a spreadsheet, or a person, might write a table out.
+table Format | separator: Str | point: Str {
+  commas     | ","            | "."
+  tabs       | "\t"           | "."
+  euro_tabs  | "\t"           | ","
+  semicolons | ";"            | ","
+  bars       | "|"            | ","
+}
+
+table Blank | text: Str {
+  nothing   | ""
+  spaces    | " \u{a0}"
+  dash      | "–"
+  letters   | "N/A"
+}
+
+data Style { format: Format, blank: Blank, has_commas_in_names: Bool, has_short_lines: Bool }
+
+fn Style.line(self, take cells: List<Text>) -> Text {
+  while @has_short_lines and cells.last() == @blank.text { _ = cells.pop() }
+  separator = @format.separator
+  cells.map(cell => if cell.contains(separator) { "\"{cell}\"" } else { cell }).join(separator)
+}
+
+fn Style.write(self, table: Ratings) -> Text {
+  var text = @line([""] + table.column_names)
+  for index, row in table.rows {
+    cells = row.map(
+      cell => cell.map(rating => ratings.show(rating).replace(".", @format.point)) else @blank.text
+    )
+    text += "\n" + @line([table.row_names[index]] + cells)
+  }
+
+  text
+}
+
+test "however a table is written, its blanks stay blank and its ratings stay where they were" (
+  club: Club,
+  style: Style,
+  has_books_in_rows: Bool,
+  is_zero_blank: Bool,
+) {
+  var table = club.table()
+  if table.given().is_empty() { return }
+  if style.has_commas_in_names {
+    table.row_names = table.row_names.map(name => "Smith, {name}")
+    table.column_names = table.column_names.map(name => "Eat, Pray, {name}")
+  }
+
+  text = style.write(if has_books_in_rows { table.turned() } else { table })
+  reading = read(Source { text, has_books_in_rows, is_zero_blank })
+  rows =
+    table.rows.map(row => row.map(cell => if is_zero_blank and cell == 0 { none } else { cell }))
+  expect reading.table == Ratings { ..table, rows }
+  expect reading.skipped.is_empty() and reading.has_zeros == table.given().has(0)
 }
 
 test "no text makes it panic" (text: Text) {
