@@ -36,7 +36,49 @@ pub fn Problem.message(self) -> Text {
   }
 }
 
+// Whether `found` is what a line says in one of its cells. A cell that's empty or missing is a
+// blank, and a rating is only dropped if it's a 0 that was said to be a blank.
+spec fn is_read_from(found: Rating?, line: [Text], at: Int, is_zero_blank: Bool) -> Bool {
+  if at >= line.size or line[at].is_empty() { return found is none }
+  match read_cell(line[at]) {
+    :rated(rating) => if rating == 0 and is_zero_blank { found is none } else { found == rating }
+    else => found is none
+  }
+}
+
+// Whether a table has a row for each line under the header, with each cell in its place.
+spec fn is_copy_of(table: Ratings, lines: [List<Text>], source: Source) -> Bool {
+  (down, across) = (lines.size - 1, lines[0].size - 1)
+  (table.rows.size, table.column_names.size)
+      == (if source.has_books_in_rows { (across, down) } else { (down, across) })
+    and every y in 0..down {
+      every x in 0..across {
+        found = if source.has_books_in_rows { table.rows[x][y] } else { table.rows[y][x] }
+        is_read_from(found, lines[y + 1], x + 1, source.is_zero_blank)
+      }
+    }
+}
+
+spec fn are_distinct(names: [Text]) -> Bool {
+  every later in 0..names.size {
+    every earlier in 0..later { names[earlier] != names[later] }
+  }
+}
+
 pub fn read(source: Source) -> Reading fails Problem {
+  claim if succeeds { is_copy_of(result.table, split_cells(source.text), source) }
+
+  // No rating is lost off the end of a line.
+  claim if succeeds {
+    lines = split_cells(source.text)
+    every line in lines { line.size <= lines[0].size }
+  }
+
+  // Nobody seems to be in two baskets by sharing a name.
+  claim if succeeds {
+    are_distinct(result.table.row_names) and are_distinct(result.table.column_names)
+  }
+
   lines = split_cells(source.text)
   header = lines.first() else fail Problem.empty
   if header.size < 2 { fail Problem.no_columns }
@@ -46,6 +88,13 @@ pub fn read(source: Source) -> Reading fails Problem {
   var rows = List<Row>(), skipped = List<Text>(), has_zeros = false
   row_names = distinct_names(lines[1..].map(line => line[0]), "Row")
   for index, line in lines[1..] {
+    invariant rows.size == index
+    invariant every y, row in rows {
+      row.size == header.size - 1 and every x, found in row {
+        is_read_from(found, lines[y + 1], x + 1, source.is_zero_blank)
+      }
+    }
+
     if line.size > header.size { fail Problem.long_row(row_names[index]) }
     cells = line[1..].map(text => read_cell(text))
     skipped.extend(line[1..].filter(text => read_cell(text) == :unreadable))
@@ -98,8 +147,13 @@ fn trimmed(line: [Text]) -> List<Text> {
 
 // Gives a name to whatever has none, and numbers a second Sam, so that baskets can't be confused.
 fn distinct_names(names: [Text], kind: Str) -> List<Text> {
+  claim result.size == names.size and are_distinct(result)
+
   var found = List<Text>(), taken = Set<Text>()
   for index, written in names {
+    invariant are_distinct(found)
+      and every earlier in found { taken.has(unicode.name_key(earlier)) }
+
     plain = if written.is_empty() { "{kind} {index + 2}" } else { written }
     var name = plain, copies = 1
     while taken.has(unicode.name_key(name)) {
@@ -117,6 +171,8 @@ fn distinct_names(names: [Text], kind: Str) -> List<Text> {
 type Cell = rated(Rating) | blank | unreadable
 
 fn read_cell(text: Str) -> Cell {
+  claim if text == "" or text == "-" or text == "–" or text == "—" { result == :blank }
+
   if text.lower_ascii() is "" | "-" | "–" | "—" | "." | "?" | "n/a" | "na" { return :blank }
   stars = count_stars(text) else text.replace(",", ".").to_float() else return :unreadable
   hundredths = (stars * 100.0).round().to_int() else return :unreadable
@@ -143,6 +199,10 @@ fn row_of(cells: [Cell], size: Size, is_zero_blank: Bool) -> Row {
   claim result.size == size
   claim every i in 0..size {
     if result[i] is some(rating) { i < cells.size and cells[i] == :rated(rating) }
+  }
+
+  claim every i in 0..min(size, cells.size) {
+    if cells[i] is :rated(rating) { (result[i] is none) == (rating == 0 and is_zero_blank) }
   }
 
   List.filled_by(size, i => match cells.get(i) {
