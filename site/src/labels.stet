@@ -45,6 +45,8 @@ fn Trait.lean(self) -> Int {
 
 // A difference counts for more when more people on each side stand behind it.
 fn Trait.strength(self) -> Int {
+  claim result == weight(self)
+
   1000 * @lean().abs() / ((@inside.raters + 1) * (@outside.raters + 1))
 }
 
@@ -85,6 +87,37 @@ spec fn is_fair(found: Trait, table: Ratings, members: [Int]) -> Bool {
   is_true_to(found, table, members) and found.inside.raters >= 2 and found.outside.raters >= 1
 }
 
+// Whether the average of `a` is above that of `b` by an eighth of the scale or more.
+spec fn is_well_above(a: Tally, b: Tally, scale: Scale) -> Bool {
+  is_below(b, a)
+    and 8 * (a.total * b.raters - b.total * a.raters)
+      >= (scale.highest - scale.lowest) * a.raters * b.raters
+}
+
+// The difference between the averages, scaled down by n / (n + 1) for the n raters on each side.
+spec fn weight(found: Trait) -> Int {
+  opaque
+  (a, b) = (found.inside, found.outside)
+  1000 * (a.total * b.raters - b.total * a.raters).abs() / ((a.raters + 1) * (b.raters + 1))
+}
+
+// A tie goes to the book that comes first in the table.
+spec fn outranks(a: Trait, b: Trait) -> Bool {
+  weight(a) > weight(b) or (weight(a) == weight(b) and a.book < b.book)
+}
+
+// Whether these books have the strongest first, with none repeated.
+spec fn is_ranked(shown: [Trait]) -> Bool {
+  every later in 0..shown.size {
+    every earlier in 0..later { outranks(shown[earlier], shown[later]) }
+  }
+}
+
+// Whether a book is shown, or else all `most` places went to books that outrank it.
+spec fn has_its_due(other: Trait, shown: [Trait], most: Int) -> Bool {
+  shown.has(other) or (shown.size == most and every found in shown { outranks(found, other) })
+}
+
 pub fn label(table: Ratings, members: [Int], scale: Scale) -> Label {
   claim every found in result.higher { is_fair(found, table, members) }
   claim every found in result.lower { is_fair(found, table, members) }
@@ -93,22 +126,64 @@ pub fn label(table: Ratings, members: [Int], scale: Scale) -> Label {
   claim every found in result.lower { is_below(found.inside, found.outside) }
   claim every found in result.higher { is_below(found.outside, found.inside) }
 
+  claim result.higher.size <= 3 and is_ranked(result.higher)
+  claim result.lower.size <= 2 and is_ranked(result.lower)
+  claim every found in result.higher { is_well_above(found.inside, found.outside, scale) }
+  claim every found in result.lower { is_well_above(found.outside, found.inside, scale) }
+
+  // A book that sets the basket apart is only left out for lack of room.
+  claim every other: Trait {
+    if is_fair(other, table, members) and is_well_above(other.inside, other.outside, scale) {
+      has_its_due(other, result.higher, 3)
+    }
+  }
+
+  claim every other: Trait {
+    if is_fair(other, table, members) and is_well_above(other.outside, other.inside, scale) {
+      has_its_due(other, result.lower, 2)
+    }
+  }
+
   var traits = List<Trait>()
   for book in 0..table.column_names.size {
     invariant every kept in traits { is_fair(kept, table, members) }
+    invariant every kept in traits { kept.book < book and kept.stands_out(scale.width()) }
+    invariant is_in_table_order(traits)
+    invariant every other: Trait {
+      if is_fair(other, table, members) and other.book < book and is_far_apart(other, scale) {
+        traits.has(other)
+      }
+    }
 
     found = trait_of(table, members, book)
     if found.stands_out(scale.width()) { traits.push(found) }
   }
 
-  traits.sort_by(found => -found.strength())
   Label {
-    higher: first_few(traits.filter(found => found.lean() > 0), most_higher),
-    lower: first_few(traits.filter(found => found.lean() < 0), most_lower),
+    higher: strongest(traits.filter(found => found.lean() > 0), most_higher),
+    lower: strongest(traits.filter(found => found.lean() < 0), most_lower),
   }
 }
 
-fn first_few(take traits: List<Trait>, most: Size) -> List<Trait> {
-  traits.truncate(most)
-  traits
+spec fn is_far_apart(found: Trait, scale: Scale) -> Bool {
+  is_well_above(found.inside, found.outside, scale)
+    or is_well_above(found.outside, found.inside, scale)
+}
+
+spec fn is_in_table_order(traits: [Trait]) -> Bool {
+  every later in 0..traits.size {
+    every earlier in 0..later { traits[earlier].book < traits[later].book }
+  }
+}
+
+fn strongest(traits: [Trait], most: Size) -> List<Trait> {
+  proved require is_in_table_order(traits)
+  claim result.size <= most and is_ranked(result)
+  claim every found in result { traits.has(found) }
+  claim every other in traits { has_its_due(other, result, most) }
+
+  var ranked = traits.sorted_by(found => -found.strength())
+  prove is_ranked(ranked)
+  ranked.truncate(most)
+  ranked
 }

@@ -29,6 +29,16 @@ test "half a star stands out, and a third of one doesn't" {
   expect books(found.higher) == [0]
 }
 
+test "what stands out depends on the club's scale, which a 0 widens and a blank doesn't" {
+  expect books(label_of(table_of(["92", "92", "82"]), [0, 1]).higher) == [0]
+  expect books(label_of(table_of(["92", "9.", "8."]), [0, 1]).higher) == [0]
+  expect label_of(table_of(["92", "90", "8."]), [0, 1]).is_empty()
+}
+
+test "a 0 is a rating, so two of them can make a label" {
+  expect books(label_of(table_of(["00", "0.", "55"]), [0, 1]).lower) == [0]
+}
+
 test "a difference that many people stand behind beats a slightly larger one that few do" {
   found = label_of(table_of(["54", "54", ".4", ".4", "11", ".1", ".1"]), [0, 1, 2, 3])
   expect books(found.higher) == [1, 0]

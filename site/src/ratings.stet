@@ -31,6 +31,20 @@ pub fn Ratings.given(self) -> List<Rating> { @rows.flat_map(row => row.filter_ma
 pub data Scale { lowest: Rating, highest: Rating }
 
 pub fn Ratings.scale(self) -> Scale {
+  claim every row in @rows {
+    every cell in row {
+      if cell is some(rating) { result.lowest <= rating <= result.highest }
+    }
+  }
+
+  // Each end is a rating that someone gave, so blanks can't stretch the scale.
+  claim if any row in @rows {
+    any cell in row { cell is not none }
+  } {
+    @rows.any(row => row.has(some(result.lowest)))
+      and @rows.any(row => row.has(some(result.highest)))
+  }
+
   given = @given()
   Scale { lowest: given.min() else 0, highest: given.max() else 0 }
 }
@@ -52,6 +66,7 @@ pub fn show(hundredths: Int) -> Text { "{F64(hundredths) / 100.0}" }
 // Divides, and rounds to the nearest whole number.
 pub fn rounded(total: Int, count: Int) -> Int {
   require count > 0
+  claim if total >= 0 { -count < 2 * (result * count - total) <= count }
 
   (2 * total + count) / (2 * count)
 }
