@@ -1,6 +1,6 @@
 // A cut as the page presents it: each basket with a name, a color and a label.
 import ./labels { Label }
-import ./ratings { Ratings }
+import ./ratings { Ratings, are_distinct }
 import ./tree { Basket, Tree }
 import ./words { Subject }
 
@@ -45,6 +45,17 @@ pub fn harvest(table: Ratings, tree: Tree, height: Int, subject: Subject) -> Lis
     crop.label == labels.label(table, crop.basket.members, table.scale())
   }
 
+  // The cards show the names, so the rule about baskets has to hold of those too.
+  claim every crop in result {
+    crop.names == crop.basket.members.map(member => table.row_names[member])
+  }
+
+  claim if are_distinct(table.row_names) and tree.order.size == table.rows.size {
+    every name in table.row_names { result.count(crop => crop.names.has(name)) == 1 }
+  } by {
+    names_fall_with_members(table.row_names, result)
+  }
+
   scale = table.scale()
   tree.cut(height).map(basket => Crop {
     number: if basket.start == 0 { 0 } else { tree.forks.size - tree.forks[basket.start - 1].step },
@@ -53,6 +64,19 @@ pub fn harvest(table: Ratings, tree: Tree, height: Int, subject: Subject) -> Lis
     names: basket.members.map(member => table.row_names[member]),
     label: labels.label(table, basket.members, scale),
   })
+}
+
+proof fn names_fall_with_members(names: [Text], crops: [Crop]) {
+  require are_distinct(names)
+  require every crop in crops {
+    (every member in crop.basket.members { 0 <= member < names.size })
+      and crop.names == crop.basket.members.map(member => names[member])
+  }
+
+  claim every member, name in names {
+    crops.count(crop => crop.names.has(name))
+      == crops.map(crop => crop.basket).count(basket => basket.members.has(member))
+  }
 }
 
 pub fn Crop.fruit(self) -> Fruit { Fruit.all[@number % Fruit.all.size] }

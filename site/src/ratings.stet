@@ -13,6 +13,12 @@ pub data Ratings { row_names: List<Text>, column_names: List<Text>, rows: List<R
     and column_names.size >= 1
     and every row in rows { row.size == column_names.size }
 
+pub spec fn are_distinct(names: [Text]) -> Bool {
+  every later in 0..names.size {
+    every earlier in 0..later { names[earlier] != names[later] }
+  }
+}
+
 // Returns the same ratings, with a row for each column.
 pub fn Ratings.turned(self) -> Ratings {
   claim result.row_names == @column_names and result.column_names == @row_names

@@ -2,7 +2,7 @@
 import csv
 import json { Json }
 import unicode
-import ./ratings { Rating, Ratings, Row }
+import ./ratings { Rating, Ratings, Row, are_distinct }
 
 // A tree with more twigs than this is too slow to grow and too wide to look at.
 pub const most_names = 200
@@ -57,12 +57,6 @@ spec fn is_copy_of(table: Ratings, lines: [List<Text>], source: Source) -> Bool 
         is_read_from(found, lines[y + 1], x + 1, source.is_zero_blank)
       }
     }
-}
-
-spec fn are_distinct(names: [Text]) -> Bool {
-  every later in 0..names.size {
-    every earlier in 0..later { names[earlier] != names[later] }
-  }
 }
 
 pub fn read(source: Source) -> Reading fails Problem {
