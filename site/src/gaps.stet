@@ -1,5 +1,7 @@
 // How far apart two tastes are. Only the books that both sides rated are compared.
-import ./ratings { Rating, rounded }
+import ./ratings { Rating, Row, rounded }
+
+part proofs/gaps
 
 // `total` adds up the differences between `shared` pairs of ratings.
 pub data Gap { total: Int = 0, shared: Int = 0 }
@@ -10,6 +12,59 @@ spec fn is_shared(mine: Rating?, theirs: Rating?) -> Bool {
 
 spec fn difference(mine: Rating?, theirs: Rating?) -> Int {
   if mine is some(a) and theirs is some(b) { max(a, b) - min(a, b) } else { 0 }
+}
+
+// What the claims mean by a gap. Its sums have no limit.
+pub spec data TrueGap { total: Int, shared: Int }
+
+pub spec fn exactly(gap: Gap) -> TrueGap { TrueGap { total: gap.total, shared: gap.shared } }
+
+// Adds up every pair of ratings that someone on the left and someone on the right gave one book.
+pub spec fn gap_between(rows: [Row], left: [Int], right: [Int]) -> TrueGap {
+  opaque
+
+  claim is_possible(result)
+
+  TrueGap {
+    total: left.sum(mine => right.sum(theirs => total_difference(rows, mine, theirs))),
+    shared: left.sum(mine => right.sum(theirs => books_in_common(rows, mine, theirs))),
+  }
+}
+
+// How much two members' ratings differ in all. A book that either left blank adds nothing.
+pub spec fn total_difference(rows: [Row], mine: Int, theirs: Int) -> Int {
+  opaque
+
+  claim result >= 0
+  claim if books_in_common(rows, mine, theirs) == 0 { result == 0 }
+
+  if not are_comparable(rows, mine, theirs) { return 0 }
+  range_list(0, rows[mine].size).sum(book => difference(rows[mine][book], rows[theirs][book]))
+}
+
+pub spec fn books_in_common(rows: [Row], mine: Int, theirs: Int) -> Int {
+  opaque
+
+  claim result >= 0
+
+  if not are_comparable(rows, mine, theirs) { return 0 }
+  range_list(0, rows[mine].size).count(book => is_shared(rows[mine][book], rows[theirs][book]))
+}
+
+spec fn are_comparable(rows: [Row], mine: Int, theirs: Int) -> Bool {
+  0 <= mine < rows.size and 0 <= theirs < rows.size and rows[mine].size == rows[theirs].size
+}
+
+// Anything in common is closer than nothing. Then the lower average is, and then the more evidence.
+pub spec fn is_closer(a: TrueGap, b: TrueGap) -> Bool {
+  if a.shared == 0 or b.shared == 0 { return a.shared > 0 }
+  if a.total * b.shared == b.total * a.shared { return a.shared > b.shared }
+  a.total * b.shared < b.total * a.shared
+}
+
+// Whether ratings could add up to this.
+pub spec fn is_possible(gap: TrueGap) -> Bool {
+  gap.total >= 0 and gap.shared >= 0 and (gap.shared > 0 or gap.total == 0)
 }
 
 pub fn between(mine: [Rating?], theirs: [Rating?]) -> Gap {
@@ -59,6 +114,10 @@ pub fn Gap.average(self) -> Int? {
 // Compares the exact averages. A tie goes to the gap with more evidence, and a gap with none is the
 // widest of all.
 pub fn Gap.is_closer_than(self, other: Gap) -> Bool {
+  claim if is_possible(exactly(self)) and is_possible(exactly(other)) {
+    result == is_closer(exactly(self), exactly(other))
+  }
+
   (mine, theirs) = (@total * other.shared, other.total * @shared)
   mine < theirs or (mine == theirs and @shared > other.shared)
 }

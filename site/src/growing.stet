@@ -1,7 +1,11 @@
 // Grows a tree, by joining the two most alike branches again and again.
-import ./gaps { Gap }
-import ./ratings { Ratings }
+import ./gaps {
+  Gap, TrueGap, books_in_common, exactly, gap_between, is_closer, is_possible, total_difference,
+}
+import ./ratings { Ratings, Row }
 import ./tree { Fork, Tree, times_in }
+
+part proofs/growing
 
 type Branch { members: List<Int>, forks: List<Fork> } where forks.size + 1 == members.size
 
@@ -11,7 +15,7 @@ type Pair { first: Int, second: Int, gap: Gap }
 pub fn grow(table: Ratings) -> Tree {
   claim result.order.size == table.rows.size
 
-  distances = table.rows.map(mine => table.rows.map(theirs => gaps.between(mine, theirs)))
+  distances = Distances(table.rows)
   var branches = List.filled_by(table.rows.size, member => Branch { members: [member], forks: [] })
   var tallest = 0
   for step in 0..table.rows.size - 1 {
@@ -40,15 +44,64 @@ fn joined(left: Branch, fork: Fork, right: Branch) -> Branch {
   Branch { members: left.members + right.members, forks: left.forks + [fork] + right.forks }
 }
 
-fn closest_pair(distances: [List<Gap>], branches: [Branch]) -> Pair {
+// The gap between each two members.
+type Distances { gaps: List<List<Gap>>, rows: ProofOnly<List<Row>> }
+  claim every mine, row in @gaps {
+    every theirs, gap in row {
+      gap.total == total_difference(@rows, mine, theirs)
+        and gap.shared == books_in_common(@rows, mine, theirs)
+    }
+  }
+
+fn Distances.new(rows: [Row]) -> Distances {
+  claim result.rows == rows
+
+  Distances {
+    gaps: rows.map(mine => rows.map(theirs => gaps.between(mine, theirs))),
+    rows: proof_only(rows),
+  }
+}
+
+spec fn apart(rows: [Row], left: Branch, right: Branch) -> TrueGap {
+  gap_between(rows, left.members, right.members)
+}
+
+// Whether none of the pairs before (first, second) is closer than `gap`.
+spec fn is_closest_so_far(
+  gap: Gap,
+  rows: [Row],
+  branches: [Branch],
+  first: Int,
+  second: Int,
+) -> Bool {
+  every a in 0..branches.size {
+    every b in a + 1..branches.size {
+      if a < first or (a == first and b < second) {
+        not is_closer(apart(rows, branches[a], branches[b]), exactly(gap))
+      }
+    }
+  }
+}
+
+fn closest_pair(distances: Distances, branches: [Branch]) -> Pair {
   require branches.size >= 2
+  spec rows = distances.rows
   claim 0 <= result.first < result.second < branches.size
+  claim exactly(result.gap) == apart(rows, branches[result.first], branches[result.second])
+  claim is_closest_so_far(result.gap, rows, branches, branches.size, 0)
 
   var closest = Pair { first: 0, second: 1, gap: pooled(distances, branches[0], branches[1]) }
   for first in 0..branches.size {
+    invariant is_closest_so_far(closest.gap, rows, branches, first, 0)
+
     for second in first + 1..branches.size {
+      invariant is_closest_so_far(closest.gap, rows, branches, first, second)
+
       gap = pooled(distances, branches[first], branches[second])
-      if gap.is_closer_than(closest.gap) { closest = Pair { first, second, gap } }
+      if gap.is_closer_than(closest.gap) {
+        proof closer_is_closest(rows, branches, closest.gap, Pair { first, second, gap })
+        closest = Pair { first, second, gap }
+      }
     }
   }
 
@@ -57,10 +110,12 @@ fn closest_pair(distances: [List<Gap>], branches: [Branch]) -> Pair {
 
 // Pools every comparison between the members of two branches, so two people who share twelve books
 // count for more than two who share one.
-fn pooled(distances: [List<Gap>], left: Branch, right: Branch) -> Gap {
+fn pooled(distances: Distances, left: Branch, right: Branch) -> Gap {
+  claim exactly(result) == apart(distances.rows, left, right)
+
   var gap = Gap {}
   for mine in left.members {
-    for theirs in right.members { gap.add(distances[mine][theirs]) }
+    for theirs in right.members { gap.add(distances.gaps[mine][theirs]) }
   }
 
   gap
