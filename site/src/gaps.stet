@@ -62,6 +62,11 @@ pub spec fn is_closer(a: TrueGap, b: TrueGap) -> Bool {
   a.total * b.shared < b.total * a.shared
 }
 
+// Whether this is the gap's average, to the nearest hundredth of a star.
+pub spec fn rounds_to(gap: TrueGap, average: Int) -> Bool {
+  -gap.shared < 2 * (average * gap.shared - gap.total) <= gap.shared
+}
+
 // Whether ratings could add up to this.
 pub spec fn is_possible(gap: TrueGap) -> Bool {
   gap.total >= 0 and gap.shared >= 0 and (gap.shared > 0 or gap.total == 0)
@@ -108,6 +113,9 @@ pub fn Gap.add(edit self, other: Gap) {
 
 // The average difference, or none if there was nothing to compare.
 pub fn Gap.average(self) -> Int? {
+  claim (result is none) == (@shared <= 0)
+  claim if result is some(average) and @total >= 0 { rounds_to(exactly(self), average) }
+
   if @shared > 0 { rounded(@total, @shared) } else { none }
 }
 

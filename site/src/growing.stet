@@ -1,9 +1,10 @@
 // Grows a tree, by joining the two most alike branches again and again.
 import ./gaps {
-  Gap, TrueGap, books_in_common, exactly, gap_between, is_closer, is_possible, total_difference,
+  Gap, TrueGap, books_in_common, exactly, gap_between, is_closer, is_possible, rounds_to,
+  total_difference,
 }
 import ./ratings { Ratings, Row }
-import ./tree { Fork, Tree, times_in }
+import ./tree { Fork, Tree, grew_upward, times_in }
 
 part proofs/growing
 
@@ -12,29 +13,75 @@ type Branch { members: List<Int>, forks: List<Fork> } where forks.size + 1 == me
 // Two branches that could be joined, by their places in the list of branches.
 type Pair { first: Int, second: Int, gap: Gap }
 
+// Whether a fork is as high as its two sides are apart. A rope is above every fork that isn't one.
+spec fn is_at_its_height(fork: Fork, forks: [Fork]) -> Bool {
+  if fork.gap.shared > 0 { return rounds_to(exactly(fork.gap), fork.height) }
+  every other in forks {
+    if other.gap.shared > 0 { other.height < fork.height }
+  }
+}
+
 pub fn grow(table: Ratings) -> Tree {
   claim result.order.size == table.rows.size
+  claim every fork in result.forks { is_at_its_height(fork, result.forks) }
 
+  spec rows = table.rows
+  spec var grown = List<Fork>()
   distances = Distances(table.rows)
   var branches = List.filled_by(table.rows.size, member => Branch { members: [member], forks: [] })
   var tallest = 0
   for step in 0..table.rows.size - 1 {
-    invariant branches.size == table.rows.size - step
+    invariant branches.size == table.rows.size - step and grown.size == step
     invariant branches.sum(branch => branch.members.size) == table.rows.size
     invariant every member: Int {
       branches.sum(branch => times_in(branch.members, member))
         == if 0 <= member < table.rows.size { 1 } else { 0 }
     }
 
+    invariant every earlier: Int {
+      branches.sum(branch => times_in(branch.forks.map(fork => fork.step), earlier))
+        == if 0 <= earlier < step { 1 } else { 0 }
+    }
+
+    invariant every branch in branches { are_among(branch.forks, grown) }
+    invariant has_risen(grown, tallest) and are_beyond(rows, branches, tallest, has_rope(grown))
+
     pair = closest_pair(distances, branches)
+    spec was_tallest = tallest
     tallest = max(tallest, pair.gap.average() else 0)
     height = pair.gap.average() else height_of_strangers(tallest)
-    second = branches.remove(pair.second)
-    branches[pair.first] =
-      joined(branches[pair.first], Fork { gap: pair.gap, height, step }, second)
+    fork = Fork { gap: pair.gap, height, step }
+    proof next_fork_is_higher(rows, branches, pair, grown, fork, was_tallest, tallest)
+    spec before = branches
+    join(edit branches, pair, fork)
+    spec grown = grown + [fork]
+    proof joining_brings_none_closer(rows, before, branches, pair, tallest, has_rope(grown))
   }
 
   Tree(branches[0].members, branches[0].forks)
+}
+
+// Puts one branch in place of a pair.
+fn join(edit branches: List<Branch>, pair: Pair, fork: Fork) {
+  require 0 <= pair.first < pair.second < branches.size
+  claim is_join_of(branches, old branches, pair)
+  claim branches[pair.first].forks
+    == (old branches)[pair.first].forks + [fork] + (old branches)[pair.second].forks
+  claim branches.sum(branch => branch.members.size)
+    == (old branches).sum(branch => branch.members.size)
+  claim every member: Int {
+    branches.sum(branch => times_in(branch.members, member))
+      == (old branches).sum(branch => times_in(branch.members, member))
+  }
+
+  claim every step: Int {
+    branches.sum(branch => times_in(branch.forks.map(one => one.step), step))
+      == (old branches).sum(branch => times_in(branch.forks.map(one => one.step), step))
+        + if step == fork.step { 1 } else { 0 }
+  }
+
+  second = branches.remove(pair.second)
+  branches[pair.first] = joined(branches[pair.first], fork, second)
 }
 
 // Branches with no book in common have no distance to go by. They join last, clear above the rest.

@@ -12,9 +12,11 @@ pub data Fork { gap: Gap, height: Int, step: Int }
 // order[i + 1].
 pub type Tree { pub readonly order: List<Int>, pub readonly forks: List<Fork> }
   claim @forks.size + 1 == @order.size and is_roll_call(@order)
+  claim is_roll_call(@forks.map(fork => fork.step)) and grew_upward(@forks)
 
 pub fn Tree.new(take order: List<Int>, take forks: List<Fork>) -> Tree {
   proved require forks.size + 1 == order.size and is_roll_call(order)
+  proved require is_roll_call(forks.map(fork => fork.step)) and grew_upward(forks)
 
   Tree { order, forks }
 }
@@ -27,6 +29,24 @@ pub spec fn is_roll_call(members: [Int]) -> Bool {
 }
 
 pub spec fn times_in(members: [Int], member: Int) -> Int { members.count(other => other == member) }
+
+// Whether each fork is at least as high as the twigs, and as all the forks that grew before it.
+pub spec fn grew_upward(forks: [Fork]) -> Bool {
+  every fork in forks {
+    fork.height >= 0 and every other in forks {
+      if other.step <= fork.step { other.height <= fork.height }
+    }
+  }
+}
+
+// Whether the members from `start` up to `end` were one branch when `step` began: all the forks
+// among them had grown, and those on each side hadn't.
+pub spec fn was_branch(forks: [Fork], step: Int, start: Int, end: Int) -> Bool {
+  0 <= start < end <= forks.size + 1
+    and (start == 0 or forks[start - 1].step >= step)
+    and (end == forks.size + 1 or forks[end - 1].step >= step)
+    and every place in start..end - 1 { forks[place].step < step }
+}
 
 // The members of one fallen branch. `start` is the place of its first in the tree's order.
 pub data Basket { start: Int, members: List<Int> }
@@ -79,6 +99,34 @@ pub fn Tree.cut(self, height: Int) -> List<Basket> {
   }
 
   baskets
+}
+
+// A saw undoes the last joins. So its baskets are the branches that there were at one step of the
+// growth, and never a run of neighbors that no fork had brought together.
+pub proof fn baskets_are_branches(tree: Tree, height: Int) {
+  spec step = first_step_above(tree.forks, height)
+  claim every basket in tree.cut(height) {
+    was_branch(tree.forks, step, basket.start, basket.end())
+  }
+
+  steps_are_distinct(tree)
+  prove every fork in tree.forks { (fork.height > height) == (fork.step >= step) }
+}
+
+spec fn first_step_above(forks: [Fork], height: Int) -> Int {
+  forks.filter(fork => fork.height > height).map(fork => fork.step).min() else forks.size
+}
+
+pub proof fn steps_are_distinct(tree: Tree) {
+  claim every fork in tree.forks { 0 <= fork.step < tree.forks.size }
+  claim every place, fork in tree.forks {
+    every earlier in 0..place { tree.forks[earlier].step != fork.step }
+  }
+
+  spec steps = tree.forks.map(fork => fork.step)
+  prove every place, fork in tree.forks {
+    steps[place] == fork.step and times_in(steps, fork.step) == 1
+  }
 }
 
 spec fn is_inside(small: Basket, large: Basket) -> Bool {

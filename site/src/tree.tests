@@ -1,6 +1,12 @@
 fn tree_with(heights: [Int]) -> Tree {
   order = List.filled_by(heights.size + 1, place => heights.size - place)
-  Tree { order, forks: heights.map(height => Fork { gap: Gap {}, height, step: 0 }) }
+  forks = List.filled_by(heights.size, place => {
+    height = heights[place]
+    step = heights.count(other => other < height) + heights[..place].count(other => other == height)
+    Fork { gap: Gap {}, height, step }
+  })
+
+  Tree { order, forks }
 }
 
 fn groups(tree: Tree, height: Int) -> List<List<Int>> {
