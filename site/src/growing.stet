@@ -4,7 +4,7 @@ import ./gaps {
   total_difference,
 }
 import ./ratings { Ratings, Row }
-import ./tree { Fork, Tree, grew_upward, times_in }
+import ./tree { Fork, Tree, times_in, was_branch }
 
 part proofs/growing
 
@@ -21,63 +21,86 @@ spec fn is_at_its_height(fork: Fork, forks: [Fork]) -> Bool {
   }
 }
 
+// Whether each fork has the gap between the two branches that it joined.
+pub spec fn has_true_gaps(rows: [Row], members: [Int], forks: [Fork]) -> Bool {
+  opaque
+
+  every place, fork in forks {
+    every start in 0..=place {
+      every end in place + 2..=members.size {
+        if was_branch(forks, fork.step, start, place + 1)
+            and was_branch(forks, fork.step, place + 1, end) {
+          exactly(fork.gap) == gap_between(rows, members[start..place + 1], members[place + 1..end])
+        }
+      }
+    }
+  }
+}
+
+// The members of each branch that there was when `step` began.
+spec fn branches_at(members: [Int], forks: [Fork], step: Int) -> [[Int]] {
+  opaque
+
+  range_list(0, members.size).flat_map(
+    start => range_list(start + 1, members.size + 1)
+      .filter(end => was_branch(forks, step, start, end))
+      .map(end => members[start..end])
+  )
+}
+
+// Whether no two of these branches are closer than `gap`.
+spec fn is_least(gap: Gap, rows: [Row], branches: [[Int]]) -> Bool {
+  every one in branches {
+    every other in branches {
+      one == other or not is_closer(gap_between(rows, one, other), exactly(gap))
+    }
+  }
+}
+
 pub fn grow(table: Ratings) -> Tree {
-  claim result.order.size == table.rows.size
+  spec rows = table.rows
+  claim result.order.size == rows.size
+  claim has_true_gaps(rows, result.order, result.forks)
   claim every fork in result.forks { is_at_its_height(fork, result.forks) }
 
-  spec rows = table.rows
-  spec var grown = List<Fork>()
+  // Each step joined two branches that were as close as any.
+  claim every fork in result.forks {
+    is_least(fork.gap, rows, branches_at(result.order, result.forks, fork.step))
+  }
+
   distances = Distances(table.rows)
   var branches = List.filled_by(table.rows.size, member => Branch { members: [member], forks: [] })
   var tallest = 0
+  spec var past = Past { forks: [], stages: [] }
   for step in 0..table.rows.size - 1 {
-    invariant branches.size == table.rows.size - step and grown.size == step
-    invariant branches.sum(branch => branch.members.size) == table.rows.size
-    invariant every member: Int {
-      branches.sum(branch => times_in(branch.members, member))
-        == if 0 <= member < table.rows.size { 1 } else { 0 }
-    }
+    invariant branches.size == rows.size - step and past.forks.size == step
+    invariant holds_all_once(branches, rows.size, step)
+    invariant has_grown_well(rows, branches, past, tallest)
 
-    invariant every earlier: Int {
-      branches.sum(branch => times_in(branch.forks.map(fork => fork.step), earlier))
-        == if 0 <= earlier < step { 1 } else { 0 }
-    }
-
-    invariant every branch in branches { are_among(branch.forks, grown) }
-    invariant has_risen(grown, tallest) and are_beyond(rows, branches, tallest, has_rope(grown))
-
+    spec (before, was_tallest) = (branches, tallest)
     pair = closest_pair(distances, branches)
-    spec was_tallest = tallest
     tallest = max(tallest, pair.gap.average() else 0)
     height = pair.gap.average() else height_of_strangers(tallest)
     fork = Fork { gap: pair.gap, height, step }
-    proof next_fork_is_higher(rows, branches, pair, grown, fork, was_tallest, tallest)
-    spec before = branches
     join(edit branches, pair, fork)
-    spec grown = grown + [fork]
-    proof joining_brings_none_closer(rows, before, branches, pair, tallest, has_rope(grown))
+    proof step_grows_well(rows, before, branches, pair, fork, past, was_tallest, tallest)
+    spec past = past.after(before, fork)
   }
 
+  proof joins_were_closest(rows, branches[0], past)
   Tree(branches[0].members, branches[0].forks)
 }
 
 // Puts one branch in place of a pair.
 fn join(edit branches: List<Branch>, pair: Pair, fork: Fork) {
   require 0 <= pair.first < pair.second < branches.size
-  claim is_join_of(branches, old branches, pair)
-  claim branches[pair.first].forks
-    == (old branches)[pair.first].forks + [fork] + (old branches)[pair.second].forks
-  claim branches.sum(branch => branch.members.size)
-    == (old branches).sum(branch => branch.members.size)
-  claim every member: Int {
-    branches.sum(branch => times_in(branch.members, member))
-      == (old branches).sum(branch => times_in(branch.members, member))
-  }
-
+  spec before = old branches
+  claim is_join_of(branches, before, pair)
+  claim is_joined(branches[pair.first], before[pair.first], fork, before[pair.second])
+  claim member_count(branches) == member_count(before)
+  claim every member: Int { times_hung(branches, member) == times_hung(before, member) }
   claim every step: Int {
-    branches.sum(branch => times_in(branch.forks.map(one => one.step), step))
-      == (old branches).sum(branch => times_in(branch.forks.map(one => one.step), step))
-        + if step == fork.step { 1 } else { 0 }
+    times_grown(branches, step) == times_grown(before, step) + if step == fork.step { 1 } else { 0 }
   }
 
   second = branches.remove(pair.second)

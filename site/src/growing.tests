@@ -18,6 +18,16 @@ test "those with no book in common join last, above every other fork" {
   expect tree.forks.map(fork => fork.gap.shared) == [0, 2, 0]
 }
 
+test "of two pairs that are as close, the one with more in common joins first" {
+  tree = grow(table_of(["5...", "4...", "1111", "2222"]))
+  expect tree.forks.map(fork => (fork.step, fork.gap.shared)) == [(1, 1), (2, 4), (0, 4)]
+}
+
+test "a 0 is a dislike, and the blank beside it isn't" {
+  tree = grow(table_of(["50", "5.", "55", "50"]))
+  expect tree.order == [0, 3, 1, 2] and tree.forks.map(fork => fork.height) == [0, 0, 200]
+}
+
 test "one member is a tree with no forks" {
   expect grow(table_of(["3"])).cut(0).map(basket => basket.members) == [[0]]
 }
@@ -48,10 +58,14 @@ test "every step joins two groups that are as close as any, and no lower than th
     place = tree.forks.find_where(fork => fork.step == step) else panic("a step is missing")
     left =
       groups.find_where(group => group.has(tree.order[place])) else panic("a member is missing")
-    distance = mean(differences(table, groups[left], groups[left + 1]))
+    joined_by = differences(table, groups[left], groups[left + 1])
+    distance = mean(joined_by)
+    expect tree.forks[place].gap == Gap { total: joined_by.sum(), shared: joined_by.size }
     for a in 0..groups.size {
       for b in 0..a {
-        expect distance <= mean(differences(table, groups[a], groups[b]))
+        rival = differences(table, groups[a], groups[b])
+        expect distance <= mean(rival)
+        expect distance < mean(rival) or joined_by.size >= rival.size
       }
     }
 
@@ -62,4 +76,29 @@ test "every step joins two groups that are as close as any, and no lower than th
     right = groups.remove(left + 1)
     groups[left].append(right)
   }
+}
+
+// If a blank stood for any rating, at the bottom or in the middle, then moving all the real ones
+// would change the tree.
+test "the tree is the same with every rating upside down, wherever that puts the scale" (
+  club: Club,
+  is_raised: Bool,
+) {
+  table = club.table()
+  top = if is_raised { 10_000 } else { table.scale().highest }
+  expect grow(tables.upside_down(table, top)) == grow(table)
+}
+
+test "a book that just one member has read changes nothing" (
+  club: Club,
+  pick: Size,
+  rating: ratings.Rating,
+) {
+  table = club.table()
+  reader = pick % table.rows.size
+  rows = List.filled_by(
+    table.rows.size,
+    member => table.rows[member] + [if member == reader { some(rating) } else { none }],
+  )
+  expect grow(Ratings { ..table, column_names: table.column_names + ["New"], rows }) == grow(table)
 }

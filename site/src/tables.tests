@@ -43,6 +43,11 @@ pub fn Club.table(self) -> Ratings {
   })))
 }
 
+// Swaps likes for dislikes, by taking each rating from `top`.
+pub fn upside_down(table: Ratings, top: Int) -> Ratings {
+  Ratings { ..table, rows: table.rows.map(row => row.map(cell => Rating.of(top - try cell))) }
+}
+
 fn named(take rows: List<Row>) -> Ratings {
   row_names =
     List.filled_by(rows.size, index => "{Char(u8(65 + index % 26))}".repeat(index / 26 + 1))

@@ -1,6 +1,94 @@
 // Why the claims of growing.stet hold.
 part of growing
 
+// How a tree has grown so far: the fork that each step made, and the branches that it chose among.
+spec data Past { forks: List<Fork>, stages: List<List<List<Int>>> }
+
+spec fn Past.after(self, branches: [Branch], fork: Fork) -> Past {
+  Past { forks: @forks + [fork], stages: @stages + [branches.map(branch => branch.members)] }
+}
+
+spec fn member_count(branches: [Branch]) -> Int { branches.sum(branch => branch.members.size) }
+
+spec fn times_hung(branches: [Branch], member: Int) -> Int {
+  branches.sum(branch => times_in(branch.members, member))
+}
+
+spec fn times_grown(branches: [Branch], step: Int) -> Int {
+  branches.sum(branch => times_in(branch.forks.map(fork => fork.step), step))
+}
+
+// Whether the branches have each member just once, and one fork for each step so far.
+spec fn holds_all_once(branches: [Branch], members: Int, steps: Int) -> Bool {
+  member_count(branches) == members
+    and (every member: Int {
+      times_hung(branches, member) == if 0 <= member < members { 1 } else { 0 }
+    })
+    and every step: Int {
+      times_grown(branches, step) == if 0 <= step < steps { 1 } else { 0 }
+    }
+}
+
+spec fn chose_closest(rows: [Row], past: Past) -> Bool {
+  past.stages.size == past.forks.size
+    and every step, fork in past.forks { is_least(fork.gap, rows, past.stages[step]) }
+}
+
+spec fn has_grown_well(rows: [Row], branches: [Branch], past: Past, tallest: Int) -> Bool {
+  chose_closest(rows, past)
+    and has_risen(past.forks, tallest)
+    and are_beyond(rows, branches, tallest, has_rope(past.forks))
+    and every branch in branches {
+      are_among(branch.forks, past.forks)
+        and has_true_gaps(rows, branch.members, branch.forks)
+        and went_through(branch, past.stages)
+    }
+}
+
+proof fn step_grows_well(
+  rows: [Row],
+  before: [Branch],
+  after: [Branch],
+  pair: Pair,
+  fork: Fork,
+  past: Past,
+  was_tallest: Int,
+  tallest: Int,
+) {
+  require has_grown_well(rows, before, past, was_tallest) and is_join_of(after, before, pair)
+
+  spec (left, right, both) = (before[pair.first], before[pair.second], after[pair.first])
+
+  require is_joined(both, left, fork, right) and fork.step == past.forks.size
+  require exactly(fork.gap) == apart(rows, left, right)
+  require is_closest_so_far(fork.gap, rows, before, before.size, 0)
+  require is_measured(fork, was_tallest, tallest)
+
+  spec next = past.after(before, fork)
+  claim has_grown_well(rows, after, next, tallest)
+
+  next_fork_is_higher(rows, before, pair, past.forks, fork, was_tallest, tallest)
+  joining_brings_none_closer(rows, before, after, pair, tallest, has_rope(next.forks))
+  closest_is_least(rows, before, fork.gap)
+  prove every branch in before { went_through(branch, next.stages) } by {
+    stage_is_added(branch, past.stages, next.stages[fork.step])
+  }
+
+  joining_keeps_gaps(rows, left, fork, right, both)
+  joining_keeps_stages(left, fork, right, both, next.stages)
+}
+
+proof fn joins_were_closest(rows: [Row], whole: Branch, past: Past) {
+  require chose_closest(rows, past)
+    and are_among(whole.forks, past.forks)
+    and went_through(whole, past.stages)
+  claim every fork in whole.forks {
+    is_least(fork.gap, rows, branches_at(whole.members, whole.forks, fork.step))
+  } by {
+    stage_has_branches(whole, past.stages, fork.step)
+  }
+}
+
 // What's closer than the closest pair so far is closer than all the pairs before it.
 proof fn closer_is_closest(rows: [Row], branches: [Branch], closest: Gap, next: Pair) {
   spec (so_far, gap) = (exactly(closest), exactly(next.gap))
@@ -75,6 +163,12 @@ proof fn further_is_beyond(gap: TrueGap, closest: TrueGap, height: Int) {
   claim is_beyond(gap, height, closest.shared == 0)
 }
 
+// Whether a new fork has its height, and the tallest wood has been brought up to date.
+spec fn is_measured(fork: Fork, was_tallest: Int, tallest: Int) -> Bool {
+  if fork.gap.shared <= 0 { return tallest == was_tallest and fits_under(fork, tallest) }
+  rounds_to(exactly(fork.gap), fork.height) and tallest == max(was_tallest, fork.height)
+}
+
 proof fn next_fork_is_higher(
   rows: [Row],
   branches: [Branch],
@@ -88,12 +182,7 @@ proof fn next_fork_is_higher(
   require exactly(fork.gap) == apart(rows, branches[pair.first], branches[pair.second])
   require is_closest_so_far(fork.gap, rows, branches, branches.size, 0)
   require has_risen(grown, was_tallest) and are_beyond(rows, branches, was_tallest, has_rope(grown))
-  require if fork.gap.shared > 0 {
-    rounds_to(exactly(fork.gap), fork.height) and tallest == max(was_tallest, fork.height)
-  } else {
-    tallest == was_tallest and fits_under(fork, tallest)
-  }
-
+  require is_measured(fork, was_tallest, tallest)
   claim has_risen(grown + [fork], tallest)
   claim are_beyond(rows, branches, tallest, has_rope(grown + [fork]))
 
@@ -134,5 +223,129 @@ proof fn joining_brings_none_closer(
     gaps.gaps_add_up(rows, left.members, right.members, other.members)
     prove is_beyond(apart(rows, left, other), tallest, is_roped)
     prove is_beyond(apart(rows, right, other), tallest, is_roped)
+  }
+}
+
+// The gaps, and the order of the joins. `stages` has the branches that there were at each step.
+
+spec fn is_joined(both: Branch, left: Branch, fork: Fork, right: Branch) -> Bool {
+  both.members == left.members + right.members and both.forks == left.forks + [fork] + right.forks
+}
+
+spec fn is_older(branch: Branch, step: Int) -> Bool {
+  every fork in branch.forks { fork.step < step }
+}
+
+// Until a fork grew, each branch was on one side of it.
+proof fn was_on_one_side(
+  left: Branch,
+  fork: Fork,
+  right: Branch,
+  both: Branch,
+  step: Int,
+  start: Int,
+  end: Int,
+) {
+  spec middle = left.members.size
+
+  require is_joined(both, left, fork, right) and step <= fork.step
+  require was_branch(both.forks, step, start, end)
+
+  claim if start < middle {
+    was_branch(left.forks, step, start, end)
+      and both.members[start..end] == left.members[start..end]
+  } else {
+    was_branch(right.forks, step, start - middle, end - middle)
+      and both.members[start..end] == right.members[start - middle..end - middle]
+  }
+
+  prove both.forks[middle - 1] == fork
+  prove every place, one in left.forks { both.forks[place] == one }
+  prove every place, one in right.forks { both.forks[middle + place] == one }
+}
+
+proof fn joining_keeps_gaps(rows: [Row], left: Branch, fork: Fork, right: Branch, both: Branch) {
+  require is_joined(both, left, fork, right)
+    and is_older(left, fork.step)
+    and is_older(right, fork.step)
+  require exactly(fork.gap) == apart(rows, left, right)
+  require has_true_gaps(rows, left.members, left.forks)
+    and has_true_gaps(rows, right.members, right.forks)
+  claim has_true_gaps(rows, both.members, both.forks)
+
+  prove every place, one in both.forks {
+    every start in 0..=place {
+      every end in place + 2..=both.members.size {
+        if was_branch(both.forks, one.step, start, place + 1)
+            and was_branch(both.forks, one.step, place + 1, end) {
+          exactly(one.gap)
+            == gap_between(rows, both.members[start..place + 1], both.members[place + 1..end])
+        }
+      }
+    }
+  } by {
+    was_on_one_side(left, fork, right, both, one.step, start, place + 1)
+    was_on_one_side(left, fork, right, both, one.step, place + 1, end)
+  }
+}
+
+spec fn went_through(branch: Branch, stages: [List<List<Int>>]) -> Bool {
+  opaque
+
+  every step, stage in stages {
+    every start in 0..branch.members.size {
+      every end in start + 1..=branch.members.size {
+        if was_branch(branch.forks, step, start, end) { stage.has(branch.members[start..end]) }
+      }
+    }
+  }
+}
+
+proof fn stage_is_added(branch: Branch, stages: [List<List<Int>>], stage: [List<Int>]) {
+  require went_through(branch, stages)
+    and is_older(branch, stages.size)
+    and stage.has(branch.members)
+  claim went_through(branch, stages + [stage])
+}
+
+proof fn joining_keeps_stages(
+  left: Branch,
+  fork: Fork,
+  right: Branch,
+  both: Branch,
+  stages: [List<List<Int>>],
+) {
+  require is_joined(both, left, fork, right) and stages.size == fork.step + 1
+  require went_through(left, stages) and went_through(right, stages)
+  claim went_through(both, stages)
+
+  prove every step, stage in stages {
+    every start in 0..both.members.size {
+      every end in start + 1..=both.members.size {
+        if was_branch(both.forks, step, start, end) { stage.has(both.members[start..end]) }
+      }
+    }
+  } by {
+    was_on_one_side(left, fork, right, both, step, start, end)
+  }
+}
+
+proof fn stage_has_branches(branch: Branch, stages: [List<List<Int>>], step: Int) {
+  require went_through(branch, stages) and 0 <= step < stages.size
+  claim every members in branches_at(branch.members, branch.forks, step) {
+    stages[step].has(members)
+  }
+}
+
+proof fn closest_is_least(rows: [Row], branches: [Branch], gap: Gap) {
+  require is_closest_so_far(gap, rows, branches, branches.size, 0)
+  claim is_least(gap, rows, branches.map(branch => branch.members))
+
+  prove every a, one in branches {
+    every b, other in branches {
+      a == b or not is_closer(apart(rows, one, other), exactly(gap))
+    }
+  } by {
+    gaps.gaps_are_mutual(rows, one.members, other.members)
   }
 }
