@@ -6,6 +6,9 @@ import ./tree { Tree }
 pub data Reach { lowest: Int, highest: Int }
 
 pub fn reach_of(tree: Tree) -> Reach {
+  claim result.lowest < 0 < result.highest
+  claim every fork in tree.forks { result.lowest < fork.height < result.highest }
+
   tallest = tree.forks.map(fork => fork.height).max() else 0
   margin = max(tallest / 12, 4)
   Reach { lowest: -margin / 2, highest: tallest + margin }

@@ -28,4 +28,19 @@ test "the notches give every cut that a saw can make, once each and in order" (c
   expect found.first() == 1 and found.last() == tree.order.size
 }
 
+test "a step goes to the next notch, from wherever the saw was left" (club: Club, pick: Size) {
+  tree = growing.grow(club.table())
+  reach = frame.reach_of(tree)
+  height = reach.lowest + pick % (reach.highest - reach.lowest + 1)
+  cuts = notches(tree).map(notch => tree.cut(notch))
+  here = cuts.find(tree.cut(height)) else panic("no notch gives this cut")
+  expect tree.cut(stepped(tree, height, 1)) == cuts[min(here + 1, cuts.size - 1)]
+  expect tree.cut(stepped(tree, height, -1)) == cuts[max(here - 1, 0)]
+}
+
+test "the first cut parts every rope" (club: Club) {
+  tree = growing.grow(club.table())
+  expect tree.forks.all(fork => fork.gap.shared > 0 or fork.height > suggested(tree))
+}
+
 expect ruler_marks(growing.grow(table_of(["51.", "33.", "..4"]))) == [0, 50, 100, 150, 200]

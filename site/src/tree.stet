@@ -69,6 +69,11 @@ spec fn is_whole_branch(tree: Tree, basket: Basket, height: Int) -> Bool {
     and every place in basket.start + 1..basket.end() { not tree.parts_at(place, height) }
 }
 
+// The places before `end` at which a saw parts the row.
+spec fn Tree.partings(self, height: Int, end: Int) -> [Int] {
+  range_list(0, end).filter(place => @parts_at(place, height))
+}
+
 pub fn Tree.cut(self, height: Int) -> List<Basket> {
   claim every member in 0..@order.size { result.count(basket => basket.members.has(member)) == 1 }
   claim result.flat_map(basket => basket.members) == @order
@@ -77,12 +82,15 @@ pub fn Tree.cut(self, height: Int) -> List<Basket> {
     any basket in result { basket.start <= place < basket.end() }
   }
 
+  claim result.map(basket => basket.start) == @partings(height, @order.size)
+
   var baskets = List<Basket>(), start = 0
   for place in 1..=@order.size {
     invariant 0 <= start < place and @parts_at(start, height)
     invariant if place > @order.size { start == @order.size }
     invariant every inside in start + 1..place { not @parts_at(inside, height) }
     invariant baskets.flat_map(basket => basket.members) == @order[..start]
+    invariant baskets.map(basket => basket.start) + [start] == @partings(height, place)
     invariant every basket in baskets { is_whole_branch(self, basket, height) }
     invariant every member in 0..@order.size {
       baskets.count(basket => basket.members.has(member)) == times_in(@order[..start], member)
@@ -99,6 +107,17 @@ pub fn Tree.cut(self, height: Int) -> List<Basket> {
   }
 
   baskets
+}
+
+pub proof fn Tree.same_forks_same_baskets(self, one: Int, other: Int) {
+  require every fork in @forks { (fork.height > one) == (fork.height > other) }
+  claim @cut(one) == @cut(other)
+
+  prove @partings(one, @order.size) == @partings(other, @order.size)
+  prove @cut(one).size == @cut(other).size
+  prove every i, basket in @cut(one) {
+    basket.start == @cut(other)[i].start and basket == @cut(other)[i]
+  }
 }
 
 // A saw undoes the last joins. So its baskets are the branches that there were at one step of the
