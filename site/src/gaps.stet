@@ -67,6 +67,17 @@ pub spec fn rounds_to(gap: TrueGap, average: Int) -> Bool {
   -gap.shared < 2 * (average * gap.shared - gap.total) <= gap.shared
 }
 
+// Whether any two who both rated a book gave it the same rating.
+pub spec fn everyone_agrees(rows: [Row]) -> Bool {
+  every mine in rows {
+    every theirs in rows {
+      every book in 0..min(mine.size, theirs.size) {
+        mine[book] is none or theirs[book] is none or mine[book] == theirs[book]
+      }
+    }
+  }
+}
+
 // Whether ratings could add up to this.
 pub spec fn is_possible(gap: TrueGap) -> Bool {
   gap.total >= 0 and gap.shared >= 0 and (gap.shared > 0 or gap.total == 0)

@@ -3,6 +3,7 @@ import ./gaps {
   Gap, TrueGap, books_in_common, exactly, gap_between, is_closer, is_possible, rounds_to,
   total_difference,
 }
+import ./joins
 import ./ratings { Ratings, Row }
 import ./tree { Fork, Tree, times_in, was_branch }
 
@@ -68,6 +69,12 @@ pub fn grow(table: Ratings) -> Tree {
     is_least(fork.gap, rows, branches_at(result.order, result.forks, fork.step))
   }
 
+  // Members who agree on all that they both read are no distance apart, however many blanks they
+  // leave. So only a rope can hang above their twigs.
+  claim if gaps.everyone_agrees(rows) {
+    every fork in result.forks { fork.gap.shared == 0 or fork.height == 0 }
+  }
+
   distances = Distances(table.rows)
   var branches = List.filled_by(table.rows.size, member => Branch { members: [member], forks: [] })
   var tallest = 0
@@ -76,9 +83,15 @@ pub fn grow(table: Ratings) -> Tree {
     invariant branches.size == rows.size - step and past.forks.size == step
     invariant holds_all_once(branches, rows.size, step)
     invariant has_grown_well(rows, branches, past, tallest)
+    invariant if gaps.everyone_agrees(rows) { tallest == 0 }
 
     spec (before, was_tallest) = (branches, tallest)
     pair = closest_pair(distances, branches)
+    proof gaps.agreement_leaves_no_gap(
+      rows,
+      before[pair.first].members,
+      before[pair.second].members,
+    )
     tallest = max(tallest, pair.gap.average() else 0)
     height = pair.gap.average() else height_of_strangers(tallest)
     fork = Fork { gap: pair.gap, height, step }
@@ -87,8 +100,18 @@ pub fn grow(table: Ratings) -> Tree {
     spec past = past.after(before, fork)
   }
 
+  prove every fork in branches[0].forks { fork.gap.shared == 0 or 0 <= fork.height <= tallest }
   proof joins_were_closest(rows, branches[0], past)
   Tree(branches[0].members, branches[0].forks)
+}
+
+// What "Watch it grow" tells of each join is true of the ratings.
+pub proof fn joins_have_true_gaps(table: Ratings) {
+  claim if grow(table) returns tree and joins.history(tree) returns told {
+    every join in told {
+      exactly(join.fork.gap) == gap_between(table.rows, join.left, join.right)
+    }
+  }
 }
 
 // Puts one branch in place of a pair.

@@ -37,3 +37,11 @@ pub proof fn closeness_carries_over(a: TrueGap, b: TrueGap, c: TrueGap) {
   require is_possible(a) and is_possible(b) and is_possible(c)
   claim if is_closer(a, b) and is_closer(b, c) { is_closer(a, c) }
 }
+
+pub proof fn agreement_leaves_no_gap(rows: [Row], left: [Int], right: [Int]) {
+  claim if everyone_agrees(rows) { gap_between(rows, left, right).total == 0 } by {
+    prove every mine in left {
+      every theirs in right { total_difference(rows, mine, theirs) == 0 }
+    }
+  }
+}

@@ -128,12 +128,12 @@ spec fn are_among(forks: [Fork], grown: [Fork]) -> Bool {
 }
 
 spec fn has_rope(grown: [Fork]) -> Bool {
-  any fork in grown { fork.gap.shared <= 0 }
+  any fork in grown { fork.gap.shared == 0 }
 }
 
 spec fn fits_under(fork: Fork, tallest: Int) -> Bool {
-  if fork.gap.shared <= 0 { return fork.height == tallest + max(tallest / 5, 20) }
-  0 <= fork.height <= tallest and rounds_to(exactly(fork.gap), fork.height)
+  if fork.gap.shared == 0 { return fork.height == tallest + max(tallest / 5, 20) }
+  fork.gap.shared > 0 and 0 <= fork.height <= tallest and rounds_to(exactly(fork.gap), fork.height)
 }
 
 spec fn has_risen(grown: [Fork], tallest: Int) -> Bool {
@@ -165,7 +165,7 @@ proof fn further_is_beyond(gap: TrueGap, closest: TrueGap, height: Int) {
 
 // Whether a new fork has its height, and the tallest wood has been brought up to date.
 spec fn is_measured(fork: Fork, was_tallest: Int, tallest: Int) -> Bool {
-  if fork.gap.shared <= 0 { return tallest == was_tallest and fits_under(fork, tallest) }
+  if fork.gap.shared == 0 { return tallest == was_tallest and fits_under(fork, tallest) }
   rounds_to(exactly(fork.gap), fork.height) and tallest == max(was_tallest, fork.height)
 }
 
