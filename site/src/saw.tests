@@ -1,5 +1,5 @@
 import test_tabs { BrowserTab, css, open_blank_tab, wait }
-import ./visits { open_grown }
+import ./visits { link_to, open_grown }
 
 with test_tabs
 
@@ -33,6 +33,31 @@ test "branches fall while the saw is dragged, and it stays where it's let go" {
   tab.pointer_up()
   tab.point_at(track, 200.0, 2.0)
   expect baskets(tab) == 14
+}
+
+test "wherever the saw is dragged, the baskets and the caption are those of its own height" {
+  // The forks are at 0.02, 0.03 and 0.08, so a drag stops on each, and a hundredth to either side.
+  tab = open_grown(link_to(",a\nAl,0\nBo,0.02\nCy,0.07\nDi,0.1"))
+  tab.point_at(track, 200.0, 1.0)
+  tab.pointer_down()
+  var heights = Set<Int>()
+  for y in 1..260 by 9 {
+    tab.point_at(track, 200.0, F64(y))
+    height = tab.attribute("Saw for the members", "aria-valuenow")?.to_int() else panic("no height")
+    heights.add(height)
+    parted =
+      "Branches are parted if their ratings differ by more than 0.0{height} stars on average."
+    (names, caption) = match height {
+      8..=12 => ("Al Bo Cy Di", "Nothing is parted, so all the members fall together.")
+      3..=7 => ("Al Bo | Cy Di", parted)
+      2 => ("Al Bo | Cy | Di", parted)
+      else => ("Al | Bo | Cy | Di", "Every member falls alone.")
+    }
+
+    expect tab.texts(css(".names")).join(" | ") == names and tab.texts(css(".caption")) == [caption]
+  }
+
+  expect heights.size == 15
 }
 
 test "taking hold of the saw doesn't move it, and Escape puts it back" {
