@@ -1,6 +1,6 @@
 // What the ratings say about one member: who is like them, and what they might read next.
 import ./gaps { Gap }
-import ./labels { Trait }
+import ./labels { Trait, is_true_to }
 import ./ratings { Ratings }
 
 const most_suggestions = 3
@@ -9,8 +9,22 @@ pub data Neighbor { member: Int, gap: Gap }
 
 // Everyone else, from the closest to the furthest. Those with nothing in common come last.
 pub fn neighbors(table: Ratings, member: Int) -> List<Neighbor> {
+  require 0 <= member < table.rows.size
+  claim every other in 0..table.rows.size {
+    result.count(near => near.member == other) == if other == member { 0 } else { 1 }
+  }
+
+  claim every near in result {
+    0 <= near.member < table.rows.size
+      and near.gap == gaps.between(table.rows[member], table.rows[near.member])
+  }
+
   var found = List<Neighbor>()
   for other, row in table.rows {
+    invariant every one in 0..table.rows.size {
+      found.count(near => near.member == one) == if one < other and one != member { 1 } else { 0 }
+    }
+
     if other == member { continue }
     found.push(Neighbor { member: other, gap: gaps.between(table.rows[member], row) })
   }
@@ -24,6 +38,8 @@ pub fn suggestions(table: Ratings, member: Int, basket: [Int]) -> List<Trait> {
   claim every found in result {
     table.rows[member].get(found.book) == some(none) and found.inside.raters >= 1
   }
+
+  claim every found in result { is_true_to(found, table, basket) }
 
   scale = table.scale()
   var liked = List<Trait>()

@@ -63,7 +63,7 @@ pub data Label { higher: List<Trait>, lower: List<Trait> }
 pub fn Label.is_empty(self) -> Bool { @higher.is_empty() and @lower.is_empty() }
 
 // Whether a trait's figures are those of the ratings that were given, with no blank among them.
-spec fn is_true_to(found: Trait, table: Ratings, members: [Int]) -> Bool {
+pub spec fn is_true_to(found: Trait, table: Ratings, members: [Int]) -> Bool {
   0 <= found.book < table.column_names.size
     and is_tally(found.inside, table, found.book, members, true)
     and is_tally(found.outside, table, found.book, members, false)

@@ -75,6 +75,7 @@ spec fn Tree.partings(self, height: Int, end: Int) -> [Int] {
 }
 
 pub fn Tree.cut(self, height: Int) -> List<Basket> {
+  claim never panics
   claim every member in 0..@order.size { result.count(basket => basket.members.has(member)) == 1 }
   claim result.flat_map(basket => basket.members) == @order
   claim every basket in result { is_whole_branch(self, basket, height) }
