@@ -93,10 +93,6 @@ pub fn Tree.cut(self, height: Int) -> List<Basket> {
     invariant baskets.flat_map(basket => basket.members) == @order[..start]
     invariant baskets.map(basket => basket.start) + [start] == @partings(height, place)
     invariant every basket in baskets { is_whole_branch(self, basket, height) }
-    invariant every member in 0..@order.size {
-      baskets.count(basket => basket.members.has(member)) == times_in(@order[..start], member)
-    }
-
     invariant every earlier in 0..start {
       any basket in baskets { basket.start <= earlier < basket.end() }
     }
@@ -107,7 +103,20 @@ pub fn Tree.cut(self, height: Int) -> List<Basket> {
     }
   }
 
+  prove every member in 0..@order.size {
+    baskets.count(basket => basket.members.has(member)) == 1
+  } by {
+    falls_where_it_hung(baskets, member)
+  }
+
   baskets
+}
+
+proof fn falls_where_it_hung(baskets: [Basket], member: Int) {
+  spec times = times_in(baskets.flat_map(basket => basket.members), member)
+  claim if times <= 1 { baskets.count(basket => basket.members.has(member)) == times }
+
+  if baskets.size > 0 { falls_where_it_hung(baskets[..baskets.size - 1], member) }
 }
 
 pub proof fn Tree.same_forks_same_baskets(self, one: Int, other: Int) {
