@@ -137,7 +137,7 @@ fn joined(left: Branch, fork: Fork, right: Branch) -> Branch {
   Branch { members: left.members + right.members, forks: left.forks + [fork] + right.forks }
 }
 
-// The gap between each two members.
+// The gap between each two members. `rows` is what they were measured from, for the claims.
 type Distances { gaps: List<List<Gap>>, rows: ProofOnly<List<Row>> }
   claim every mine, row in @gaps {
     every theirs, gap in row {
@@ -185,16 +185,11 @@ fn closest_pair(distances: Distances, branches: [Branch]) -> Pair {
 
   var closest = Pair { first: 0, second: 1, gap: pooled(distances, branches[0], branches[1]) }
   for first in 0..branches.size {
-    invariant is_closest_so_far(closest.gap, rows, branches, first, 0)
-
     for second in first + 1..branches.size {
       invariant is_closest_so_far(closest.gap, rows, branches, first, second)
 
       gap = pooled(distances, branches[first], branches[second])
-      if gap.is_closer_than(closest.gap) {
-        proof closer_is_closest(rows, branches, closest.gap, Pair { first, second, gap })
-        closest = Pair { first, second, gap }
-      }
+      if gap.is_closer_than(closest.gap) { closest = Pair { first, second, gap } }
     }
   }
 

@@ -66,6 +66,7 @@ pub fn harvest(table: Ratings, tree: Tree, height: Int, subject: Subject) -> Lis
   })
 }
 
+// If no two names are the same, a name is on as many cards as its member is in baskets.
 proof fn names_fall_with_members(names: [Text], crops: [Crop]) {
   require are_distinct(names)
   require every crop in crops {

@@ -176,6 +176,7 @@ spec fn is_in_table_order(traits: [Trait]) -> Bool {
   }
 }
 
+// Returns the `most` strongest. The sort is stable, which leaves ties in the table's order.
 fn strongest(traits: [Trait], most: Size) -> List<Trait> {
   proved require is_in_table_order(traits)
   claim result.size <= most and is_ranked(result)

@@ -21,7 +21,6 @@ fn levels(forks: [Fork]) -> List<Int> {
   for at, height in heights {
     invariant is_descending(found) and found.last() == heights[..at].last()
     invariant every passed in heights[..at] { found.has(passed) }
-    invariant every level in found { heights.has(level) }
 
     if found.last() != height { found.push(height) }
   }

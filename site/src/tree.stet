@@ -91,6 +91,8 @@ pub fn Tree.cut(self, height: Int) -> List<Basket> {
     invariant if place > @order.size { start == @order.size }
     invariant every inside in start + 1..place { not @parts_at(inside, height) }
     invariant baskets.flat_map(basket => basket.members) == @order[..start]
+
+    // A basket begins at each place where the row is parted.
     invariant baskets.map(basket => basket.start) + [start] == @partings(height, place)
     invariant every basket in baskets { is_whole_branch(self, basket, height) }
     invariant every earlier in 0..start {
@@ -119,15 +121,12 @@ proof fn falls_where_it_hung(baskets: [Basket], member: Int) {
   if baskets.size > 0 { falls_where_it_hung(baskets[..baskets.size - 1], member) }
 }
 
+// The baskets depend only on which forks are sawn.
 pub proof fn Tree.same_forks_same_baskets(self, one: Int, other: Int) {
   require every fork in @forks { (fork.height > one) == (fork.height > other) }
   claim @cut(one) == @cut(other)
 
   prove @partings(one, @order.size) == @partings(other, @order.size)
-  prove @cut(one).size == @cut(other).size
-  prove every i, basket in @cut(one) {
-    basket.start == @cut(other)[i].start and basket == @cut(other)[i]
-  }
 }
 
 // A saw undoes the last joins. So its baskets are the branches that there were at one step of the

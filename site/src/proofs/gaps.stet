@@ -33,6 +33,7 @@ pub proof fn gaps_add_up(rows: [Row], left: [Int], right: [Int], other: [Int]) {
     == TrueGap { total: a.total + b.total, shared: a.shared + b.shared }
 }
 
+// So a search or a sort by `is_closer` can't go round in circles.
 pub proof fn closeness_carries_over(a: TrueGap, b: TrueGap, c: TrueGap) {
   require is_possible(a) and is_possible(b) and is_possible(c)
   claim if is_closer(a, b) and is_closer(b, c) { is_closer(a, c) }

@@ -70,9 +70,7 @@ proof fn step_grows_well(
   next_fork_is_higher(rows, before, pair, past.forks, fork, was_tallest, tallest)
   joining_brings_none_closer(rows, before, after, pair, tallest, has_rope(next.forks))
   closest_is_least(rows, before, fork.gap)
-  prove every branch in before { went_through(branch, next.stages) } by {
-    stage_is_added(branch, past.stages, next.stages[fork.step])
-  }
+  prove every branch in before { went_through(branch, next.stages) }
 
   joining_keeps_gaps(rows, left, fork, right, both)
   joining_keeps_stages(left, fork, right, both, next.stages)
@@ -86,24 +84,6 @@ proof fn joins_were_closest(rows: [Row], whole: Branch, past: Past) {
     is_least(fork.gap, rows, branches_at(whole.members, whole.forks, fork.step))
   } by {
     stage_has_branches(whole, past.stages, fork.step)
-  }
-}
-
-// What's closer than the closest pair so far is closer than all the pairs before it.
-proof fn closer_is_closest(rows: [Row], branches: [Branch], closest: Gap, next: Pair) {
-  spec (so_far, gap) = (exactly(closest), exactly(next.gap))
-
-  require is_possible(so_far) and is_possible(gap) and is_closer(gap, so_far)
-  require is_closest_so_far(closest, rows, branches, next.first, next.second)
-
-  claim is_closest_so_far(next.gap, rows, branches, next.first, next.second)
-
-  prove every a in branches {
-    every b in branches {
-      if is_closer(apart(rows, a, b), gap) { is_closer(apart(rows, a, b), so_far) }
-    }
-  } by {
-    gaps.closeness_carries_over(apart(rows, a, b), gap, so_far)
   }
 }
 
@@ -186,9 +166,6 @@ proof fn next_fork_is_higher(
   claim has_risen(grown + [fork], tallest)
   claim are_beyond(rows, branches, tallest, has_rope(grown + [fork]))
 
-  prove is_beyond(exactly(fork.gap), was_tallest, has_rope(grown))
-  prove if fork.gap.shared > 0 { fork.height >= was_tallest and not has_rope(grown) }
-  prove has_rope(grown + [fork]) == (fork.gap.shared == 0)
   prove every a in 0..branches.size {
     every b in a + 1..branches.size {
       is_beyond(apart(rows, branches[a], branches[b]), tallest, fork.gap.shared == 0)
@@ -218,8 +195,6 @@ proof fn joining_brings_none_closer(
     }
   } by {
     gaps.gaps_are_mutual(rows, left.members, other.members)
-    gaps.gaps_are_mutual(rows, right.members, other.members)
-    gaps.gaps_are_mutual(rows, both.members, other.members)
     gaps.gaps_add_up(rows, left.members, right.members, other.members)
     prove is_beyond(apart(rows, left, other), tallest, is_roped)
     prove is_beyond(apart(rows, right, other), tallest, is_roped)
@@ -258,10 +233,6 @@ proof fn was_on_one_side(
     was_branch(right.forks, step, start - middle, end - middle)
       and both.members[start..end] == right.members[start - middle..end - middle]
   }
-
-  prove both.forks[middle - 1] == fork
-  prove every place, one in left.forks { both.forks[place] == one }
-  prove every place, one in right.forks { both.forks[middle + place] == one }
 }
 
 proof fn joining_keeps_gaps(rows: [Row], left: Branch, fork: Fork, right: Branch, both: Branch) {
@@ -299,13 +270,6 @@ spec fn went_through(branch: Branch, stages: [List<List<Int>>]) -> Bool {
       }
     }
   }
-}
-
-proof fn stage_is_added(branch: Branch, stages: [List<List<Int>>], stage: [List<Int>]) {
-  require went_through(branch, stages)
-    and is_older(branch, stages.size)
-    and stage.has(branch.members)
-  claim went_through(branch, stages + [stage])
 }
 
 proof fn joining_keeps_stages(
