@@ -23,6 +23,8 @@ It's written in Stet, whose pages are experimental. It has only been tried in Ch
 
 ## How it decides
 
+- Cells are parted by semicolons, tabs, bars or commas. The first of those that's in the top line,
+  and sets a rating apart in another, is used, so a title or a decimal can have a comma in it.
 - A rating is a number from 0 to 100, or stars such as ★★★½. An empty cell or a dash is a blank. So
   is anything else, such as "DNF", and the preview says so. A 0 is a rating unless you say it isn't.
 - Two members are as far apart as their ratings differ, on average, over the books that both rated.
@@ -38,27 +40,65 @@ It's written in Stet, whose pages are experimental. It has only been tried in Ch
 
 ## Its rules
 
-These are proved for every table, of each call that returns. They hold for the books' tree too, with
-the words swapped.
+These are proved for every table. They hold for the books' tree too, with the words swapped, since
+turning the table is proved to move every rating and blank to its mirrored place.
 
-| Rule | What's proved | Where |
-|-|-|-|
-| Every cut puts each member in exactly one basket | A grown tree has each member once, and a cut at any height puts each in one basket. | growing.stet, tree.stet |
-| Cutting nearer the twigs only divides groups | Each basket of a lower cut comes entirely out of one basket of a higher cut. | tree.stet |
-| Blanks never count as dislikes | The gap between two members adds up just the books that both rated. Where one left a blank, the other's rating can't change it. A label's totals and counts are those of the ratings that were given. | gaps.stet, labels.stet |
-| A label uses only books that two of its members rated | Each book on a basket's label was rated by at least two different members of that basket, and by someone outside it. One that's marked higher or lower does have a higher or lower average. | labels.stet, harvest.stet |
+**Every cut puts each member in exactly one basket** (growing, tree, harvest, reading)
 
-It's also proved that turning the table moves every rating and blank to its mirrored place, and that
-a member is never suggested a book that they've rated.
+- A grown tree has each member once, and a cut at any height puts each in one basket.
+- A card's names are those of its basket's members. No two members of a pasted table have the same
+  name, so each name is on exactly one card.
+
+**Whole branches fall, and cutting nearer the twigs only divides groups** (tree, notches)
+
+- A fork is at least as high as every fork that grew before it. So the baskets of a cut are the
+  branches that there were at one step of the growth.
+- Each basket of a lower cut comes entirely out of one basket of a higher cut.
+- The notch that the page cuts at gives the same baskets as the height that the saw is drawn at.
+
+**The most alike join first, and blanks never count as dislikes** (reading, gaps, growing, joins)
+
+- Once a paste is split into cells, an empty, missing or dashed one is a blank. Each cell that's
+  read as a rating is kept in its place, unless it's a 0 that you said was a blank.
+- The gap between two members adds up just the books that both rated. Where one left a blank, the
+  other's rating can't change it.
+- Each fork's gap pools just those pairs of ratings between its two branches, and its height is
+  their average, to a hundredth. A fork with no such pair is above all that have one.
+- Each step joins two branches that are as close as any, and a tie goes to those with more in
+  common. Each join that "Watch it grow" tells has its real two branches and their gap.
+- If everyone agrees on the books that they share, no blanks can raise a fork, other than a rope.
+
+**A label uses only books that two of its members rated** (labels, ratings, harvest)
+
+- Each book on a label was rated by at least two different members of that basket, and by someone
+  outside it. Its totals and counts are those of the ratings that were given.
+- One that's marked higher or lower has an average that's higher or lower by an eighth of the range
+  or more. That range runs from the lowest rating that was given to the highest.
+- The strongest come first, and none is repeated. A book that qualifies is only left out if three
+  higher ones, or two lower ones, rank ahead of it.
+
+It's also proved that a member's portrait has everyone else once, each with the true gap, and that
+it never suggests a book that the member has rated (kinship).
+
+### Where the proofs stop
+
+The claims are about calls that return. A cut is proved never to panic. That reading, growing and
+labeling don't is only tested, and their indexes, sums and the table's shape are checked as they run.
 
 The rest is only tested:
 
-- Pooling the gaps of groups, and joining the closest. That's compared with a slow, plain model on
-  generated tables.
-- Which of the eligible books a label picks, and whether it picks any.
-- Reading pasted text, including which cells are blanks.
-- All that the page draws and says, and its dragging, saving and links. Page tests read back the
-  baskets, figures and weave. The sample's answers came from a separate program.
+- Splitting a paste into cells, which number a cell's text stands for, and which pastes are refused.
+  Generated tables are written out with several separators, decimal marks and blanks, and read back.
+- Where the first cut is, and that a step of the saw moves just one notch.
+- The baskets' titles, the order of a portrait's neighbors, and which unread books it suggests.
+- That the page passes the right table, tree and height to the proved functions, and all that it
+  draws and says. For generated clubs, page tests go through every cut of both trees, and check the
+  names, labels and weave against the ratings. The sample's answers came from a separate program.
+- Dragging, saving and links.
+
+The generated clubs have up to 30 members and 12 books, with zeros beside blanks, half stars, and
+scales up to 100. Their trees are also compared with a slow, plain model, and have to stay the same
+when every rating is turned upside down.
 
 ## The code
 
@@ -67,6 +107,7 @@ It's all in site/src, and the styles are in site/styles.
 | Part | Files |
 |-|-|
 | The rules, with no vars or views | ratings, reading, gaps, growing, tree, labels, harvest, notches, joins, kinship, links, words |
+| Lemmas for the growth's claims | proofs/gaps, proofs/growing |
 | Shapes and layout | frame, limbs, scene, cloth, lettering |
 | State | club, sawyer, growth, screen |
 | Views | app, toolbar, orchard, scenery, branches, saw, cards, loom, weave, editor, preview, portrait, sharing |
