@@ -30,6 +30,23 @@ test "tabs that line up the cells, and a semicolon in a title, aren't taken for 
   expect table.row_names == ["Ada"] and table.rows == [tables.row_of(".4")]
 }
 
+test "old Macs' line ends, no-break spaces and a heading on two lines don't hide the separator" {
+  table = table_in(
+    each(
+      "Name;Eat, Pray, Love\rAda;4,5\rBo;2,5\r",
+      "Name;Eat, Pray, Love\nAda;\u{a0}4,5\nBo;\u{a0}2,5",
+      "\"Book\nMember\";Eat, Pray, Love\nAda;4,5\nBo;2,5",
+    )
+  )
+  expect table.row_names == ["Ada", "Bo"] and table.rows == [[450], [250]]
+}
+
+test "a semicolon in a title, and one more in a cell, don't outweigh the real separator" {
+  text = "Name|Frankenstein; or The Modern Prometheus|Dune\nAda|4|3\nBo|5|DNF; 2"
+  table = table_in(text.replace("|", each("\t", ",")))
+  expect table.row_names == ["Ada", "Bo"] and table.rows == [[400, 300], [500, none]]
+}
+
 test "blanks beside a quoted cell keep their places" {
   expect table_in("\ta\tb\tc\nAda\t\t\"4\"\t").rows == [tables.row_of(".4.")]
 }
