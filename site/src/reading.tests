@@ -125,24 +125,69 @@ table Blank | text: Str {
   letters   | "N/A"
 }
 
-data Style { format: Format, blank: Blank, has_commas_in_names: Bool, has_short_lines: Bool }
+table LineEnd | text: Str {
+  unix        | "\n"
+  windows     | "\r\n"
+  old_mac     | "\r"
+}
+
+table Padding | text: Str {
+  nothing     | ""
+  space       | " "
+  no_break    | "\u{a0}"
+}
+
+table Punctuation | in_names: Str | in_titles: Str {
+  nothing         | ""            | ""
+  commas          | "Smith, "     | "Eat, Pray, "
+  semicolons      | "Smith; "     | "Frankenstein; or, "
+  bars            | "Smith | "    | "Dune | Book "
+}
+
+data Style {
+  format: Format,
+  blank: Blank,
+  line_end: LineEnd,
+  padding: Padding,
+  punctuation: Punctuation,
+  has_short_lines: Bool,
+  has_tall_heading: Bool,
+  quotes_every_cell: Bool,
+}
+
+fn Style.cell(self, text: Str) -> Text {
+  needs_quotes = text.contains(@format.separator) or text.has('\n')
+  if needs_quotes or @quotes_every_cell { "\"{text}\"" } else { text }
+}
 
 fn Style.line(self, take cells: List<Text>) -> Text {
   while @has_short_lines and cells.last() == @blank.text { _ = cells.pop() }
-  separator = @format.separator
-  cells.map(cell => if cell.contains(separator) { "\"{cell}\"" } else { cell }).join(separator)
+  cells.map(cell => @cell(cell)).join(@format.separator)
 }
 
-fn Style.write(self, table: Ratings) -> Text {
-  var text = @line([""] + table.column_names)
+fn Style.rating(self, rating: Rating?) -> Text {
+  given = rating else return @blank.text
+  @padding.text + ratings.show(given).replace(".", @format.point)
+}
+
+fn Style.lines(self, table: Ratings) -> List<Text> {
+  corner = if @has_tall_heading { "Book\nMember" } else { "" }
+  var lines: List<Text> = [@line([corner] + table.column_names)]
   for index, row in table.rows {
-    cells = row.map(
-      cell => cell.map(rating => ratings.show(rating).replace(".", @format.point)) else @blank.text
-    )
-    text += "\n" + @line([table.row_names[index]] + cells)
+    lines.push(@line([table.row_names[index]] + row.map(rating => @rating(rating))))
   }
 
-  text
+  lines
+}
+
+fn Style.write(self, table: Ratings) -> Text { @lines(table).join(@line_end.text) }
+
+fn Style.punctuate(self, table: Ratings) -> Ratings {
+  Ratings {
+    ..table,
+    row_names: table.row_names.map(name => @punctuation.in_names + name),
+    column_names: table.column_names.map(name => @punctuation.in_titles + name),
+  }
 }
 
 test "however a table is written, its blanks stay blank and its ratings stay where they were" (
@@ -151,19 +196,30 @@ test "however a table is written, its blanks stay blank and its ratings stay whe
   has_books_in_rows: Bool,
   is_zero_blank: Bool,
 ) {
-  var table = club.table()
+  table = style.punctuate(club.table())
   if table.given().is_empty() { return }
-  if style.has_commas_in_names {
-    table.row_names = table.row_names.map(name => "Smith, {name}")
-    table.column_names = table.column_names.map(name => "Eat, Pray, {name}")
-  }
-
   text = style.write(if has_books_in_rows { table.turned() } else { table })
   reading = read(Source { text, has_books_in_rows, is_zero_blank })
   rows =
     table.rows.map(row => row.map(cell => if is_zero_blank and cell == 0 { none } else { cell }))
   expect reading.table == Ratings { ..table, rows }
   expect reading.skipped.is_empty() and reading.has_zeros == table.given().has(0)
+}
+
+// With just one rating on a line, "Ada,4,DNF; 2" looks as much like one table as like another.
+test "once someone has rated two books, a note that ends in a number changes no rating" (
+  club: Club,
+  style: Style,
+) {
+  table = style.punctuate(club.table())
+  if table.rows.all(row => row.count(cell => cell is not none) < 2) { return }
+  note = each("DNF, 2", "DNF; 2", "DNF | 2")
+  var lines = Style { ..style, has_short_lines: false }.lines(table)
+  lines[0] += style.format.separator + "Notes"
+  lines[1] += style.format.separator + style.cell(note)
+  reading = read(Source { text: lines.join(style.line_end.text) })
+  expect reading.table.row_names == table.row_names and reading.skipped == [note]
+  expect reading.table.rows == table.rows.map(row => row + [none])
 }
 
 test "no text makes it panic" (text: Text) {
