@@ -23,8 +23,9 @@ It's written in Stet, whose pages are experimental. It has only been tried in Ch
 
 ## How it decides
 
-- Cells are parted by semicolons, tabs, bars or commas. The first of those that's in the top line,
-  and sets a rating apart in another, is used, so a title or a decimal can have a comma in it.
+- Cells are parted by tabs, if the top line has one and they set a rating apart. Otherwise it's
+  whichever of semicolons, bars and commas is in the top line, and sets the most ratings apart in
+  one line. A tie goes to the earlier, so a title or a decimal can have a comma in it.
 - A rating is a number from 0 to 100, or stars such as ★★★½. An empty cell or a dash is a blank. So
   is anything else, such as "DNF", and the preview says so. A 0 is a rating unless you say it isn't.
 - Two members are as far apart as their ratings differ, on average, over the books that both rated.

@@ -107,30 +107,47 @@ pub fn read(source: Source) -> Reading fails Problem {
 
 // Returns each line's trimmed cells, without the empty ones at its end. Empty lines are left out.
 fn split_cells(text: Str) -> List<List<Text>> fails Problem {
-  separator = find_separator(text)
-  leniency = csv.Leniency { quotes: :allow_stray, trim_around_quotes: true }
-  lines = csv.rows(csv.repair(text, separator, leniency), separator) catch e {
-    fail Problem.quotes(e.line)
-  }
-
+  lines = split_at(find_separator(text), text, :allow_stray) catch e { fail Problem.quotes(e.line) }
   lines.map(line => trimmed(line)).filter(line => not line.is_empty())
 }
 
-// A spreadsheet doesn't quote the commas in titles, names and decimals unless commas part its
-// cells. They can outnumber the real separator, so a guess by the counts is the last resort.
-fn find_separator(text: Str) -> csv.Separator {
-  lines = text.lines().filter(line => not line.is_blank())
-  header = lines.first() else return ','
-  likely: [csv.Separator; 4] = [';', '\t', '|', ',']
-  likely.first_where(mark => header.has(mark) and lines[1..].any(line => parts_ratings(mark, line)))
-    else csv.guess_separator(text)
+fn split_at(mark: csv.Separator, text: Str, quotes: csv.QuoteMode) -> List<List<Text>> {
+  csv.rows(csv.repair(text, mark, csv.Leniency { quotes, trim_around_quotes: true }), mark)
 }
 
-// Whether a mark sets a rating apart in this line. Tabs that follow commas only line them up.
-fn parts_ratings(mark: csv.Separator, line: Str) -> Bool {
-  cells = line.split(mark).map(cell => cell.trim())
-  cells[1..].any(cell => read_cell(cell) is :rated(_))
-    and not cells.any(cell => cell.ends_with(","))
+// A spreadsheet only quotes the mark that parts its cells. The others are left bare in titles,
+// notes and decimals, where they can outnumber it, but they seldom set more than one rating apart.
+// A cell hardly ever has a tab in it, so one rating is enough for those.
+fn find_separator(text: Str) -> csv.Separator {
+  if most_ratings_in_a_line('\t', text) > 0 { return '\t' }
+  marks: [csv.Separator; 3] = [';', '|', ',']
+  counts = marks.map(mark => most_ratings_in_a_line(mark, text))
+
+  // With no ratings, the guess only decides which reason is given for refusing the text.
+  best = counts.find_where(count => count > 0 and count == counts.max())
+    else return csv.guess_separator(text)
+  marks[best]
+}
+
+// It's 0 if the mark isn't in the top line.
+fn most_ratings_in_a_line(mark: csv.Separator, text: Str) -> Int {
+  if not text.has(mark) { return 0 }
+
+  // An unclosed quote has to be reported, and not taken as a sign that the mark is the wrong one.
+  rows = split_at(mark, text, :allow_stray) catch _ {
+    split_at(mark, text, :off) catch _ { return 0 }
+  }
+
+  top = rows.find_where(row => not trimmed(row).is_empty()) else return 0
+  if rows[top].size < 2 { return 0 }
+  rows[top + 1..].map(row => count_ratings(mark, trimmed(row))).max() else 0
+}
+
+fn count_ratings(mark: csv.Separator, line: [Text]) -> Int {
+  // Tabs that follow another separator only line the cells up.
+  is_lined_up = mark == '\t' and line.any(cell => cell.bytes.last() is some(',' | ';' | '|'))
+  if is_lined_up or line.is_empty() { return 0 }
+  line[1..].count(cell => read_cell(cell) is :rated(_))
 }
 
 fn trimmed(line: [Text]) -> List<Text> {
