@@ -51,6 +51,12 @@ test "blanks beside a quoted cell keep their places" {
   expect table_in("\ta\tb\tc\nAda\t\t\"4\"\t").rows == [tables.row_of(".4.")]
 }
 
+test "two stray quotation marks can't swallow the cells between them" {
+  expect table_in("Name\ta\tb\nAda\t\"\t4\nBo\t\"\t3\nCy\t1\t2") fails Problem.quotes(2)
+  expect table_in("Name,a,b,c\nAda,1,2,3\nBo,\",\",4") fails Problem.quotes(3)
+  expect table_in("Name\t\"Salem's Lot\tDune\tThe \"Genius\"\nAda\t4") fails Problem.quotes(1)
+}
+
 test "ratings can be decimals or drawn stars" {
   table = table_in(";a;b;c;d;e;f\nAda;3.25;4,5;★★★½;★★☆☆☆;⭐️⭐️;100")
   expect table.rows[0] == [325, 450, 350, 200, 200, 10_000]
