@@ -228,6 +228,35 @@ test "once someone has rated two books, a note that ends in a number changes no 
   expect reading.table.rows == table.rows.map(row => row + [none])
 }
 
+test "a table with ditto marks in it is refused, or else has every other cell in its place" (
+  club: Club,
+  format: Format,
+  line_end: LineEnd,
+  padding: Padding,
+  dittos: List<(u8, u8)>,
+) {
+  var table = club.table()
+  var lines: List<List<Text>> = [["Name"] + table.column_names]
+  for index, row in table.rows {
+    cells = row.map(cell => cell.map(rating => ratings.show(rating)) else "")
+    lines.push([table.row_names[index]] + cells)
+  }
+
+  for ditto in dittos[..min(dittos.size, 4)] {
+    (member, book) = (Int(ditto.0) % table.rows.size, Int(ditto.1) % club.books)
+    lines[member + 1][book + 1] = padding.text + "\"" + padding.text
+    table.rows[member][book] = none
+  }
+
+  text = lines.map(line => line.join(format.separator)).join(line_end.text)
+  found = table_in(text) catch problem {
+    expect not dittos.is_empty() or problem == :no_ratings
+    return
+  }
+
+  expect found == table
+}
+
 test "no text makes it panic" (text: Text) {
   _ = table_in(text) catch _ { return }
 }
