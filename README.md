@@ -26,6 +26,8 @@ It's written in Stet, whose pages are experimental. It has only been tried in Ch
 - Cells are parted by tabs, if the top line has one and they set a rating apart. Otherwise it's
   whichever of semicolons, bars and commas is in the top line, and sets the most ratings apart in
   one line. A tie goes to the earlier, so a title or a decimal can have a comma in it.
+- A paste is refused if a quotation mark isn't closed, or if two stray ones, such as ditto marks,
+  would make one cell of several.
 - A rating is a number from 0 to 100, or stars such as ★★★½. An empty cell or a dash is a blank. So
   is anything else, such as "DNF", and the preview says so. A 0 is a rating unless you say it isn't.
 - Two members are as far apart as their ratings differ, on average, over the books that both rated.

@@ -107,12 +107,29 @@ pub fn read(source: Source) -> Reading fails Problem {
 
 // Returns each line's trimmed cells, without the empty ones at its end. Empty lines are left out.
 fn split_cells(text: Str) -> List<List<Text>> fails Problem {
-  lines = split_at(find_separator(text), text, :allow_stray) catch e { fail Problem.quotes(e.line) }
-  lines.map(line => trimmed(line)).filter(line => not line.is_empty())
+  mark = find_separator(text)
+  strict = repaired(mark, text, :allow_stray)
+  var reader = csv.reader(strict, mark), lines = List<List<Text>>()
+  while reader.next() catch e { fail Problem.quotes(e.line) } {
+    if reader.row.any(cell => has_swallowed_cells(mark, cell)) { fail Problem.quotes(reader.line) }
+    line = trimmed(reader.row)
+    if not line.is_empty() { lines.push(line) }
+  }
+
+  lines
 }
 
-fn split_at(mark: csv.Separator, text: Str, quotes: csv.QuoteMode) -> List<List<Text>> {
-  csv.rows(csv.repair(text, mark, csv.Leniency { quotes, trim_around_quotes: true }), mark)
+fn repaired(mark: csv.Separator, text: Str, quotes: csv.QuoteMode) -> Text {
+  csv.repair(text, mark, csv.Leniency { quotes, trim_around_quotes: true })
+}
+
+// Two stray quotation marks make one cell of all that's between them. That shows as a tab in the
+// middle of a cell, or as marks that each had a cell to themselves, as ditto marks do.
+fn has_swallowed_cells(mark: csv.Separator, cell: Str) -> Bool {
+  if not cell.has(mark) { return false }
+  if mark == '\t' and cell.trim().has(mark) { return true }
+  bytes = cell.bytes.filter(byte => byte != ' ')
+  [bytes[0], bytes[bytes.size - 1]].all(byte => byte == mark or byte is '\r' | '\n')
 }
 
 // A spreadsheet only quotes the mark that parts its cells. The others are left bare in titles,
@@ -134,8 +151,8 @@ fn most_ratings_in_a_line(mark: csv.Separator, text: Str) -> Int {
   if not text.has(mark) { return 0 }
 
   // An unclosed quote has to be reported, and not taken as a sign that the mark is the wrong one.
-  rows = split_at(mark, text, :allow_stray) catch _ {
-    split_at(mark, text, :off) catch _ { return 0 }
+  rows = csv.rows(repaired(mark, text, :allow_stray), mark) catch _ {
+    csv.rows(repaired(mark, text, :off), mark) catch _ { return 0 }
   }
 
   top = rows.find_where(row => not trimmed(row).is_empty()) else return 0

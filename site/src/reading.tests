@@ -57,6 +57,11 @@ test "two stray quotation marks can't swallow the cells between them" {
   expect table_in("Name\t\"Salem's Lot\tDune\tThe \"Genius\"\nAda\t4") fails Problem.quotes(1)
 }
 
+test "a quoted cell may still begin or end with a separator or a line break" {
+  expect table_in("\t\"Dune\t\"\t\"\nEmma\n\"\nAda\t4\t3").column_names == ["Dune", "Emma"]
+  expect table_in(",\"\nI, Robot\",\"Emma,\"\nAda,4,3").column_names == ["I, Robot", "Emma,"]
+}
+
 test "ratings can be decimals or drawn stars" {
   table = table_in(";a;b;c;d;e;f\nAda;3.25;4,5;★★★½;★★☆☆☆;⭐️⭐️;100")
   expect table.rows[0] == [325, 450, 350, 200, 200, 10_000]
