@@ -1,9 +1,11 @@
 import test_tabs { BrowserTab, css, role, wait }
-import ./visits { open_grown, plant }
+import ./visits { link_to, open_grown, plant }
 
 with test_tabs
 
 const two_camps = "Name,Dune,Emma\nAl,5,1\nBo,1,5\nCy,5,\nDi,2,5"
+
+const warning = css(".editor .replacing")
 
 fn baskets(tab: BrowserTab) -> List<Text> { tab.texts(css(".names")) }
 
@@ -110,4 +112,32 @@ test "the tree grows even if the ratings can't be saved" {
   tab.set_storage_full(true)
   plant(tab, two_camps)
   expect baskets(tab) == ["Al Cy", "Bo Di"]
+}
+
+test "editing a link's ratings warns that they would replace one's own" {
+  tab = open_grown()
+  plant(tab, "Name,Dune\nMine,5")
+  tab.visit(link_to(two_camps))
+  tab.click("Edit these ratings")
+  expect tab.count(warning) == 1 and tab.has_text(warning, "will replace the ratings")
+}
+
+test "a draft that wasn't touched gives way to newer ratings" {
+  tab = open_grown()
+  plant(tab, "Name,Dune\nFirst,5")
+  plant(tab, "Name,Dune\nSecond,5")
+  tab.click("Edit your ratings")
+  tab.click("Undo")
+  tab.press_in("Ratings", "escape")
+  tab.click("Edit your ratings")
+  expect tab.value("Ratings") == "Name,Dune\nFirst,5"
+}
+
+test "saved text that isn't a table can be brought back too" {
+  tab = open_grown()
+  tab.store(:local, "ratings", `{"text":"Name,Dune\nAl,5,4"}`)
+  plant(tab, two_camps)
+  tab.click("Undo")
+  tab.click("Paste your ratings")
+  expect tab.value("Ratings") == "Name,Dune\nAl,5,4"
 }
