@@ -1,3 +1,4 @@
+import json
 import test_tabs { BrowserTab, css, role, wait }
 import ./visits { link_to, open_grown, plant }
 
@@ -140,4 +141,68 @@ test "saved text that isn't a table can be brought back too" {
   tab.click("Undo")
   tab.click("Paste your ratings")
   expect tab.value("Ratings") == "Name,Dune\nAl,5,4"
+}
+
+type Step = look | add_member | grow | escape | cancel | open_link | leave_link | add_in_another_tab
+
+fn saved_text(tab: BrowserTab) -> Text {
+  source =
+    json.try_decode<Source>(tab.stored(:local, "ratings") else "") else panic("nothing is saved")
+  source.text
+}
+
+fn save_elsewhere(tab: BrowserTab, text: Str) {
+  tab.store(:local, "ratings", json.encode(Source { text }))
+}
+
+test "in any session, typing is kept, and no saved member is dropped without a warning" (
+  steps: [Step; 8],
+) {
+  set_time_limit(3m)
+  tab = open_grown()
+  save_elsewhere(tab, "Name,Dune\nMine,5")
+  var is_editing = false, is_on_link = false
+  var typed: Text? = none
+  for number, step in steps.list() + [:grow] {
+    if step is :look | :add_member | :grow | :escape | :cancel and not is_editing {
+      tab.click(css(".masthead .primary"))
+      is_editing = true
+      shown = if is_on_link { two_camps } else { saved_text(tab) }
+      expect tab.value("Ratings") == (typed else shown)
+    }
+
+    match step {
+      :look => continue
+      :add_member => {
+        tab.press_in("Ratings", "ctrl+end")
+        tab.paste("Ratings", "\nTyped {number},3")
+        typed = tab.value("Ratings")
+      }
+      :grow => {
+        text = tab.value("Ratings")
+        drops_someone = saved_text(tab).lines().any(line => not text.lines().has(line))
+        expect tab.count(warning) == if drops_someone { 1 } else { 0 }
+        tab.click("Grow the tree")
+        expect saved_text(tab) == text
+        (is_editing, is_on_link, typed) = (false, false, none)
+      }
+      :escape => {
+        tab.press_in("Ratings", "escape")
+        is_editing = false
+      }
+      :cancel => {
+        tab.click("Cancel")
+        (is_editing, typed) = (false, none)
+      }
+      :open_link => {
+        tab.visit(link_to(two_camps))
+        is_on_link = true
+      }
+      :leave_link => {
+        tab.visit("/#")
+        is_on_link = false
+      }
+      :add_in_another_tab => save_elsewhere(tab, "{saved_text(tab)}\nElsewhere {number},1")
+    }
+  }
 }
