@@ -36,6 +36,11 @@ fn table_in(source: Source) -> Ratings? {
   found.table
 }
 
+// Saved text is someone's work, even if it can't be read as a table.
+pub fn has_saved_other_than(other: Source) -> Bool {
+  not @saved.value.text.is_blank() and @saved.value != other
+}
+
 pub fn leave_link() {
   if links.is_packed(router.fragment()) { router.push("#") }
 }
@@ -46,10 +51,10 @@ pub fn forget() { plant(no_source) }
 pub action plant(next: Source) {
   overlap if running
 
-  (before, had_ratings) = (copy @saved.value, @own_table is not none)
+  (before, is_replacing) = (copy @saved.value, has_saved_other_than(next))
   @saved.set(next)
   leave_link()
-  if not had_ratings or before == next { return }
+  if not is_replacing { return }
   if await toasts.show_with_button("Your earlier ratings were replaced.", "Undo") {
     // If the ratings have changed again since, the newest get their own Undo.
     if @saved.value == next { @saved.set(before) } else { plant(before) }

@@ -15,16 +15,20 @@ var is_open = false
 
 // The draft outlasts a slip of Escape or a click outside. Only Cancel throws it away.
 var draft = Source { text: "" }
-var has_draft = false
+
+// What the draft began as. A link, an Undo or another tab may have changed the page's ratings
+// since.
+var original = Source { text: "" }
+live has_changes = @draft != @original
 var is_file_unreadable = false
 
 fn open() {
-  if not @has_draft { @draft = club.source }
+  if not @has_changes { (@draft, @original) = (club.source, club.source) }
   (@is_open, @is_file_unreadable) = (true, false)
 }
 
 fn close(keeps_draft: Bool) {
-  @has_draft = keeps_draft and @draft != club.source
+  if not keeps_draft { @draft = @original }
   @is_open = false
 }
 
@@ -76,6 +80,12 @@ view Form() {
       :ready(found) => <Findings found={found}/>
       :refused(:empty) => <p class="muted">{reading.Problem.empty.message()}</p>
       :refused(problem) => <p class="alert danger" role="alert">{problem.message()}</p>
+    }
+    if club.has_saved_other_than(@original) {
+      <p class="alert warning replacing" role="alert">
+        "Growing this tree will replace the ratings that are saved in this browser, which aren't the "
+        "ones that you're editing."
+      </p>
     }
     <footer>
       if club.origin == :own {
