@@ -143,6 +143,13 @@ test "saved text that isn't a table can be brought back too" {
   expect tab.value("Ratings") == "Name,Dune\nAl,5,4"
 }
 
+test "the offers to undo don't cover the editor's buttons" {
+  tab = open_grown()
+  tab.resize(each(390, 1280), 800)
+  for edit_number in 0..4 { plant(tab, "{two_camps}\nEd {edit_number},3") }
+  expect tab.count(role(:button, "Undo")) == 3 and tab.has_text(css(".cards"), "Ed 3")
+}
+
 type Step = look | add_member | grow | escape | cancel | open_link | leave_link | add_in_another_tab
 
 fn saved_text(tab: BrowserTab) -> Text {
