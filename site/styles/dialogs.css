@@ -7,6 +7,9 @@ dialog.editor { width: min(52rem, 100vw - 1.5rem); max-width: none; }
 .editor .stack { --gap: 8px; }
 .editor footer .ghost { margin-right: auto; }
 
+/* Toasts stay above a dialog, and in their usual corner they would cover its buttons. */
+:root:has(dialog.editor) .toasts { --toasts-inset: 1rem 1rem auto auto; }
+
 .editor textarea {
   field-sizing: fixed;
   width: 100%;
