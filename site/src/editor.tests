@@ -1,5 +1,5 @@
 import json
-import test_tabs { BrowserTab, css, role, wait }
+import test_tabs { BrowserTab, css, open_blank_tab, role, wait }
 import ./visits { link_to, open_grown, plant }
 
 with test_tabs
@@ -166,8 +166,10 @@ test "in any session, typing is kept, and no saved member is dropped without a w
   steps: [Step; 8],
 ) {
   set_time_limit(3m)
-  tab = open_grown()
+  tab = open_blank_tab()
+  tab.set_reduced_motion(true)
   save_elsewhere(tab, "Name,Dune\nMine,5")
+  tab.visit("/")
   var is_editing = false, is_on_link = false
   var typed: Text? = none
   for number, step in steps.list() + [:grow] {
