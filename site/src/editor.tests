@@ -63,6 +63,13 @@ test "Escape keeps a draft, Cancel drops it, and neither changes the tree" {
   expect tab.value("Ratings") == "" and baskets(tab).size == 5
 }
 
+test "the browser asks before a reload loses a draft, even one that's been put away" {
+  tab = start_typing(two_camps)
+  if each(false, true) { tab.press("escape") }
+  tab.reload()
+  expect tab.browser_messages() == ["Leave site?"]
+}
+
 test "forgetting the ratings brings back the sample, and can be undone" {
   tab = open_grown()
   plant(tab, two_camps)
