@@ -157,7 +157,16 @@ test "the offers to undo don't cover the editor's buttons" {
   expect tab.count(role(:button, "Undo")) == 3 and tab.has_text(css(".cards"), "Ed 3")
 }
 
-type Step = look | add_member | grow | escape | cancel | open_link | leave_link | add_in_another_tab
+type Step =
+  | look
+  | add_member
+  | grow
+  | escape
+  | cancel
+  | open_link
+  | leave_link
+  | add_in_another_tab
+  | reload
 
 fn saved_text(tab: BrowserTab) -> Text {
   source =
@@ -169,7 +178,7 @@ fn save_elsewhere(tab: BrowserTab, text: Str) {
   tab.store(:local, "ratings", json.encode(Source { text }))
 }
 
-test "in any session, typing is kept, and no saved member is dropped without a warning" (
+test "in any session, no typing and no saved member is dropped without a warning" (
   steps: [Step; 8],
 ) {
   set_time_limit(3m)
@@ -219,6 +228,12 @@ test "in any session, typing is kept, and no saved member is dropped without a w
         is_on_link = false
       }
       :add_in_another_tab => save_elsewhere(tab, "{saved_text(tab)}\nElsewhere {number},1")
+      :reload => {
+        asked = tab.browser_messages().size
+        tab.reload()
+        expect tab.browser_messages().size - asked == if typed is none { 0 } else { 1 }
+        (is_editing, typed) = (false, none)
+      }
     }
   }
 }
