@@ -16,6 +16,7 @@ It's written in Stet, whose pages are experimental. It has only been tried in Ch
 - **Paste your ratings** from a spreadsheet, or open a CSV file. The page shows a made-up club until
   you do, and keeps yours in the browser. It keeps one table, so the editor warns you if what you're
   editing, such as a link's ratings, would replace another. Undo is offered for ten seconds.
+  Changes aren't saved until you grow them, so the browser asks before you leave with any.
 - **Turn the table around** to grow a tree of books, with the ratings woven between the two trees.
 - **Watch it grow** plays the joins one at a time.
 - **Pick a name** to see who is closest, and what their basket suggests that they read next.

@@ -1,5 +1,6 @@
 // The dialog in which a club pastes its ratings.
 import icons { Icon }
+import router
 import uploads
 import widgets/dialog
 import ./club
@@ -21,6 +22,12 @@ var draft = Source { text: "" }
 var original = Source { text: "" }
 live has_changes = @draft != @original
 var is_file_unreadable = false
+
+task guard_draft {
+  run while @has_changes
+
+  await router.ask_before_leaving("Leave without growing the ratings that you've changed?")
+}
 
 fn open() {
   if not @has_changes { (@draft, @original) = (club.source, club.source) }
