@@ -1,4 +1,5 @@
-import test_tabs { css, open_tab }
+import test_tabs { BrowserTab, css, open_tab }
+import ./reading { Source }
 import ./visits { link_to, open_grown, plant }
 
 with test_tabs
@@ -29,6 +30,19 @@ test "a copied link grows the same tree in another browser" {
   expect link.starts_with("http")
   friend = open_tab("/#{link.cut('#').1 else ""}", browser: "phone")
   expect friend.texts(css(".names")) == ["Al Zoë", "Bo Di"]
+}
+
+// What someone who is sent the page's link can get out of it.
+fn copied_source(tab: BrowserTab) -> Source {
+  tab.click("Share")
+  tab.click("Copy a link to these ratings")
+  links.unpack((tab.copied() else "").cut('#').1 else "") else panic("no link was copied")
+}
+
+test "a link leaves out the addresses and notes that were pasted beside the ratings" {
+  tab = open_grown(link_to("Name,Email,Dune,Notes\nAl,al@example.com,5,owes dues\nBo,,3"))
+  text = copied_source(tab).text
+  expect text.contains("Al") and not text.contains("example.com") and not text.contains("dues")
 }
 
 test "opening a link leaves one's own ratings alone" {
