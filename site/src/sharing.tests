@@ -1,6 +1,8 @@
 import test_tabs { BrowserTab, css, open_tab }
 import ./reading { Source }
+import ./tables { Club }
 import ./visits { link_to, open_grown, plant }
+import ./ratings
 
 with test_tabs
 
@@ -43,6 +45,25 @@ test "a link leaves out the addresses and notes that were pasted beside the rati
   tab = open_grown(link_to("Name,Email,Dune,Notes\nAl,al@example.com,5,owes dues\nBo,,3"))
   text = copied_source(tab).text
   expect text.contains("Al") and not text.contains("example.com") and not text.contains("dues")
+}
+
+test "a link has the same table, and nothing that would be missing from the preview" (
+  members: Club,
+  has_books_in_rows: Bool,
+  is_zero_blank: Bool,
+) {
+  table = members.table()
+  if table.given().is_empty() { return }
+  var text = "secret\t" + table.column_names.join("\t")
+  for member, row in table.rows {
+    cells = row.map(cell => cell.map(rating => ratings.show(rating)) else "secret")
+    text += "\n{table.row_names[member]}\t{cells.join("\t")}"
+  }
+
+  pasted = Source { text, has_books_in_rows, is_zero_blank }
+  shared = copied_source(open_grown("/#{links.pack(pasted)}"))
+  expect reading.read(shared).table == reading.read(pasted).table
+  expect not shared.text.contains("secret")
 }
 
 test "opening a link leaves one's own ratings alone" {
