@@ -20,8 +20,8 @@ It's written in Stet, whose pages are experimental. It has only been tried in Ch
 - **Turn the table around** to grow a tree of books, with the ratings woven between the two trees.
 - **Watch it grow** plays the joins one at a time.
 - **Pick a name** to see who is closest, and what their basket suggests that they read next.
-- **Share** copies the baskets as text, or a link. The link holds all the ratings, but not the saw's
-  height.
+- **Share** copies the baskets as text, or a link. The link holds all the names and ratings, but
+  not the saw's height, or cells that aren't ratings, such as notes.
 
 ## How it decides
 

@@ -4,7 +4,6 @@ import router
 import storage
 import widgets/toasts
 import ./links
-import ./ratings { Ratings }
 import ./reading { Source }
 import ./sample
 
@@ -15,9 +14,9 @@ const no_source = Source { text: "" }
 live saved = storage.slot("ratings", no_source)
 
 // Links get cut short and storage can be written by hand, so either may not be a table.
-live own_table = table_in(@saved.value)
+live own_table = reading.try_read(@saved.value)
 live link = links.unpack(router.fragment()) else no_source
-live shared_table = table_in(@link)
+live shared_table = reading.try_read(@link)
 
 pub live origin: Origin = if @shared_table is not none {
   :shared
@@ -30,11 +29,6 @@ pub live origin: Origin = if @shared_table is not none {
 pub live source = if @origin == :shared { @link } else { @saved.value }
 pub live table = @shared_table else @own_table else sample.table()
 pub live is_link_broken = links.is_packed(router.fragment()) and @origin != :shared
-
-fn table_in(source: Source) -> Ratings? {
-  found = reading.read(source) catch _ { return none }
-  found.table
-}
 
 // Saved text is someone's work, even if it can't be read as a table.
 pub fn has_saved_other_than(other: Source) -> Bool {

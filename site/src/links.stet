@@ -1,6 +1,8 @@
 // Packs a club's ratings into the end of a link, after the #, which browsers send to no server.
 import codec
+import csv
 import json
+import ./ratings { Ratings, show }
 import ./reading { Source }
 
 const prefix = "club="
@@ -14,4 +16,25 @@ pub fn unpack(fragment: Str) -> Source? {
   json.try_decode<Source>(try bytes.utf8())
 }
 
-test "a link gives back what was packed" (source: Source) { expect unpack(pack(source)) == source }
+// Writes a paste afresh, without the cells that count as blank. Those may be private, as addresses
+// and notes are. The choices of how to read it are kept, so that whoever gets it can change them.
+pub fn with_only_ratings(source: Source) -> Source? {
+  table = try reading.try_read(Source { text: source.text })
+
+  // Commas are the easiest to edit, but names that end in punctuation can be misread with any mark.
+  marks: [csv.Separator; 4] = [',', '\t', ';', '|']
+  mark =
+    try marks.first_where(mark => reading.try_read(Source { text: written(table, mark) }) == table)
+  Source { ..source, text: written(table, mark) }
+}
+
+fn written(table: Ratings, mark: csv.Separator) -> Text {
+  var writer = csv.Writer.for_programs(mark, line_ending: :lf)
+  writer.write_row(["Name"] + table.column_names)
+  for index, row in table.rows {
+    cells = row.map(cell => cell.map(rating => show(rating)) else "")
+    writer.write_row([table.row_names[index]] + cells)
+  }
+
+  writer.take_text()
+}

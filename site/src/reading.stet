@@ -105,6 +105,11 @@ pub fn read(source: Source) -> Reading fails Problem {
   }
 }
 
+pub fn try_read(source: Source) -> Ratings? {
+  found = read(source) catch _ { return none }
+  found.table
+}
+
 // Returns each line's trimmed cells, without the empty ones at its end. Empty lines are left out.
 fn split_cells(text: Str) -> List<List<Text>> fails Problem {
   mark = find_separator(text)

@@ -66,6 +66,13 @@ test "a link has the same table, and nothing that would be missing from the prev
   expect not shared.text.contains("secret")
 }
 
+test "names that a link would garble aren't shared" {
+  tab = open_grown(link_to("\t\t|\n;\t4,5\tDNF\n|4|\t\t"))
+  tab.click("Share")
+  tab.click("Copy a link to these ratings")
+  expect tab.copied() is none and tab.has_text(css(".toast"), "would garble")
+}
+
 test "opening a link leaves one's own ratings alone" {
   tab = open_grown()
   plant(tab, "Name,Dune\nMine,5")
