@@ -1,4 +1,4 @@
-import test_tabs { css, open_tab }
+import test_tabs { BrowserTab, becomes_true, css, open_tab }
 import ./visits { link_to, open_grown }
 
 with test_tabs
@@ -58,4 +58,28 @@ test "no sequence of clicks breaks the page" {
   tab = open_tab("/")
   tab.set_frame_rate(4)
   tab.run_random_steps(80)
+}
+
+fn wide_club() -> Text {
+  var text = ",book".repeat(20)
+  for member in 0..70 { text += "\n{member}" + ",{member % 5}".repeat(20) }
+  text
+}
+
+// Tabs through the next few controls, and tries the right arrow on each.
+fn keys_scroll(tab: BrowserTab, content: Str) -> Bool {
+  left = tab.bounding_box(css(content)).x
+  for _ in 0..5 {
+    tab.press("tab")
+    tab.press("right")
+    if becomes_true(1s, () => tab.bounding_box(css(content)).x < left) { return true }
+  }
+
+  false
+}
+
+test "a tree that's wider than the window can be scrolled with the keys" {
+  tab = open_grown(link_to(wide_club()))
+  tab.focus("Share")
+  expect keys_scroll(tab, ".orchard > svg")
 }
