@@ -1,4 +1,4 @@
-import test_tabs { BrowserTab, becomes_true, css, open_tab }
+import test_tabs { BrowserTab, becomes_true, css, open_tab, wait }
 import ./visits { link_to, open_grown }
 
 with test_tabs
@@ -82,4 +82,17 @@ test "a tree that's wider than the window can be scrolled with the keys" {
   tab = open_grown(link_to(wide_club()))
   tab.focus("Share")
   expect keys_scroll(tab, ".orchard > svg")
+}
+
+test "so can whatever is too wide on the other screens, in a small window or a large one" {
+  tab = open_grown(link_to(wide_club()))
+  tab.resize(each(500, 1280), 800)
+  (opener, start, content) = each(
+    ("Turn the table around", "Share", ".loom .cloth"),
+    ("Edit these ratings", "Ratings", ".preview th:last-child"),
+  )
+  tab.click(opener)
+  wait(2s)
+  tab.focus(start)
+  expect keys_scroll(tab, content)
 }
