@@ -13,6 +13,7 @@ It's written in Stet, whose pages are experimental. It has only been tried in Ch
 ## Using it
 
 - **Drag the saw,** or use the arrow keys or the − and + buttons. Escape undoes a drag.
+  To scroll a wide tree with the arrows, tab to the picture itself.
 - **Paste your ratings** from a spreadsheet, or open a CSV file. The page shows a made-up club until
   you do, and keeps yours in the browser. It keeps one table, so the editor warns you if what you're
   editing, such as a link's ratings, would replace another. Undo is offered for ten seconds.

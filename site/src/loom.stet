@@ -15,7 +15,8 @@ const sideways = "matrix(0 1 1 0 0 0)"
 pub view Loom(members: sawyer, books: sawyer) {
   live layout = Cloth(members.tree, books.tree, screen.room)
 
-  <div class="picture loom">
+  // It takes the focus so that the arrows can scroll it. On a saw, they move the saw.
+  <div class="picture loom" role="group" aria-label="The loom" tabindex="0">
     // The cloth is a layer of its own, so that it isn't painted again whenever a tree changes.
     <svg
       class="cloth"

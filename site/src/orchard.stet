@@ -18,7 +18,8 @@ pub view Orchard(work: sawyer) {
   live saw_y = @frame.y_of(work.height)
   live baskets = work.crops.map(crop => crop.basket)
 
-  <div class="picture orchard">
+  // It takes the focus so that the arrows can scroll it. On a saw, they move the saw.
+  <div class="picture orchard" role="group" aria-label="The orchard" tabindex="0">
     <svg width={@layout.width} height={@layout.height()} role="img" aria-label="The members' tree">
       <scenery.Landscape scene={@layout}/>
       <Ruler work={work} layout={@layout}/>
