@@ -59,6 +59,11 @@ spec fn is_copy_of(table: Ratings, lines: [List<Text>], source: Source) -> Bool 
     }
 }
 
+// Whether each name is the one that was written in its place, with at most something after it.
+spec fn are_named_as(found: [Text], written: [Text]) -> Bool {
+  found.size == written.size and every i, name in found { name.starts_with(written[i]) }
+}
+
 pub fn read(source: Source) -> Reading fails Problem {
   claim if succeeds { is_copy_of(result.table, split_cells(source.text), source) }
 
@@ -66,6 +71,14 @@ pub fn read(source: Source) -> Reading fails Problem {
   claim if succeeds {
     lines = split_cells(source.text)
     every line in lines { line.size <= lines[0].size }
+  }
+
+  // Nobody's ratings go under another's name, or another title.
+  claim if succeeds {
+    lines = split_cells(source.text)
+    (members, books) = (result.table.row_names, result.table.column_names)
+    (down, across) = if source.has_books_in_rows { (books, members) } else { (members, books) }
+    are_named_as(down, lines[1..].map(line => line[0])) and are_named_as(across, lines[0][1..])
   }
 
   // Nobody seems to be in two baskets by sharing a name.
@@ -180,16 +193,19 @@ fn trimmed(line: [Text]) -> List<Text> {
 
 // Gives a name to whatever has none, and numbers a second Sam, so that baskets can't be confused.
 fn distinct_names(names: [Text], kind: Str) -> List<Text> {
-  claim result.size == names.size and are_distinct(result)
+  claim are_named_as(result, names) and are_distinct(result)
 
   var found = List<Text>(), taken = Set<Text>()
   for index, written in names {
     invariant are_distinct(found)
       and every earlier in found { taken.has(unicode.name_key(earlier)) }
+    invariant are_named_as(found, names[..index])
 
     plain = if written.is_empty() { "{kind} {index + 2}" } else { written }
     var name = plain, copies = 1
     while taken.has(unicode.name_key(name)) {
+      invariant name.starts_with(written)
+
       copies += 1
       name = "{plain} ({copies})"
     }
