@@ -10,6 +10,25 @@ It's written in Stet, whose pages are experimental. It has only been tried in Ch
     stet prove          # proves the claims
     stet release        # writes the site to site/dist
 
+## Open questions
+
+The spec doesn't settle these. Each says what the page does today.
+
+- **Should a stray number be questioned?** Every number from 0 to 100 is a rating. One 45 for 4.5
+  puts its member alone, and stretches the range until no other book can make a label. A column of
+  ages or averages becomes a book. The preview only gives the range.
+- **Is one shared book enough?** Someone with a single rating is no distance from anyone who gave
+  the same, and joins ahead of two people who nearly agree on twelve. A minimum would mean more ropes.
+- **Which other cells are ratings?** "4½", "4/5" and "4 ★" are reported and count as blank, while a
+  lone * is one star. "DNF" is a blank, so that book can be suggested to whoever gave it up.
+- **Should more layouts be read?** A Markdown table, or an empty first column, loses its names. A
+  line that's typed with commas under a paste with tabs becomes a member with no ratings. Only the
+  preview shows either.
+- **Should older work be kept?** Replaced ratings are gone after ten seconds, and opening a file
+  replaces a draft with no Undo.
+- **Should a link hold the saw's height?** Whoever opens one sees the first cut, which may not be the
+  sender's.
+
 ## Using it
 
 - **Drag the saw,** or use the arrow keys or the − and + buttons. Escape undoes a drag.
@@ -29,8 +48,8 @@ It's written in Stet, whose pages are experimental. It has only been tried in Ch
 - Cells are parted by tabs, if the top line has one and they set a rating apart. Otherwise it's
   whichever of semicolons, bars and commas is in the top line, and sets the most ratings apart in
   one line. A tie goes to the earlier, so a title or a decimal can have a comma in it.
-- A paste is refused if a quotation mark isn't closed, or if two stray ones, such as ditto marks,
-  would make one cell of several.
+- A paste is refused if a quotation mark isn't closed, or if two ditto marks would make one cell of
+  several. With tabs, so is any other pair of quotation marks round several cells.
 - A rating is a number from 0 to 100, or stars such as ★★★½. An empty cell or a dash is a blank. So
   is anything else, such as "DNF", and the preview says so. A 0 is a rating unless you say it isn't.
 - Two members are as far apart as their ratings differ, on average, over the books that both rated.
@@ -65,7 +84,8 @@ turning the table is proved to move every rating and blank to its mirrored place
 **The most alike join first, and blanks never count as dislikes** (reading, gaps, growing, joins)
 
 - Once a paste is split into cells, an empty, missing or dashed one is a blank. Each cell that's
-  read as a rating is kept in its place, unless it's a 0 that you said was a blank.
+  read as a rating is kept in its place, under its own name and title, unless it's a 0 that you
+  said was a blank.
 - The gap between two members adds up just the books that both rated. Where one left a blank, the
   other's rating can't change it.
 - Each fork's gap pools just those pairs of ratings between its two branches, and its height is
@@ -93,14 +113,16 @@ labeling don't is only tested, and their indexes, sums and the table's shape are
 
 The rest is only tested:
 
-- Splitting a paste into cells, which number a cell's text stands for, and which pastes are refused.
-  Generated tables are written out with several separators, decimal marks and blanks, and read back.
+- Splitting a paste into cells, which number a cell's text stands for, which cells the preview warns
+  of, and which pastes are refused. Every proved rule begins after this. Generated tables are written
+  out with several separators, line ends, decimal marks, blanks and stray marks, and read back.
 - Where the first cut is, and that a step of the saw moves just one notch.
 - The baskets' titles, the order of a portrait's neighbors, and which unread books it suggests.
 - That the page passes the right table, tree and height to the proved functions, and all that it
   draws and says. For generated clubs, page tests go through every cut of both trees, and check the
   names, labels and weave against the ratings. The sample's answers came from a separate program.
-- Dragging, saving and links.
+- Dragging, saving and links. Generated sessions edit, reload and follow links beside a second tab,
+  and check that nothing is dropped without a warning.
 
 The generated clubs have up to 30 members and 12 books, with zeros beside blanks, half stars, and
 scales up to 100. Their trees are also compared with a slow, plain model, and have to stay the same

@@ -158,7 +158,7 @@ fn find_separator(text: Str) -> csv.Separator {
   marks: [csv.Separator; 3] = [';', '|', ',']
   counts = marks.map(mark => most_ratings_in_a_line(mark, text))
 
-  // With no ratings, the guess only decides which reason is given for refusing the text.
+  // Text with no ratings will be refused, and a guess helps to give the right reason.
   best = counts.find_where(count => count > 0 and count == counts.max())
     else return csv.guess_separator(text)
   marks[best]
