@@ -1,6 +1,6 @@
 import json
 import test_tabs { BrowserTab, css, open_blank_tab, role, wait }
-import ./visits { link_to, open_grown, plant }
+import ./visits { link_to, open_grown, plant, start_typing }
 
 with test_tabs
 
@@ -9,13 +9,6 @@ const two_camps = "Name,Dune,Emma\nAl,5,1\nBo,1,5\nCy,5,\nDi,2,5"
 const warning = css(".editor .replacing")
 
 fn baskets(tab: BrowserTab) -> List<Text> { tab.texts(css(".names")) }
-
-fn start_typing(text: Str) -> BrowserTab {
-  tab = open_grown()
-  tab.click("Paste your ratings")
-  tab.type("Ratings", text)
-  tab
-}
 
 test "pasted ratings grow a tree with a saw of its own, and are there after a reload" {
   tab = open_grown()

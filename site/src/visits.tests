@@ -11,6 +11,14 @@ pub fn open_grown(address: Str = "/") -> BrowserTab {
   tab
 }
 
+// Opens the page, and pastes some ratings into its editor.
+pub fn start_typing(text: Str) -> BrowserTab {
+  tab = open_grown()
+  tab.click("Paste your ratings")
+  tab.type("Ratings", text)
+  tab
+}
+
 // Pastes some ratings, and grows their tree.
 pub fn plant(tab: BrowserTab, text: Str) {
   tab.click(css(".masthead .primary"))

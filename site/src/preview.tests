@@ -1,0 +1,31 @@
+import test_tabs { BrowserTab, css }
+import ./visits { start_typing }
+
+with test_tabs
+
+const books_in_rows = "My rows are books, and my columns are members"
+
+fn warnings(tab: BrowserTab) -> List<Text> { tab.texts(css(".editor .warning")) }
+
+test "a 45 that was typed for 4.5 is questioned, and still counts" {
+  text = "Name,Dune,Emma,Circe\nAda,5,1,4\nBea,45,1,4\nCy,1,5,2\nDev,2,5,2"
+  tab = start_typing(text.replace("45", "4.5"))
+  expect warnings(tab).is_empty()
+  tab.type("Ratings", text)
+  expect warnings(tab) == ["Counted as written: 1 rating above 5, unlike most. Bea gave Dune 45."]
+  expect tab.has_text(css(".summary"), "with 12 ratings from 1 to 45 and")
+  tab.click(books_in_rows)
+  expect warnings(tab) == ["Counted as written: 1 rating above 5, unlike most. Dune gave Bea 45."]
+  tab.click(books_in_rows)
+  tab.click("Grow the tree")
+  expect tab.texts(css(".names")).sorted() == ["Ada Cy Dev", "Bea"]
+}
+
+test "the top of the scale is the smallest that four in five ratings don't exceed" {
+  tab = start_typing("Name,A,B,C,D,E\nAda,1,2,3,4,6")
+  expect warnings(tab) == ["Counted as written: 1 rating above 5, unlike most. Ada gave E 6."]
+  tab.type("Ratings", "Name,A,B,C,D,E\nAda,1,2,3,7,6")
+  expect warnings(tab).is_empty()
+  tab.type("Ratings", "Name,A,B,C,D,E\nAda,8,9,7,10,85")
+  expect warnings(tab) == ["Counted as written: 1 rating above 10, unlike most. Ada gave E 85."]
+}
