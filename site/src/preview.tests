@@ -1,3 +1,4 @@
+import random
 import test_tabs { BrowserTab, css }
 import ./visits { start_typing }
 
@@ -28,4 +29,34 @@ test "the top of the scale is the smallest that four in five ratings don't excee
   expect warnings(tab).is_empty()
   tab.type("Ratings", "Name,A,B,C,D,E\nAda,8,9,7,10,85")
   expect warnings(tab) == ["Counted as written: 1 rating above 10, unlike most. Ada gave E 85."]
+}
+
+// The preview needs Chromium, where a tab is slow to open. So this draws its tables in one.
+test "whatever a club rates out of, just the ratings above that are questioned" {
+  set_time_limit(2m)
+  tab = start_typing("")
+  var dice = random.new(1)
+  for _ in 0..40 {
+    usual = [5, 10, 100][dice.below(3)]
+    var text = "Name,a,b,c,d,e,f", given = List<(Int, Text)>()
+    for name in ["Ada", "Bea", "Cy", "Dev", "Eve"] {
+      text += "\n{name}"
+      for title in ["a", "b", "c", "d", "e", "f"] {
+        text += ","
+        if title != "a" and dice.below(4) == 0 { continue }
+        rating = dice.below(1 + if dice.below(5) == 0 { min(3 * usual, 100) } else { usual })
+        text += "{rating}"
+        given.push((rating, "{name} gave {title} {rating}"))
+      }
+    }
+
+    sorted = given.map(cell => cell.0).sorted()
+    fourth_fifth = sorted[(4 * sorted.size).ceil_div(5) - 1]
+    top = if fourth_fifth <= 5 { 5 } else if fourth_fifth <= 10 { 10 } else { 100 }
+    above = given.filter(cell => cell.0 > top).map(cell => cell.1)
+    warning = "Counted as written: {above.size.with_noun("rating", "ratings")} above {top}, "
+      + "unlike most. {above[..min(above.size, 3)].join("; ")}."
+    tab.type("Ratings", text)
+    expect warnings(tab).join("\n") == if above.is_empty() { "" } else { warning }
+  }
 }
