@@ -14,9 +14,6 @@ It's written in Stet, whose pages are experimental. It has only been tried in Ch
 
 The spec doesn't settle these. Each says what the page does today.
 
-- **Should a stray number be questioned?** Every number from 0 to 100 is a rating. One 45 for 4.5
-  puts its member alone, and stretches the range until no other book can make a label. A column of
-  ages or averages becomes a book. The preview only gives the range.
 - **Is one shared book enough?** Someone with a single rating is no distance from anyone who gave
   the same, and joins ahead of two people who nearly agree on twelve. A minimum would mean more ropes.
 - **Which other cells are ratings?** "4½", "4/5" and "4 ★" are reported and count as blank, while a
@@ -52,6 +49,8 @@ The spec doesn't settle these. Each says what the page does today.
   several. With tabs, so is any other pair of quotation marks round several cells.
 - A rating is a number from 0 to 100, or stars such as ★★★½. An empty cell or a dash is a blank. So
   is anything else, such as "DNF", and the preview says so. A 0 is a rating unless you say it isn't.
+- The preview warns of ratings above the smallest of 5, 10 and 100 that four ratings in five don't
+  exceed. It counts them, and gives the first three, member by member. They still count as written.
 - Two members are as far apart as their ratings differ, on average, over the books that both rated.
   Two groups pool all such pairs of ratings. One shared book is enough, so the page shows how many
   ratings each distance rests on.
@@ -134,7 +133,7 @@ It's all in site/src, and the styles are in site/styles.
 
 | Part | Files |
 |-|-|
-| The rules, with no vars or views | ratings, reading, gaps, growing, tree, labels, harvest, notches, joins, kinship, links, words |
+| The rules, with no vars or views | ratings, reading, slips, gaps, growing, tree, labels, harvest, notches, joins, kinship, links, words |
 | Lemmas for the growth's claims | proofs/gaps, proofs/growing |
 | Shapes and layout | frame, limbs, scene, cloth, lettering |
 | State | club, sawyer, growth, screen |

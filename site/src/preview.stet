@@ -4,6 +4,7 @@ import unicode
 import extra/data_table
 import ./ratings { Ratings, show }
 import ./reading { Reading }
+import ./slips
 
 data Line { name: Text, cells: List<Text> }
 Line is fields.Fields
@@ -39,10 +40,29 @@ fn summary(table: Ratings) -> Text {
     + "and {(members * books - given).with_noun("blank", "blanks")}."
 }
 
-fn warning(skipped: [Text]) -> Text {
-  examples = skipped[..min(skipped.size, 3)].map(text => "“{unicode.truncate(text, 20)}”")
+fn first_few<T>(all: [T]) -> [T] { all[..min(all.size, 3)] }
+
+fn warn_of_strays(table: Ratings) -> Text? {
+  top = slips.usual_top(table)
+  strays = slips.strays(table, top)
+  if strays.is_empty() { return none }
+  examples = first_few(strays).map(stray => {
+    "{table.row_names[stray.member]} gave {table.column_names[stray.book]} {show(stray.rating)}"
+  })
+
+  "Counted as written: {strays.size.with_noun("rating", "ratings")} above {show(top)}, "
+    + "unlike most. {examples.join("; ")}."
+}
+
+fn warn_of_skipped(skipped: [Text]) -> Text? {
+  if skipped.is_empty() { return none }
+  examples = first_few(skipped).map(text => "“{unicode.truncate(text, 20)}”")
   "Counted as blank: {skipped.size.with_noun("cell that isn't a rating", "cells that aren't ratings")}, "
     + "such as {examples.join(", ")}."
+}
+
+view Warning(text: Str?) {
+  if text is some(words) { <p class="alert warning">{words}</p> }
 }
 
 pub view Preview(found: Reading) {
@@ -51,7 +71,8 @@ pub view Preview(found: Reading) {
   live table = data_table.table(@lines, line => line.name, @columns, is_paged: false)
 
   <p class="summary" role="status">{summary(found.table)}</p>
-  if not found.skipped.is_empty() { <p class="alert warning">{warning(found.skipped)}</p> }
+  <Warning text={warn_of_strays(found.table)}/>
+  <Warning text={warn_of_skipped(found.skipped)}/>
   <data_table.Table
     table={@table}
     label="The ratings as they were read"

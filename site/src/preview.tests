@@ -56,7 +56,8 @@ test "whatever a club rates out of, just the ratings above that are questioned" 
     above = given.filter(cell => cell.0 > top).map(cell => cell.1)
     warning = "Counted as written: {above.size.with_noun("rating", "ratings")} above {top}, "
       + "unlike most. {above[..min(above.size, 3)].join("; ")}."
-    tab.type("Ratings", text)
+    tab.press_in("Ratings", "ctrl+a")
+    tab.paste("Ratings", text)
     expect warnings(tab).join("\n") == if above.is_empty() { "" } else { warning }
   }
 }

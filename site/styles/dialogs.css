@@ -20,6 +20,7 @@ dialog.editor { width: min(52rem, 100vw - 1.5rem); max-width: none; }
 }
 
 .summary { font-weight: 600; }
+.editor .warning { overflow-wrap: anywhere; }
 .editor .preview { max-height: 12rem; }
 .preview th, .preview td { white-space: nowrap; }
 
