@@ -1,5 +1,5 @@
 import test_tabs { css, role }
-import ./visits { open_grown, plant }
+import ./visits { link_to, open_grown, plant }
 
 with test_tabs
 
@@ -32,6 +32,32 @@ test "picking a book shows who might like it" {
   tab.click(css(".spine", text: "Solaris"))
   expect tab.is_visible("Who might like it")
   expect tab.texts(css(".suggestions li")) == ["Al 5.0 from 1 rating in this basket"]
+}
+
+const suggested = css(".suggestions li")
+
+test "a book isn't suggested to whoever gave it up, and nor are they suggested for it" {
+  text = "Name,Dune,Emma,Circe,Sula\nAda,5,1,dnf,\nBea,5,1,5,4\nCy,1,5,2,2\nDev,2,5,2,1"
+  tab = open_grown(link_to(text.replace("dnf", "")))
+  cards = tab.texts(css(".crop-card"))
+  plant(tab, text)
+  expect tab.texts(css(".names")) == ["Ada Bea", "Cy Dev"] and tab.texts(css(".crop-card")) == cards
+  tab.click(role(:button, "Ada"))
+  expect tab.texts(suggested) == ["Sula 4.0 from 1 rating in this basket"]
+  tab.click("Close")
+  tab.click("Turn the table around")
+  expect tab.texts(css(".names")) == ["Dune Circe Sula", "Emma"]
+  tab.click(css(".spine", text: "Circe"))
+  expect tab.is_visible("Who might like it") and tab.count(suggested) == 0
+  tab.click("Close")
+  tab.click(css(".spine", text: "Sula"))
+  expect tab.texts(suggested) == ["Ada 5.0 from 1 rating in this basket"]
+}
+
+test "the next best takes the place of a book that was given up" {
+  tab = open_grown(link_to(",a,b,c,d,e,f\nAda,1,DNF\nBea,1,5,4.2,4.8,4.4,4"))
+  tab.click(role(:button, "Ada"))
+  expect tab.texts(css(".suggestions b")) == ["d", "e", "c"]
 }
 
 test "new ratings close a portrait, since its member may have gone" {
