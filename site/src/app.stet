@@ -7,9 +7,9 @@ import ./editor { Editor }
 import ./loom { Loom }
 import ./orchard { Orchard }
 import ./portrait { Portrait }
-import ./ratings { Ratings }
 import ./sawyer { sawyer }
 import ./sharing { LinkNotice }
+import ./sheet { Sheet }
 import ./toolbar { Toolbar }
 
 var is_turned = false
@@ -38,16 +38,16 @@ view Page() {
     </header>
     <LinkNotice/>
     // New ratings get new trees and saws.
-    <Trees key={club.source} table={club.table}/>
+    <Trees key={club.source} pasted={club.sheet}/>
     <Explanation/>
   </main>
   <toasts.ToastList/>
   <tooltips.Tooltips/>
 }
 
-view Trees(table: Ratings) {
-  live members = sawyer(table, :members)
-  live books = sawyer(table.turned(), :books)
+view Trees(pasted: Sheet) {
+  live members = sawyer(pasted, :members)
+  live books = sawyer(pasted.turned(), :books)
 
   task sprout_members { @members.growth.play(false) }
 

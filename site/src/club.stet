@@ -14,20 +14,20 @@ const no_source = Source { text: "" }
 live saved = storage.slot("ratings", no_source)
 
 // Links get cut short and storage can be written by hand, so either may not be a table.
-live own_table = reading.try_read(@saved.value)
+live own_sheet = reading.try_read(@saved.value)
 live link = links.unpack(router.fragment()) else no_source
-live shared_table = reading.try_read(@link)
+live shared_sheet = reading.try_read(@link)
 
-pub live origin: Origin = if @shared_table is not none {
+pub live origin: Origin = if @shared_sheet is not none {
   :shared
-} else if @own_table is not none {
+} else if @own_sheet is not none {
   :own
 } else {
   :made_up
 }
 
 pub live source = if @origin == :shared { @link } else { @saved.value }
-pub live table = @shared_table else @own_table else sample.table()
+pub live sheet = @shared_sheet else @own_sheet else sample.read()
 pub live is_link_broken = links.is_packed(router.fragment()) and @origin != :shared
 
 // Saved text is someone's work, even if it can't be read as a table.

@@ -2,6 +2,7 @@
 import ./gaps { Gap }
 import ./labels { Trait, is_true_to }
 import ./ratings { Ratings }
+import ./sheet { Sheet }
 
 const most_suggestions = 3
 
@@ -34,13 +35,17 @@ pub fn neighbors(table: Ratings, member: Int) -> List<Neighbor> {
 }
 
 // The books that a member hasn't rated, and that their basket put in the top third of the scale.
-pub fn suggestions(table: Ratings, member: Int, basket: [Int]) -> List<Trait> {
+pub fn suggestions(given: Sheet, member: Int, basket: [Int]) -> List<Trait> {
   claim every found in result {
-    table.rows[member].get(found.book) == some(none) and found.inside.raters >= 1
+    given.table.rows[member].get(found.book) == some(none) and found.inside.raters >= 1
   }
 
-  claim every found in result { is_true_to(found, table, basket) }
+  claim every found in result { is_true_to(found, given.table, basket) }
 
+  // Nobody is sent back to a book that they gave up.
+  claim every found in result { not given.dnf[member][found.book] }
+
+  table = given.table
   scale = table.scale()
   var liked = List<Trait>()
   for book, rating in table.rows[member] {

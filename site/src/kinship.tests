@@ -11,7 +11,31 @@ test "no neighbor is listed after one who is further off" (club: Club) {
 }
 
 test "suggestions are the basket's favorites among a member's blanks" {
-  table = table_of(["5.....", "5453.5", "54.3.5", "111151"])
-  expect suggestions(table, 0, [0, 1, 2]).map(found => found.book) == [5, 2, 1]
-  expect suggestions(table, 0, [0]).is_empty()
+  given = tables.sheet_of(["5.....", "5453.5", "54.3.5", "111151"])
+  expect suggestions(given, 0, [0, 1, 2]).map(found => found.book) == [5, 2, 1]
+  expect suggestions(given, 0, [0]).is_empty()
+}
+
+test "the suggestions are the best three that a member has neither rated nor given up" (
+  club: Club,
+  is_given_up: [Bool; 12],
+) {
+  table = club.table()
+  dnf = table.rows.map(
+    row => List.filled_by(row.size, book => row[book] is none and is_given_up[book])
+  )
+  (lowest, highest) = (table.given().min() else 0, table.given().max() else 0)
+  everyone = List.filled_by(table.rows.size, member => member)
+  for member in everyone {
+    var ranked = List<(Int, Int, Int)>()
+    for book, own in table.rows[member] {
+      given = table.rows.filter_map(row => row[book]).map(rating => Int(rating))
+      if own is not none or is_given_up[book] or given.is_empty() { continue }
+      average = (2 * given.sum() + given.size) / (2 * given.size)
+      if 3 * average >= lowest + 2 * highest { ranked.push((-average, -given.size, book)) }
+    }
+
+    expect suggestions(Sheet { table, dnf }, member, everyone).map(found => found.book)
+      == ranked.sorted()[..min(ranked.size, 3)].map(entry => entry.2)
+  }
 }

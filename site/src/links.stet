@@ -19,12 +19,12 @@ pub fn unpack(fragment: Str) -> Source? {
 // Writes a paste afresh, without the cells that count as blank. Those may be private, as addresses
 // and notes are. The choices of how to read it are kept, so that whoever gets it can change them.
 pub fn with_only_ratings(source: Source) -> Source? {
-  table = try reading.try_read(Source { text: source.text })
+  table = (try reading.try_read(Source { text: source.text })).table
 
   // Commas are the easiest to edit, but names that end in punctuation can be misread with any mark.
   marks: [csv.Separator; 4] = [',', '\t', ';', '|']
   mark =
-    try marks.first_where(mark => reading.try_read(Source { text: written(table, mark) }) == table)
+    try marks.first_where(mark => reading.try_read(Source { text: written(table, mark) })?.table == table)
   Source { ..source, text: written(table, mark) }
 }
 

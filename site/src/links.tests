@@ -12,8 +12,8 @@ test "odd names are shared as they are, and only refused if they end in a separa
   writer.write_row([names[2], "4,5", "DNF"])
   writer.write_row([names[3], "", if has_second { "2" } else { "" }])
   pasted = Source { text: writer.take_text() }
-  table = reading.try_read(pasted) else return
+  table = reading.try_read(pasted)?.table else return
   is_awkward = table.row_names.any(name => name.bytes.last() is some(',' | ';' | '|'))
   shared = with_only_ratings(pasted)
-  expect if shared is some(source) { reading.try_read(source) == table } else { is_awkward }
+  expect if shared is some(source) { reading.try_read(source)?.table == table } else { is_awkward }
 }

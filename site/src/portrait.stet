@@ -33,7 +33,7 @@ pub view Portrait(work: sawyer) {
 }
 
 view Suggestions(work: sawyer, member: Int, crop: Crop) {
-  live liked = kinship.suggestions(work.table, member, crop.basket.members)
+  live liked = kinship.suggestions(work.sheet, member, crop.basket.members)
 
   <h3>
     {if work.subject == :members { "What to read next" } else { "Who might like it" }}

@@ -66,12 +66,12 @@ view Warning(text: Str?) {
 }
 
 pub view Preview(found: Reading) {
-  live lines = lines_of(found.table)
-  live columns = columns_of(found.table)
+  live lines = lines_of(found.sheet.table)
+  live columns = columns_of(found.sheet.table)
   live table = data_table.table(@lines, line => line.name, @columns, is_paged: false)
 
-  <p class="summary" role="status">{summary(found.table)}</p>
-  <Warning text={warn_of_strays(found.table)}/>
+  <p class="summary" role="status">{summary(found.sheet.table)}</p>
+  <Warning text={warn_of_strays(found.sheet.table)}/>
   <Warning text={warn_of_skipped(found.skipped)}/>
   <data_table.Table
     table={@table}

@@ -3,6 +3,7 @@ import csv
 import json { Json }
 import unicode
 import ./ratings { Rating, Ratings, Row, are_distinct }
+import ./sheet { Sheet }
 
 // A tree with more twigs than this is too slow to grow and too wide to look at.
 pub const most_names = 200
@@ -12,7 +13,7 @@ pub data Source { text: Text, has_books_in_rows: Bool = false, is_zero_blank: Bo
 pub Source is Json
 
 // `skipped` has the cells that were neither ratings nor blanks, such as "DNF". They count as blank.
-pub data Reading { table: Ratings, skipped: List<Text>, has_zeros: Bool }
+pub data Reading { sheet: Sheet, skipped: List<Text>, has_zeros: Bool }
 
 pub type Problem =
   | empty
@@ -46,6 +47,21 @@ spec fn is_read_from(found: Rating?, line: [Text], at: Int, is_zero_blank: Bool)
   }
 }
 
+spec fn says_dnf(line: [Text], at: Int) -> Bool {
+  at < line.size and line[at].lower_ascii() == "dnf"
+}
+
+// Whether just the cells that say DNF are marked, and those have no rating.
+spec fn is_marked_as(found: Sheet, lines: [List<Text>], source: Source) -> Bool {
+  every y in 0..lines.size - 1 {
+    every x in 0..lines[0].size - 1 {
+      (row, column) = if source.has_books_in_rows { (x, y) } else { (y, x) }
+      found.dnf[row][column] == says_dnf(lines[y + 1], x + 1)
+        and (not found.dnf[row][column] or found.table.rows[row][column] is none)
+    }
+  }
+}
+
 // Whether a table has a row for each line under the header, with each cell in its place.
 spec fn is_copy_of(table: Ratings, lines: [List<Text>], source: Source) -> Bool {
   (down, across) = (lines.size - 1, lines[0].size - 1)
@@ -65,7 +81,11 @@ spec fn are_named_as(found: [Text], written: [Text]) -> Bool {
 }
 
 pub fn read(source: Source) -> Reading fails Problem {
-  claim if succeeds { is_copy_of(result.table, split_cells(source.text), source) }
+  claim if succeeds {
+    is_copy_of(result.sheet.table, split_cells(source.text), source)
+  }
+
+  claim if succeeds { is_marked_as(result.sheet, split_cells(source.text), source) }
 
   // No rating is lost off the end of a line.
   claim if succeeds {
@@ -76,14 +96,14 @@ pub fn read(source: Source) -> Reading fails Problem {
   // Nobody's ratings go under another's name, or another title.
   claim if succeeds {
     lines = split_cells(source.text)
-    (members, books) = (result.table.row_names, result.table.column_names)
+    (members, books) = (result.sheet.table.row_names, result.sheet.table.column_names)
     (down, across) = if source.has_books_in_rows { (books, members) } else { (members, books) }
     are_named_as(down, lines[1..].map(line => line[0])) and are_named_as(across, lines[0][1..])
   }
 
   // Nobody seems to be in two baskets by sharing a name.
   claim if succeeds {
-    are_distinct(result.table.row_names) and are_distinct(result.table.column_names)
+    are_distinct(result.sheet.table.row_names) and are_distinct(result.sheet.table.column_names)
   }
 
   lines = split_cells(source.text)
@@ -104,23 +124,25 @@ pub fn read(source: Source) -> Reading fails Problem {
 
     if line.size > header.size { fail Problem.long_row(row_names[index]) }
     cells = line[1..].map(text => read_cell(text))
-    skipped.extend(line[1..].filter(text => read_cell(text) == :unreadable))
+    skipped.extend(line[1..].filter(text => read_cell(text) is :dnf | :unreadable))
     has_zeros = has_zeros or cells.has(:rated(0))
     rows.push(row_of(cells, header.size - 1, source.is_zero_blank))
   }
 
   table = Ratings { row_names, column_names: distinct_names(header[1..], "Column"), rows }
   if table.given().is_empty() and not has_zeros { fail Problem.no_ratings }
+  dnf = lines[1..].map(line => dnf_marks(line, header.size - 1))
+  pasted = Sheet { table, dnf }
   Reading {
-    table: if source.has_books_in_rows { table.turned() } else { table },
+    sheet: if source.has_books_in_rows { pasted.turned() } else { pasted },
     skipped,
     has_zeros,
   }
 }
 
-pub fn try_read(source: Source) -> Ratings? {
+pub fn try_read(source: Source) -> Sheet? {
   found = read(source) catch _ { return none }
-  found.table
+  found.sheet
 }
 
 // Returns each line's trimmed cells, without the empty ones at its end. Empty lines are left out.
@@ -217,12 +239,13 @@ fn distinct_names(names: [Text], kind: Str) -> List<Text> {
   found
 }
 
-type Cell = rated(Rating) | blank | unreadable
+type Cell = rated(Rating) | blank | dnf | unreadable
 
 fn read_cell(text: Str) -> Cell {
   claim if text == "" or text == "-" or text == "–" or text == "—" { result == :blank }
 
   if text.lower_ascii() is "" | "-" | "–" | "—" | "." | "?" | "n/a" | "na" { return :blank }
+  if text.lower_ascii() == "dnf" { return :dnf }
   stars = count_stars(text) else text.replace(",", ".").to_float() else return :unreadable
   hundredths = (stars * 100.0).round().to_int() else return :unreadable
   :rated(Rating.of(hundredths) else return :unreadable)
@@ -241,6 +264,12 @@ fn count_stars(text: Str) -> F64? {
   }
 
   if stars > 0.0 { stars } else { none }
+}
+
+fn dnf_marks(line: [Text], size: Size) -> List<Bool> {
+  claim result.size == size and every x in 0..size { result[x] == says_dnf(line, x + 1) }
+
+  List.filled_by(size, x => line.get(x + 1) is some(text) and read_cell(text) == :dnf)
 }
 
 // A line that stops early has blanks for the rest.

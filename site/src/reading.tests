@@ -1,6 +1,6 @@
 import ./tables { Club }
 
-fn table_in(text: Str) -> Ratings { read(Source { text }).table }
+fn table_in(text: Str) -> Ratings { read(Source { text }).sheet.table }
 
 test "commas, tabs and semicolons all separate cells" {
   separator = each(",", "\t", ";")
@@ -69,20 +69,20 @@ test "ratings can be decimals or drawn stars" {
 
 test "dashes and short lines are blanks, and other words are blanks that are reported" {
   reading = read(Source { text: ",a,b,c,d,e\nAda,-,N/A,4\nBo,DNF,-1,101,☆☆,nan" })
-  expect reading.table.rows == [tables.row_of("..4.."), tables.row_of(".....")]
+  expect reading.sheet.table.rows == [tables.row_of("..4.."), tables.row_of(".....")]
   expect reading.skipped == ["DNF", "-1", "101", "☆☆", "nan"]
 }
 
 test "a zero is a rating, unless it's said to be a blank" {
   text = ",a,b\nAda,0,4"
-  expect read(Source { text }).table.rows == [tables.row_of("04")]
-  expect read(Source { text, is_zero_blank: true }).table.rows == [tables.row_of(".4")]
+  expect read(Source { text }).sheet.table.rows == [tables.row_of("04")]
+  expect read(Source { text, is_zero_blank: true }).sheet.table.rows == [tables.row_of(".4")]
   expect read(Source { text, is_zero_blank: true }).has_zeros
   expect not read(Source { text: ",a,b\nAda,,4" }).has_zeros
 }
 
 test "books can be in the rows" {
-  table = read(Source { text: ",Ada,Bo\nDune,5,1", has_books_in_rows: true }).table
+  table = read(Source { text: ",Ada,Bo\nDune,5,1", has_books_in_rows: true }).sheet.table
   expect table.row_names == ["Ada", "Bo"] and table.rows == [tables.row_of("5"), tables.row_of("1")]
 }
 
@@ -213,8 +213,23 @@ test "however a table is written, its blanks stay blank and its ratings stay whe
   reading = read(Source { text, has_books_in_rows, is_zero_blank })
   rows =
     table.rows.map(row => row.map(cell => if is_zero_blank and cell == 0 { none } else { cell }))
-  expect reading.table == Ratings { ..table, rows }
+  expect reading.sheet.table == Ratings { ..table, rows }
   expect reading.skipped.is_empty() and reading.has_zeros == table.given().has(0)
+}
+
+test "writing DNF in its blanks marks them, and leaves the table as it was" (
+  club: Club,
+  style: Style,
+  has_books_in_rows: Bool,
+) {
+  table = style.punctuate(club.table())
+  if table.given().is_empty() { return }
+  with_letters = Style { ..style, blank: :letters, has_short_lines: false }
+  text = with_letters.write(if has_books_in_rows { table.turned() } else { table })
+  reading = read(Source { text: text.replace("N/A", each("DNF", "dnf", "Dnf")), has_books_in_rows })
+  dnf = table.rows.map(row => row.map(cell => cell is none))
+  expect reading.sheet == Sheet { table, dnf }
+  expect reading.skipped.size == table.rows.size * club.books - table.given().size
 }
 
 // With just one rating on a line, "Ada,4,DNF; 2" looks as much like one table as like another.
@@ -229,8 +244,8 @@ test "once someone has rated two books, a note that ends in a number changes no 
   lines[0] += style.format.separator + "Notes"
   lines[1] += style.format.separator + style.cell(note)
   reading = read(Source { text: lines.join(style.line_end.text) })
-  expect reading.table.row_names == table.row_names and reading.skipped == [note]
-  expect reading.table.rows == table.rows.map(row => row + [none])
+  expect reading.sheet.table.row_names == table.row_names and reading.skipped == [note]
+  expect reading.sheet.table.rows == table.rows.map(row => row + [none])
 }
 
 test "a table with ditto marks in it is refused, or else has every other cell in its place" (

@@ -4,24 +4,25 @@ import ./growing
 import ./growth
 import ./harvest
 import ./notches
-import ./ratings { Ratings }
+import ./sheet { Sheet }
 import ./words { Subject }
 
 // A pointer that's dragging the saw. `offset` keeps the saw from jumping to the pointer's middle,
 // and `before` is where to put it back.
 data Grip { pointer: Int, offset: F64, before: Int? }
 
-pub helper sawyer(ratings: Ratings, about: Subject) {
+pub helper sawyer(given: Sheet, about: Subject) {
   var chosen: Int? = none
   var grip: Grip? = none
 
   // The member whose portrait is open.
   pub var picked: Int? = none
 
-  pub live table = ratings
+  pub live sheet = given
+  pub live table = given.table
   pub live subject = about
-  pub live scale = ratings.scale()
-  pub live tree = growing.grow(ratings)
+  pub live scale = @table.scale()
+  pub live tree = growing.grow(@table)
   pub live growth = growth.growth(@tree)
   pub live is_grown = @growth.level is none
   pub live reach = frame.reach_of(@tree)
@@ -29,7 +30,7 @@ pub helper sawyer(ratings: Ratings, about: Subject) {
 
   // The labels are only worked out again when the saw passes a fork.
   live notch = notches.stepped(@tree, @height, 0)
-  pub live crops = harvest.harvest(ratings, @tree, @notch, about)
+  pub live crops = harvest.harvest(@table, @tree, @notch, about)
 
   pub live is_held = @grip is not none
   pub live is_untouched = @chosen is none

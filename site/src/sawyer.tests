@@ -2,6 +2,7 @@
 // from the ratings alone, so these tests cover the code between the proved functions and the
 // screen.
 import test_tabs { BrowserTab, css }
+import ./ratings { Ratings }
 import ./tables { Club }
 import ./visits { open_table }
 

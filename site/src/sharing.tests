@@ -62,7 +62,7 @@ test "a link has the same table, and nothing that would be missing from the prev
 
   pasted = Source { text, has_books_in_rows, is_zero_blank }
   shared = copied_source(open_grown("/#{links.pack(pasted)}"))
-  expect reading.read(shared).table == reading.read(pasted).table
+  expect reading.read(shared).sheet.table == reading.read(pasted).sheet.table
   expect not shared.text.contains("secret")
 }
 

@@ -1,5 +1,6 @@
 // Ways for tests to write a table of ratings.
 import ./ratings { Rating, Ratings, Row }
+import ./sheet { Sheet }
 
 // Reads a row such as "5.1", where each digit is a number of stars and a dot is a blank.
 pub fn row_of(digits: Str) -> Row {
@@ -8,6 +9,11 @@ pub fn row_of(digits: Str) -> Row {
 
 // The rows are named A to Z and then AA, and the columns 1, 2 and so on.
 pub fn table_of(rows: [Str]) -> Ratings { named(rows.map(row => row_of(row))) }
+
+// As `table_of`, where an x is a DNF.
+pub fn sheet_of(rows: [Str]) -> Sheet {
+  Sheet { table: table_of(rows), dnf: rows.map(row => row.bytes.map(cell => cell == 'x')) }
+}
 
 // The ways that clubs rate, in hundredths. The coarse ones make ties common, and the finest puts
 // forks a hundredth apart.
