@@ -17,7 +17,7 @@ The spec doesn't settle these. Each says what the page does today.
 - **Is one shared book enough?** Someone with a single rating is no distance from anyone who gave
   the same, and joins ahead of two people who nearly agree on twelve. A minimum would mean more ropes.
 - **Which other cells are ratings?** "4½", "4/5" and "4 ★" are reported and count as blank, while a
-  lone * is one star. "DNF" is a blank, so that book can be suggested to whoever gave it up.
+  lone * is one star.
 - **Should more layouts be read?** A Markdown table, or an empty first column, loses its names. A
   line that's typed with commas under a paste with tabs becomes a member with no ratings. Only the
   preview shows either.
@@ -49,6 +49,9 @@ The spec doesn't settle these. Each says what the page does today.
   several. With tabs, so is any other pair of quotation marks round several cells.
 - A rating is a number from 0 to 100, or stars such as ★★★½. An empty cell or a dash is a blank. So
   is anything else, such as "DNF", and the preview says so. A 0 is a rating unless you say it isn't.
+- DNF, in capitals or not and alone in its cell, says that a member gave a book up. It's a blank for
+  the trees, the labels and the weave. But that book is never suggested to that member, nor that
+  member under the book's "Who might like it". The next best takes the place.
 - The preview warns of ratings above the smallest of 5, 10 and 100 that four ratings in five don't
   exceed. It counts them, and gives the first three, member by member. They still count as written.
 - Two members are as far apart as their ratings differ, on average, over the books that both rated.
@@ -133,7 +136,7 @@ It's all in site/src, and the styles are in site/styles.
 
 | Part | Files |
 |-|-|
-| The rules, with no vars or views | ratings, reading, slips, gaps, growing, tree, labels, harvest, notches, joins, kinship, links, words |
+| The rules, with no vars or views | ratings, sheet, reading, slips, gaps, growing, tree, labels, harvest, notches, joins, kinship, links, words |
 | Lemmas for the growth's claims | proofs/gaps, proofs/growing |
 | Shapes and layout | frame, limbs, scene, cloth, lettering |
 | State | club, sawyer, growth, screen |

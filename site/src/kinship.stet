@@ -34,7 +34,8 @@ pub fn neighbors(table: Ratings, member: Int) -> List<Neighbor> {
   found
 }
 
-// The books that a member hasn't rated, and that their basket put in the top third of the scale.
+// The books that a member hasn't rated or given up, and that their basket put in the top third of
+// the scale.
 pub fn suggestions(given: Sheet, member: Int, basket: [Int]) -> List<Trait> {
   claim every found in result {
     given.table.rows[member].get(found.book) == some(none) and found.inside.raters >= 1
@@ -49,7 +50,7 @@ pub fn suggestions(given: Sheet, member: Int, basket: [Int]) -> List<Trait> {
   scale = table.scale()
   var liked = List<Trait>()
   for book, rating in table.rows[member] {
-    if rating is not none { continue }
+    if rating is not none or given.dnf[member][book] { continue }
     found = labels.trait_of(table, basket, book)
     if found.inside.raters >= 1 and 3 * (scale.highest - found.inside.average()) <= scale.width() {
       liked.push(found)

@@ -16,6 +16,12 @@ test "suggestions are the basket's favorites among a member's blanks" {
   expect suggestions(given, 0, [0]).is_empty()
 }
 
+test "a DNF only keeps a book from the member who wrote it" {
+  given = tables.sheet_of(["1x.", "1.x", "155"])
+  expect suggestions(given, 0, [0, 1, 2]).map(found => found.book) == [2]
+  expect suggestions(given, 1, [0, 1, 2]).map(found => found.book) == [1]
+}
+
 test "the suggestions are the best three that a member has neither rated nor given up" (
   club: Club,
   is_given_up: [Bool; 12],
