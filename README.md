@@ -37,8 +37,8 @@ The spec doesn't settle these. Each says what the page does today.
 - **Turn the table around** to grow a tree of books, with the ratings woven between the two trees.
 - **Watch it grow** plays the joins one at a time.
 - **Pick a name** to see who is closest, and what their basket suggests that they read next.
-- **Share** copies the baskets as text, or a link. The link holds all the names and ratings, but
-  not the saw's height, or cells that aren't ratings, such as notes.
+- **Share** copies the baskets as text, or a link. The link holds all the names, ratings and DNF
+  marks, but not the saw's height, or any other cell, such as a note.
 
 ## How it decides
 

@@ -2,8 +2,9 @@
 import codec
 import csv
 import json
-import ./ratings { Ratings, show }
+import ./ratings { show }
 import ./reading { Source }
+import ./sheet { Sheet }
 
 const prefix = "club="
 
@@ -16,23 +17,31 @@ pub fn unpack(fragment: Str) -> Source? {
   json.try_decode<Source>(try bytes.utf8())
 }
 
-// Writes a paste afresh, without the cells that count as blank. Those may be private, as addresses
-// and notes are. The choices of how to read it are kept, so that whoever gets it can change them.
-pub fn with_only_ratings(source: Source) -> Source? {
-  table = (try reading.try_read(Source { text: source.text })).table
+// Writes a paste afresh, with only its names, ratings and DNF marks. The other cells may be
+// private, as addresses and notes are. The choices of how to read it are kept, so that whoever gets
+// it can change them.
+pub fn without_notes(source: Source) -> Source? {
+  pasted = try reading.try_read(Source { text: source.text })
 
   // Commas are the easiest to edit, but names that end in punctuation can be misread with any mark.
   marks: [csv.Separator; 4] = [',', '\t', ';', '|']
-  mark =
-    try marks.first_where(mark => reading.try_read(Source { text: written(table, mark) })?.table == table)
-  Source { ..source, text: written(table, mark) }
+  mark = try marks.first_where(
+    mark => reading.try_read(Source { text: written(pasted, mark) }) == pasted
+  )
+  Source { ..source, text: written(pasted, mark) }
 }
 
-fn written(table: Ratings, mark: csv.Separator) -> Text {
+fn written(pasted: Sheet, mark: csv.Separator) -> Text {
+  table = pasted.table
   var writer = csv.Writer.for_programs(mark, line_ending: :lf)
   writer.write_row(["Name"] + table.column_names)
   for index, row in table.rows {
-    cells = row.map(cell => cell.map(rating => show(rating)) else "")
+    cells: List<Text> = List.filled_by(row.size, column => match row[column] {
+      some(rating) => show(rating)
+      none if pasted.dnf[index][column] => "DNF"
+      none => ""
+    })
+
     writer.write_row([table.row_names[index]] + cells)
   }
 

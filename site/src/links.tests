@@ -1,4 +1,34 @@
+import ./tables { Club }
+
 test "a link gives back what was packed" (source: Source) { expect unpack(pack(source)) == source }
+
+table Note | pasted: Str             | shared: Str {
+  nothing  | ""                      | ""
+  capitals | "DNF"                   | "DNF"
+  small    | "dnf"                   | "DNF"
+  loan     | "on loan"               | ""
+  reason   | "DNF after the funeral" | ""
+}
+
+test "a link has the names, titles, ratings and DNF marks, and no other cell" (
+  club: Club,
+  notes: [Note; 7],
+) {
+  table = club.table()
+  if table.given().is_empty() { return }
+  var text = "secret," + table.column_names.join(","), due = "Name," + table.column_names.join(",")
+  for member, row in table.rows {
+    text += "\n{table.row_names[member]}"
+    due += "\n{table.row_names[member]}"
+    for book, cell in row {
+      note = notes[(member + book) % 7]
+      text += ",{cell.map(rating => show(rating)) else note.pasted}"
+      due += ",{cell.map(rating => show(rating)) else note.shared}"
+    }
+  }
+
+  expect without_notes(Source { text }) == Source { text: due + "\n" }
+}
 
 const awkward: List<Text> = [",", ";", "|", "\"", " ", "4", "a"]
 
@@ -12,8 +42,8 @@ test "odd names are shared as they are, and only refused if they end in a separa
   writer.write_row([names[2], "4,5", "DNF"])
   writer.write_row([names[3], "", if has_second { "2" } else { "" }])
   pasted = Source { text: writer.take_text() }
-  table = reading.try_read(pasted)?.table else return
-  is_awkward = table.row_names.any(name => name.bytes.last() is some(',' | ';' | '|'))
-  shared = with_only_ratings(pasted)
-  expect if shared is some(source) { reading.try_read(source)?.table == table } else { is_awkward }
+  found = reading.try_read(pasted) else return
+  is_awkward = found.table.row_names.any(name => name.bytes.last() is some(',' | ';' | '|'))
+  shared = without_notes(pasted)
+  expect if shared is some(source) { reading.try_read(source) == found } else { is_awkward }
 }

@@ -25,12 +25,12 @@ fn copy_link() {
     return copy_text(page_address, "Copied a link to this page.")
   }
 
-  source = links.with_only_ratings(club.source)
+  source = links.without_notes(club.source)
     else return toasts.show("A link would garble the punctuation in these names.", kind: :error)
 
   copy_text(
     "{page_address}#{links.pack(source)}",
-    "Copied. Anyone with the link can see the names and ratings.",
+    "Copied. Anyone with the link can see the names, ratings and DNF marks.",
   )
 }
 

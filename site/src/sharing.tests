@@ -1,4 +1,4 @@
-import test_tabs { BrowserTab, css, open_tab }
+import test_tabs { BrowserTab, css, open_tab, role }
 import ./reading { Source }
 import ./tables { Club }
 import ./visits { link_to, open_grown, plant }
@@ -23,15 +23,33 @@ test "the baskets are copied with their labels" {
     """
 }
 
-test "a copied link grows the same tree in another browser" {
-  tab = open_grown()
-  plant(tab, two_camps)
+// Copies the page's link, and opens it in another browser.
+fn send_link(tab: BrowserTab) -> BrowserTab {
   tab.click("Share")
   tab.click("Copy a link to these ratings")
   link = tab.copied() else ""
   expect link.starts_with("http")
-  friend = open_tab("/#{link.cut('#').1 else ""}", browser: "phone")
-  expect friend.texts(css(".names")) == ["Al Zoë", "Bo Di"]
+  open_tab("/#{link.cut('#').1 else ""}", browser: "phone")
+}
+
+test "a copied link grows the same tree in another browser" {
+  tab = open_grown()
+  plant(tab, two_camps)
+  expect send_link(tab).texts(css(".names")) == ["Al Zoë", "Bo Di"]
+}
+
+const with_notes =
+  "Name,Dune,Emma,Circe,Sula\nAda,5,1,dnf,on loan\nBea,5,1,5,4\nCy,1,5,2,2\nDev,2,5,2,1"
+
+test "a link carries DNF marks but no other note, and the page says so" {
+  tab = open_grown()
+  plant(tab, with_notes)
+  friend = send_link(tab)
+  expect tab.is_visible("Copied. Anyone with the link can see the names, ratings and DNF marks.")
+  expect not copied_source(tab).text.contains("loan")
+  friend.click("Skip")
+  friend.click(role(:button, "Ada"))
+  expect friend.texts(css(".suggestions b")) == ["Sula"]
 }
 
 // What someone who is sent the page's link can get out of it.
