@@ -52,6 +52,27 @@ test "a link carries DNF marks but no other note, and the page says so" {
   expect friend.texts(css(".suggestions b")) == ["Sula"]
 }
 
+test "a link opens with the baskets that were sawn" {
+  tab = open_grown()
+  plant(tab, with_notes)
+  tab.click("More baskets of members")
+  friend = send_link(tab)
+  expect friend.texts(css(".names")) == ["Ada Bea", "Cy", "Dev"]
+  friend.click("Fewer baskets of members")
+  expect friend.texts(css(".names")) == ["Ada Bea", "Cy Dev"]
+}
+
+test "a link that's copied while the table is turned opens turned" {
+  tab = open_grown()
+  plant(tab, with_notes)
+  tab.click("Turn the table around")
+  tab.click("More baskets of books")
+  friend = send_link(tab)
+  expect friend.texts(css(".names")) == ["Dune Circe", "Sula", "Emma"]
+  friend.click("Turn it back")
+  expect friend.texts(css(".names")) == ["Ada Bea", "Cy Dev"]
+}
+
 // What someone who is sent the page's link can get out of it.
 fn copied_source(tab: BrowserTab) -> Source {
   tab.click("Share")
