@@ -23,14 +23,16 @@ test "the baskets are copied with their labels" {
     """
 }
 
-// Copies the page's link, and opens it in another browser.
-fn send_link(tab: BrowserTab) -> BrowserTab {
+fn copied_address(tab: BrowserTab) -> Text {
   tab.click("Share")
   tab.click("Copy a link to these ratings")
   link = tab.copied() else ""
   expect link.starts_with("http")
-  open_tab("/#{link.cut('#').1 else ""}", browser: "phone")
+  "/#{link.cut('#').1 else ""}"
 }
+
+// Copies the page's link, and opens it in another browser.
+fn send_link(tab: BrowserTab) -> BrowserTab { open_tab(copied_address(tab), browser: "phone") }
 
 test "a copied link grows the same tree in another browser" {
   tab = open_grown()
@@ -71,6 +73,55 @@ test "a link that's copied while the table is turned opens turned" {
   expect friend.texts(css(".names")) == ["Dune Circe", "Sula", "Emma"]
   friend.click("Turn it back")
   expect friend.texts(css(".names")) == ["Ada Bea", "Cy Dev"]
+}
+
+type Move = turn | lower_the_members_saw | raise_the_members_saw | more_baskets | fewer_baskets
+
+fn make(tab: BrowserTab, move: Move) {
+  is_turned = tab.is_visible("Turn it back")
+  saw = if is_turned { "Saw for the books" } else { "Saw for the members" }
+  match move {
+    :turn => tab.click(if is_turned { "Turn it back" } else { "Turn the table around" })
+    :lower_the_members_saw => tab.press_in("Saw for the members", "down")
+    :raise_the_members_saw => tab.press_in("Saw for the members", "up")
+    :more_baskets => tab.press_in(saw, "down")
+    :fewer_baskets => tab.press_in(saw, "up")
+  }
+
+  finish_growing(tab)
+}
+
+fn finish_growing(tab: BrowserTab) {
+  if tab.is_visible("Skip") { tab.click("Skip") }
+}
+
+// The members' saw is there even when the cards are the books'.
+fn cuts_on(tab: BrowserTab) -> (List<Text>, Text?) {
+  finish_growing(tab)
+  (
+    tab.texts(css(".toolbar h2, .caption, .crop-card")),
+    tab.attribute("Saw for the members", "aria-valuetext"),
+  )
+}
+
+test "however the trees were sawn, a link shows the sender's baskets, in a new tab or a used one" (
+  members: Club,
+  before: [Move; 3],
+  after: [Move; 2],
+) {
+  set_time_limit(6m)
+  table = Club { ..members, others: members.others[..min(members.others.size, 5)] }.table()
+  if table.given().is_empty() { return }
+  tab = visits.open_table(table)
+  for move in before { make(tab, move) }
+  sent = cuts_on(tab)
+  friend = send_link(tab)
+  expect cuts_on(friend) == sent
+
+  // The friend passes it back, to a tab that has moved on.
+  for move in after { make(tab, move) }
+  tab.visit(copied_address(friend))
+  expect cuts_on(tab) == sent
 }
 
 // What someone who is sent the page's link can get out of it.
