@@ -23,8 +23,6 @@ The spec doesn't settle these. Each says what the page does today.
   preview shows either.
 - **Should older work be kept?** Replaced ratings are gone after ten seconds, and opening a file
   replaces a draft with no Undo.
-- **Should a link hold the saw's height?** Whoever opens one sees the first cut, which may not be the
-  sender's.
 
 ## Using it
 
@@ -38,7 +36,9 @@ The spec doesn't settle these. Each says what the page does today.
 - **Watch it grow** plays the joins one at a time.
 - **Pick a name** to see who is closest, and what their basket suggests that they read next.
 - **Share** copies the baskets as text, or a link. The link holds all the names, ratings and DNF
-  marks, but not the saw's height, or any other cell, such as a note.
+  marks, but no other cell, such as a note. It opens on the tree that you were looking at, with both
+  saws where you left them. An older link opens at the first cut. The made-up club has no link of
+  its own, so there it copies the page's address.
 
 ## How it decides
 

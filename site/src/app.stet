@@ -4,6 +4,7 @@ import widgets/tooltips
 import ./cards { Cards }
 import ./club
 import ./editor { Editor }
+import ./links { Cuts }
 import ./loom { Loom }
 import ./orchard { Orchard }
 import ./portrait { Portrait }
@@ -48,6 +49,16 @@ view Page() {
 view Trees(pasted: Sheet) {
   live members = sawyer(pasted, :members)
   live books = sawyer(pasted.turned(), :books)
+  live cuts = Cuts { is_turned: @is_turned, members: @members.placed, books: @books.placed }
+
+  task follow_link {
+    restart on club.sent_cuts
+
+    sent = club.sent_cuts else return
+    @is_turned = sent.is_turned
+    @members.start_at(sent.members)
+    @books.start_at(sent.books)
+  }
 
   task sprout_members { @members.growth.play(false) }
 
@@ -59,11 +70,11 @@ view Trees(pasted: Sheet) {
   }
 
   if @is_turned {
-    <Toolbar work={@books}/>
+    <Toolbar work={@books} cuts={@cuts}/>
     <Loom members={@members} books={@books}/>
     <Cards work={@books}/>
   } else {
-    <Toolbar work={@members}/>
+    <Toolbar work={@members} cuts={@cuts}/>
     <Orchard work={@members}/>
     <Cards work={@members}/>
   }

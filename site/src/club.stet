@@ -15,8 +15,9 @@ live saved = storage.slot("ratings", no_source)
 
 // Links get cut short and storage can be written by hand, so either may not be a table.
 live own_sheet = reading.try_read(@saved.value)
-live link = links.unpack(router.fragment()) else no_source
-live shared_sheet = reading.try_read(@link)
+live link = links.unpack(router.fragment())
+live shared_source = @link?.source.value else no_source
+live shared_sheet = reading.try_read(@shared_source)
 
 pub live origin: Origin = if @shared_sheet is not none {
   :shared
@@ -26,8 +27,9 @@ pub live origin: Origin = if @shared_sheet is not none {
   :made_up
 }
 
-pub live source = if @origin == :shared { @link } else { @saved.value }
+pub live source = if @origin == :shared { @shared_source } else { @saved.value }
 pub live sheet = @shared_sheet else @own_sheet else sample.read()
+pub live sent_cuts = if @origin == :shared { @link?.cuts } else { none }
 pub live is_link_broken = links.is_packed(router.fragment()) and @origin != :shared
 
 // Saved text is someone's work, even if it can't be read as a table.

@@ -1,20 +1,31 @@
 // Packs a club's ratings into the end of a link, after the #, which browsers send to no server.
 import codec
 import csv
-import json
+import format
+import json { Json }
 import ./ratings { show }
 import ./reading { Source }
 import ./sheet { Sheet }
 
 const prefix = "club="
 
-pub fn pack(source: Source) -> Text { prefix + codec.base64_url(json.encode(source)) }
+// Which tree is in view, and the height of each saw. A saw that has none is at its first cut.
+pub data Cuts { is_turned: Bool, members: Int?, books: Int? }
+pub Cuts is Json
+
+// Older links have just the fields of a source.
+pub data Link { source: format.Flat<Source>, cuts: Cuts? = none }
+pub Link is Json
+
+pub fn pack(source: Source, cuts: Cuts? = none) -> Text {
+  prefix + codec.base64_url(json.encode(Link { source: format.Flat(source), cuts }))
+}
 
 pub fn is_packed(fragment: Str) -> Bool { fragment.starts_with(prefix) }
 
-pub fn unpack(fragment: Str) -> Source? {
+pub fn unpack(fragment: Str) -> Link? {
   bytes = try codec.from_base64(try fragment.strip_prefix(prefix))
-  json.try_decode<Source>(try bytes.utf8())
+  json.try_decode<Link>(try bytes.utf8())
 }
 
 // Writes a paste afresh, with only its names, ratings and DNF marks. The other cells may be

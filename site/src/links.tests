@@ -1,6 +1,9 @@
 import ./tables { Club }
 
-test "a link gives back what was packed" (source: Source) { expect unpack(pack(source)) == source }
+test "a link gives back what was packed" (source: Source, cuts: Cuts?) {
+  link = unpack(pack(source, cuts)) else panic("it wasn't read")
+  expect link.source.value == source and link.cuts == cuts
+}
 
 table Note | pasted: Str             | shared: Str {
   nothing  | ""                      | ""

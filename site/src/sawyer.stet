@@ -15,6 +15,9 @@ pub helper sawyer(given: Sheet, about: Subject) {
   var chosen: Int? = none
   var grip: Grip? = none
 
+  // The height that a link gave the saw.
+  var sent: Int? = none
+
   // The member whose portrait is open.
   pub var picked: Int? = none
 
@@ -26,7 +29,10 @@ pub helper sawyer(given: Sheet, about: Subject) {
   pub live growth = growth.growth(@tree)
   pub live is_grown = @growth.level is none
   pub live reach = frame.reach_of(@tree)
-  pub live height = @chosen else notches.suggested(@tree)
+
+  // Reading this doesn't grow the tree, which is slow for a large one that's out of sight.
+  pub live placed = @chosen else @sent
+  pub live height = @placed else notches.suggested(@tree)
 
   // The labels are only worked out again when the saw passes a fork.
   live notch = notches.stepped(@tree, @height, 0)
@@ -36,6 +42,12 @@ pub helper sawyer(given: Sheet, about: Subject) {
   pub live is_untouched = @chosen is none
 
   pub fn pick(member: Int?) { @picked = member }
+
+  // A link can be written by hand. A height that's out of reach cuts as the nearest end does.
+  pub fn start_at(height_in_link: Int?) {
+    @sent = height_in_link.map(at => at.clamp(@reach.lowest, @reach.highest))
+    (@chosen, @grip, @picked) = (none, none, none)
+  }
 
   pub fn step(steps: Int) {
     @growth.finish()

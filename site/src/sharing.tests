@@ -75,6 +75,36 @@ test "a link that's copied while the table is turned opens turned" {
   expect friend.texts(css(".names")) == ["Ada Bea", "Cy Dev"]
 }
 
+test "a link from before they held the saws opens on the members' first cut" {
+  tab = open_grown(
+    "/#club=eyJ0ZXh0IjoiTmFtZSxEdW5lLEVtbWFcbkFsLDUsMVxuQm8sMSw1XG5DeSw1LFxuRGksMiw1XG4"
+      + "iLCJoYXNfYm9va3NfaW5fcm93cyI6ZmFsc2UsImlzX3plcm9fYmxhbmsiOmZhbHNlfQ"
+  )
+  expect tab.texts(css(".names")) == ["Al Cy", "Bo Di"]
+}
+
+test "a link's saws aren't applied to one's own ratings" {
+  tab = open_grown()
+  plant(tab, two_camps)
+  tab.visit(
+    "/#{links.pack(Source { text: with_notes }, Cuts { is_turned: false, members: -1, books: none })}"
+  )
+  tab.click("Skip")
+  expect tab.count(css(".names")) == 4 and tab.is_visible("↕ Drag the saw")
+  tab.click("Leave the link")
+  expect tab.texts(css(".names")) == ["Al Zoë", "Bo Di"]
+  tab.back()
+  expect tab.count(css(".names")) == 4
+}
+
+test "a height that no saw could reach leaves it at the nearest end" {
+  (height, end) = each((Int.max_value(), "aria-valuemax"), (Int.min_value(), "aria-valuemin"))
+  cuts = Cuts { is_turned: false, members: height, books: height }
+  tab = open_grown("/#{links.pack(Source { text: two_camps }, cuts)}")
+  saw = "Saw for the members"
+  expect tab.attribute(saw, "aria-valuenow") == tab.attribute(saw, end)
+}
+
 type Move = turn | lower_the_members_saw | raise_the_members_saw | more_baskets | fewer_baskets
 
 fn make(tab: BrowserTab, move: Move) {
@@ -126,9 +156,7 @@ test "however the trees were sawn, a link shows the sender's baskets, in a new t
 
 // What someone who is sent the page's link can get out of it.
 fn copied_source(tab: BrowserTab) -> Source {
-  tab.click("Share")
-  tab.click("Copy a link to these ratings")
-  links.unpack((tab.copied() else "").cut('#').1 else "") else panic("no link was copied")
+  links.unpack(copied_address(tab)[2..])?.source.value else panic("no link was copied")
 }
 
 test "a link leaves out the addresses and notes that were pasted beside the ratings" {

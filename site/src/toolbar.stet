@@ -1,10 +1,11 @@
 // Says what a saw has done, and moves it by buttons.
 import icons { Icon }
+import ./links { Cuts }
 import ./sawyer { sawyer }
 import ./sharing { ShareMenu }
 import ./words
 
-pub view Toolbar(work: sawyer) {
+pub view Toolbar(work: sawyer, cuts: Cuts) {
   live count = work.crops.size
   live many = work.subject.many
   live caption = match work.growth.join {
@@ -47,6 +48,6 @@ pub view Toolbar(work: sawyer) {
         "Skip"
       }
     </button>
-    <ShareMenu work={work}/>
+    <ShareMenu work={work} cuts={cuts}/>
   </div>
 }
