@@ -61,3 +61,17 @@ test "whatever a club rates out of, just the ratings above that are questioned" 
     expect warnings(tab).join("\n") == if above.is_empty() { "" } else { warning }
   }
 }
+
+const needs_tabs = " looks like a line parted by commas. The line needs tabs, like the others."
+
+test "a line that's typed with commas under a paste with tabs is warned of, and not guessed at" {
+  tab = start_typing("Name\tDune\tEmma\nAda\t5\t3\nBea\t4\t4\nCy, 2, 5")
+  expect warnings(tab) == ["1 member has no ratings: “Cy, 2, 5”. “Cy, 2, 5”{needs_tabs}"]
+  tab.click("Grow the tree")
+  expect tab.texts(css(".names")) == ["Ada Bea", "Cy, 2, 5"]
+}
+
+test "a member with no ratings is warned of, with no word of tabs" {
+  tab = start_typing("Name,Dune,Emma\nAda,5,3\nCy")
+  expect warnings(tab) == ["1 member has no ratings: “Cy”."]
+}
