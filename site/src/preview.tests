@@ -8,6 +8,12 @@ const books_in_rows = "My rows are books, and my columns are members"
 
 fn warnings(tab: BrowserTab) -> List<Text> { tab.texts(css(".editor .warning")) }
 
+// Pasting is quicker than typing.
+fn replace_text(tab: BrowserTab, text: Str) {
+  tab.press_in("Ratings", "ctrl+a")
+  tab.paste("Ratings", text)
+}
+
 test "a 45 that was typed for 4.5 is questioned, and still counts" {
   text = "Name,Dune,Emma,Circe\nAda,5,1,4\nBea,45,1,4\nCy,1,5,2\nDev,2,5,2"
   tab = start_typing(text.replace("45", "4.5"))
@@ -56,8 +62,7 @@ test "whatever a club rates out of, just the ratings above that are questioned" 
     above = given.filter(cell => cell.0 > top).map(cell => cell.1)
     warning = "Counted as written: {above.size.with_noun("rating", "ratings")} above {top}, "
       + "unlike most. {above[..min(above.size, 3)].join("; ")}."
-    tab.press_in("Ratings", "ctrl+a")
-    tab.paste("Ratings", text)
+    replace_text(tab, text)
     expect warnings(tab).join("\n") == if above.is_empty() { "" } else { warning }
   }
 }
@@ -74,4 +79,38 @@ test "a line that's typed with commas under a paste with tabs is warned of, and 
 test "a member with no ratings is warned of, with no word of tabs" {
   tab = start_typing("Name,Dune,Emma\nAda,5,3\nCy")
   expect warnings(tab) == ["1 member has no ratings: “Cy”."]
+}
+
+// Lines that give a member no rating, where → is the separator.
+table Unrated | line: Str        | who: Str     | has_commas: Bool {
+  bare        | "Bo"             | "Bo"         | false
+  surname     | "\"Smith, Jo\""  | "Smith, Jo"  | false
+  dashes      | "Di→-→-"         | "Di"         | false
+  gave_up     | "Ed→DNF→on loan" | "Ed"         | false
+  zeros       | "Flo→0→0"        | "Flo"        | false
+  spaced      | "\"Gus, , 4.5\"" | "Gus, , 4.5" | true
+  tight       | "\"Hal,2,5\""    | "Hal,2,5"    | true
+  marked      | "\"Ivy, dnf\""   | "Ivy, dnf"   | true
+}
+
+test "however members come to have no ratings, they're counted and the first three are named" {
+  set_time_limit(2m)
+  tab = start_typing("Name,a,b\nAda,0,4")
+  tab.click("A 0 means that they haven't rated it")
+  var dice = random.new(1)
+  for round in 0..30 {
+    separator = ["\t", ",", "\t", ";"][round % 4]
+    var lines = Unrated.all.list()
+    dice.shuffle(edit lines)
+    lines.truncate(2 + dice.below(4))
+    text = "Name→a→b\nAda→0→4\n" + lines.map(unrated => unrated.line).join("\n")
+    names = lines[..min(lines.size, 3)].map(unrated => "“{unrated.who}”").join(", ")
+    var warning = "{lines.size} members have no ratings{if lines.size > 3 { ", such as" } else { ":" }} {names}."
+    if separator == "\t" and lines.first_where(unrated => unrated.has_commas) is some(typed) {
+      warning += " “{typed.who}”{needs_tabs}"
+    }
+
+    replace_text(tab, text.replace("→", separator))
+    expect warnings(tab).filter(shown => not shown.starts_with("Counted as blank")) == [warning]
+  }
 }
