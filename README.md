@@ -18,9 +18,7 @@ The spec doesn't settle these. Each says what the page does today.
   the same, and joins ahead of two people who nearly agree on twelve. A minimum would mean more ropes.
 - **Which other cells are ratings?** "4½", "4/5" and "4 ★" are reported and count as blank, while a
   lone * is one star.
-- **Should more layouts be read?** A Markdown table, or an empty first column, loses its names. A
-  line that's typed with commas under a paste with tabs becomes a member with no ratings. Only the
-  preview shows either.
+- **Should more layouts be read?** A Markdown table, or an empty first column, loses its names.
 - **Should older work be kept?** Replaced ratings are gone after ten seconds, and opening a file
   replaces a draft with no Undo.
 
@@ -54,6 +52,10 @@ The spec doesn't settle these. Each says what the page does today.
   member under the book's "Who might like it". The next best takes the place.
 - The preview warns of ratings above the smallest of 5, 10 and 100 that four ratings in five don't
   exceed. It counts them, and gives the first three, member by member. They still count as written.
+- It warns of members who have no ratings, with their number and the first three names. In a paste
+  with tabs, a line with commas is all one name. If a rating, a DNF or a blank follows one of its
+  commas, the warning adds that the line needs tabs. There's no warning for a book with no ratings,
+  even if your rows are books.
 - Two members are as far apart as their ratings differ, on average, over the books that both rated.
   Two groups pool all such pairs of ratings. One shared book is enough, so the page shows how many
   ratings each distance rests on.

@@ -54,6 +54,19 @@ fn warn_of_strays(table: Ratings) -> Text? {
     + "unlike most. {examples.join("; ")}."
 }
 
+fn warn_of_unrated(found: Reading) -> Text? {
+  names = slips.names_without_ratings(found.sheet.table)
+  if names.is_empty() { return none }
+  examples = first_few(names).map(name => "“{name}”")
+  var text = "{names.size.with_noun("member has", "members have")} no ratings"
+  text += "{if names.size > examples.size { ", such as" } else { ":" }} {examples.join(", ")}."
+  if names.first_where(name => found.needs_tabs(name)) is some(line) {
+    text += " “{line}” looks like a line parted by commas. The line needs tabs, like the others."
+  }
+
+  text
+}
+
 fn warn_of_skipped(skipped: [Text]) -> Text? {
   if skipped.is_empty() { return none }
   examples = first_few(skipped).map(text => "“{unicode.truncate(text, 20)}”")
@@ -72,6 +85,7 @@ pub view Preview(found: Reading) {
 
   <p class="summary" role="status">{summary(found.sheet.table)}</p>
   <Warning text={warn_of_strays(found.sheet.table)}/>
+  <Warning text={warn_of_unrated(found)}/>
   <Warning text={warn_of_skipped(found.skipped)}/>
   <data_table.Table
     table={@table}

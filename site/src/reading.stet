@@ -13,7 +13,7 @@ pub data Source { text: Text, has_books_in_rows: Bool = false, is_zero_blank: Bo
 pub Source is Json
 
 // `skipped` has the cells that were neither ratings nor blanks, such as "DNF". They count as blank.
-pub data Reading { sheet: Sheet, skipped: List<Text>, has_zeros: Bool }
+pub data Reading { sheet: Sheet, skipped: List<Text>, has_zeros: Bool, separator: csv.Separator }
 
 pub type Problem =
   | empty
@@ -81,21 +81,22 @@ spec fn are_named_as(found: [Text], written: [Text]) -> Bool {
 }
 
 pub fn read(source: Source) -> Reading fails Problem {
+  claim if succeeds { result.separator == find_separator(source.text) }
   claim if succeeds {
-    is_copy_of(result.sheet.table, split_cells(source.text), source)
+    is_copy_of(result.sheet.table, split_cells(source.text, result.separator), source)
   }
 
-  claim if succeeds { is_marked_as(result.sheet, split_cells(source.text), source) }
+  claim if succeeds { is_marked_as(result.sheet, split_cells(source.text, result.separator), source) }
 
   // No rating is lost off the end of a line.
   claim if succeeds {
-    lines = split_cells(source.text)
+    lines = split_cells(source.text, result.separator)
     every line in lines { line.size <= lines[0].size }
   }
 
   // Nobody's ratings go under another's name, or another title.
   claim if succeeds {
-    lines = split_cells(source.text)
+    lines = split_cells(source.text, result.separator)
     (members, books) = (result.sheet.table.row_names, result.sheet.table.column_names)
     (down, across) = if source.has_books_in_rows { (books, members) } else { (members, books) }
     are_named_as(down, lines[1..].map(line => line[0])) and are_named_as(across, lines[0][1..])
@@ -106,7 +107,8 @@ pub fn read(source: Source) -> Reading fails Problem {
     are_distinct(result.sheet.table.row_names) and are_distinct(result.sheet.table.column_names)
   }
 
-  lines = split_cells(source.text)
+  separator = find_separator(source.text)
+  lines = split_cells(source.text, separator)
   header = lines.first() else fail Problem.empty
   if header.size < 2 { fail Problem.no_columns }
   if lines.size < 2 { fail Problem.no_rows }
@@ -137,6 +139,7 @@ pub fn read(source: Source) -> Reading fails Problem {
     sheet: if source.has_books_in_rows { pasted.turned() } else { pasted },
     skipped,
     has_zeros,
+    separator,
   }
 }
 
@@ -145,9 +148,14 @@ pub fn try_read(source: Source) -> Sheet? {
   found.sheet
 }
 
+// Whether a name looks like a whole line that was typed with commas, as "Cy, 2, 5" does and
+// "Smith, Jo" doesn't, where the other lines have tabs.
+pub fn Reading.needs_tabs(self, name: Str) -> Bool {
+  @separator == '\t' and name.split(',').list()[1..].any(cell => read_cell(cell.trim()) != :unreadable)
+}
+
 // Returns each line's trimmed cells, without the empty ones at its end. Empty lines are left out.
-fn split_cells(text: Str) -> List<List<Text>> fails Problem {
-  mark = find_separator(text)
+fn split_cells(text: Str, mark: csv.Separator) -> List<List<Text>> fails Problem {
   strict = repaired(mark, text, :allow_stray)
   var reader = csv.reader(strict, mark), lines = List<List<Text>>()
   while reader.next() catch e { fail Problem.quotes(e.line) } {

@@ -28,3 +28,12 @@ pub fn strays(table: Ratings, top: Rating) -> List<Stray> {
 
   found
 }
+
+pub fn names_without_ratings(table: Ratings) -> List<Text> {
+  var found = List<Text>()
+  for member, row in table.rows {
+    if row.all(cell => cell is none) { found.push(table.row_names[member]) }
+  }
+
+  found
+}
