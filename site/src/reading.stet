@@ -86,7 +86,9 @@ pub fn read(source: Source) -> Reading fails Problem {
     is_copy_of(result.sheet.table, split_cells(source.text, result.separator), source)
   }
 
-  claim if succeeds { is_marked_as(result.sheet, split_cells(source.text, result.separator), source) }
+  claim if succeeds {
+    is_marked_as(result.sheet, split_cells(source.text, result.separator), source)
+  }
 
   // No rating is lost off the end of a line.
   claim if succeeds {
@@ -151,7 +153,8 @@ pub fn try_read(source: Source) -> Sheet? {
 // Whether a name looks like a whole line that was typed with commas, as "Cy, 2, 5" does and
 // "Smith, Jo" doesn't, where the other lines have tabs.
 pub fn Reading.needs_tabs(self, name: Str) -> Bool {
-  @separator == '\t' and name.split(',').list()[1..].any(cell => read_cell(cell.trim()) != :unreadable)
+  @separator == '\t'
+    and name.split(',').list()[1..].any(cell => read_cell(cell.trim()) != :unreadable)
 }
 
 // Returns each line's trimmed cells, without the empty ones at its end. Empty lines are left out.

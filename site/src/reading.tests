@@ -62,6 +62,24 @@ test "a quoted cell may still begin or end with a separator or a line break" {
   expect table_in(",\"\nI, Robot\",\"Emma,\"\nAda,4,3").column_names == ["I, Robot", "Emma,"]
 }
 
+test "a sheet with a margin, or a Markdown table, keeps its names" {
+  text = each(
+    "\tName\tDune\tEmma\n\tAda\t5\t3\n\tBea\t4\t",
+    "| Name | Dune | Emma |\n|:---|---:|---|\n| Ada | 5 | 3 |\n| Bea | 4 | |",
+  )
+  reading = read(Source { text })
+  table = reading.sheet.table
+  expect table.row_names == ["Ada", "Bea"] and table.column_names == ["Dune", "Emma"]
+  expect table.rows == [[500, 300], [400, none]] and reading.skipped.is_empty()
+}
+
+test "an empty column isn't skipped if that would make a rating into a name" {
+  table = table_in("|Dune\tEmma\n|5\t3\n|4\t4".replace("|", each("\t", "\t\t\t")))
+  expect table.row_names == ["Row 2", "Row 3"] and table.column_names == ["Dune", "Emma"]
+  expect table.rows == [[500, 300], [400, 400]]
+  expect table_in(",Dune,Emma\n,DNF,3\n,0,4").rows == [[none, 300], [0, 400]]
+}
+
 test "ratings can be decimals or drawn stars" {
   table = table_in(";a;b;c;d;e;f\nAda;3.25;4,5;★★★½;★★☆☆☆;⭐️⭐️;100")
   expect table.rows[0] == [325, 450, 350, 200, 200, 10_000]
