@@ -173,12 +173,15 @@ table Punctuation | in_names: Str | in_titles: Str {
   bars            | "Smith | "    | "Dune | Book "
 }
 
+type Margin = Int where 0 <= it <= 2
+
 data Style {
   format: Format,
   blank: Blank,
   line_end: LineEnd,
   padding: Padding,
   punctuation: Punctuation,
+  margin: Margin,
   has_short_lines: Bool,
   has_tall_heading: Bool,
   quotes_every_cell: Bool,
@@ -191,7 +194,7 @@ fn Style.cell(self, text: Str) -> Text {
 
 fn Style.line(self, take cells: List<Text>) -> Text {
   while @has_short_lines and cells.last() == @blank.text { _ = cells.pop() }
-  cells.map(cell => @cell(cell)).join(@format.separator)
+  @format.separator.repeat(@margin) + cells.map(cell => @cell(cell)).join(@format.separator)
 }
 
 fn Style.rating(self, rating: Rating?) -> Text {
@@ -233,6 +236,36 @@ test "however a table is written, its blanks stay blank and its ratings stay whe
     table.rows.map(row => row.map(cell => if is_zero_blank and cell == 0 { none } else { cell }))
   expect reading.sheet.table == Ratings { ..table, rows }
   expect reading.skipped.is_empty() and reading.has_zeros == table.given().has(0)
+}
+
+table Dashes | text: Str {
+  one        | "-"
+  plain      | "---"
+  left       | ":---"
+  right      | "-----:"
+  center     | ":-:"
+}
+
+test "however a table is written in Markdown, it reads back the same" (
+  club: Club,
+  style: Style,
+  dashes: [Dashes; 13],
+  has_outer_bars: Bool,
+) {
+  table = style.punctuate(club.table())
+  if table.given().is_empty() { return }
+  var lines: List<List<Text>> = [["Name"] + table.column_names]
+  lines.push(dashes[..club.books + 1].map(cell => "{cell.text}"))
+  for index, row in table.rows {
+    lines.push([table.row_names[index]] + row.map(rating => style.rating(rating)))
+  }
+
+  (edge, space) = (if has_outer_bars { "|" } else { "" }, style.padding.text)
+  written = lines.map(
+    line => edge + line.map(cell => space + cell.replace("|", `\|`) + space).join("|") + edge
+  )
+  reading = read(Source { text: written.join(style.line_end.text) })
+  expect reading.sheet.table == table and reading.skipped.is_empty()
 }
 
 test "writing DNF in its blanks marks them, and leaves the table as it was" (
