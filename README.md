@@ -18,7 +18,6 @@ The spec doesn't settle these. Each says what the page does today.
   the same, and joins ahead of two people who nearly agree on twelve. A minimum would mean more ropes.
 - **Which other cells are ratings?** "4½", "4/5" and "4 ★" are reported and count as blank, while a
   lone * is one star.
-- **Should more layouts be read?** A Markdown table, or an empty first column, loses its names.
 - **Should older work be kept?** Replaced ratings are gone after ten seconds, and opening a file
   replaces a draft with no Undo.
 
@@ -45,6 +44,9 @@ The spec doesn't settle these. Each says what the page does today.
   one line. A tie goes to the earlier, so a title or a decimal can have a comma in it.
 - A paste is refused if a quotation mark isn't closed, or if two ditto marks would make one cell of
   several. With tabs, so is any other pair of quotation marks round several cells.
+- Columns at the left that are empty in every line are skipped. The last of them stays if skipping
+  it would make a rating, or a DNF, into a name. A Markdown table is read without its line of dashes,
+  and its opening bars count as such a column. In it, `\|` is a bar inside a cell.
 - A rating is a number from 0 to 100, or stars such as ★★★½. An empty cell or a dash is a blank. So
   is anything else, such as "DNF", and the preview says so. A 0 is a rating unless you say it isn't.
 - DNF, in capitals or not and alone in its cell, says that a member gave a book up. It's a blank for

@@ -157,17 +157,54 @@ pub fn Reading.needs_tabs(self, name: Str) -> Bool {
     and name.split(',').list()[1..].any(cell => read_cell(cell.trim()) != :unreadable)
 }
 
-// Returns each line's trimmed cells, without the empty ones at its end. Empty lines are left out.
+// Returns each line's trimmed cells, without the margin or the empty ones at its end. Empty lines
+// are left out.
 fn split_cells(text: Str, mark: csv.Separator) -> List<List<Text>> fails Problem {
   strict = repaired(mark, text, :allow_stray)
   var reader = csv.reader(strict, mark), lines = List<List<Text>>()
   while reader.next() catch e { fail Problem.quotes(e.line) } {
     if reader.row.any(cell => has_swallowed_cells(mark, cell)) { fail Problem.quotes(reader.line) }
-    line = trimmed(reader.row)
-    if not line.is_empty() { lines.push(line) }
+    if not trimmed(reader.row).is_empty() { lines.push(reader.row) }
   }
 
-  lines
+  is_markdown = mark == '|' and lines.size >= 2 and is_line_of_dashes(lines[1])
+  if is_markdown {
+    lines.remove(1)
+    lines = lines.map(line => with_escaped_bars(line))
+  }
+
+  without_margin(lines.map(line => trimmed(line)))
+}
+
+fn is_line_of_dashes(line: [Text]) -> Bool {
+  cells = trimmed(line).filter(cell => not cell.is_empty())
+  cells.size >= 2 and cells.all(cell => cell.has('-') and cell.bytes.all(byte => byte is '-' | ':'))
+}
+
+// In Markdown, a bar that follows a backslash is part of its cell.
+fn with_escaped_bars(pieces: [Text]) -> List<Text> {
+  var cells = List<Text>()
+  for piece in pieces {
+    if cells.last()?.strip_suffix("\\") is some(start) {
+      cells[cells.size - 1] = "{start}|{piece}"
+    } else {
+      cells.push(piece)
+    }
+  }
+
+  cells
+}
+
+// Drops the columns at the left that are empty in every line. If the next has a rating or a DNF,
+// then the last of them is where the names would be, and stays.
+fn without_margin(take lines: List<List<Text>>) -> List<List<Text>> {
+  if lines.size < 2 { return lines }
+  empty = lines.filter_map(line => line.find_where(cell => not cell.is_empty())).min()
+    else panic("no line is empty")
+  if empty == 0 { return lines }
+  has_no_names = lines[1..].any(line => read_cell(line[empty]) is :rated(_) | :dnf)
+  margin = if has_no_names { empty - 1 } else { empty }
+  lines.map(line => line[margin..].list())
 }
 
 fn repaired(mark: csv.Separator, text: Str, quotes: csv.QuoteMode) -> Text {

@@ -78,6 +78,16 @@ test "an empty column isn't skipped if that would make a rating into a name" {
   expect table.row_names == ["Row 2", "Row 3"] and table.column_names == ["Dune", "Emma"]
   expect table.rows == [[500, 300], [400, 400]]
   expect table_in(",Dune,Emma\n,DNF,3\n,0,4").rows == [[none, 300], [0, 400]]
+  expect table_in(",Dune,Emma\n,DNF,3\n,,4").row_names == ["Row 2", "Row 3"]
+  expect table_in(",,A\n,1,0").rows == [[100, 0]]
+}
+
+test "a column with anything in it is no margin, and only Markdown's own dashes are dropped" {
+  expect table_in("Name,Notes,Dune\n,shy,5").column_names == ["Notes", "Dune"]
+  expect table_in(",Notes,Dune\n,shy,5\nBo,,4").row_names == ["Row 2", "Bo"]
+  expect table_in("|Name|a|b|\n|Ada|-|-|\n|Bo|4|-|").row_names == ["Ada", "Bo"]
+  expect table_in("Name,a\n-,-\nBo,4").row_names == ["-", "Bo"]
+  expect table_in(each(",Dune", "| Name | Dune |\n|---|---|")) fails Problem.no_rows
 }
 
 test "ratings can be decimals or drawn stars" {
@@ -215,10 +225,12 @@ fn Style.lines(self, table: Ratings) -> List<Text> {
 fn Style.write(self, table: Ratings) -> Text { @lines(table).join(@line_end.text) }
 
 fn Style.punctuate(self, table: Ratings) -> Ratings {
+  // A drawn title is a small number, which is a rating if it comes first after a margin.
+  before_title = @punctuation.in_titles + if @margin > 0 { "No. " } else { "" }
   Ratings {
     ..table,
     row_names: table.row_names.map(name => @punctuation.in_names + name),
-    column_names: table.column_names.map(name => @punctuation.in_titles + name),
+    column_names: table.column_names.map(name => before_title + name),
   }
 }
 
