@@ -95,6 +95,13 @@ test "ratings can be decimals or drawn stars" {
   expect table.rows[0] == [325, 450, 350, 200, 200, 10_000]
 }
 
+test "a number with a half or a star after it is a rating, and a footnote mark isn't" {
+  text = "Name,Dune,Emma,Circe\nAda,4½,4 ★,1 Star\nBea,3.5 stars,***,2★\nCy,*,4/5,5"
+  reading = read(Source { text })
+  expect reading.sheet.table.rows == [[450, 400, 100], [350, 300, 200], [none, none, 500]]
+  expect reading.skipped == ["*", "4/5"]
+}
+
 test "dashes and short lines are blanks, and other words are blanks that are reported" {
   reading = read(Source { text: ",a,b,c,d,e\nAda,-,N/A,4\nBo,DNF,-1,101,☆☆,nan" })
   expect reading.sheet.table.rows == [tables.row_of("..4.."), tables.row_of(".....")]
