@@ -102,6 +102,46 @@ test "a number with a half or a star after it is a rating, and a footnote mark i
   expect reading.skipped == ["*", "4/5"]
 }
 
+test "every half step up to 100 is read, in each way that it can be written, and none above" {
+  unit = each("", "★", " ★", "star", " star", "stars", " stars", " Star", "STARS")
+  for whole in 0..=101 {
+    spellings: List<(Text, Int)> = [
+      ("{whole}", 0),
+      ("{whole}.5", 50),
+      ("{whole},5", 50),
+      ("{whole}½", 50),
+      ("{whole} ½", 50),
+    ]
+    for spelling in spellings {
+      due = Rating.of(100 * whole + spelling.1).map(rating => Cell.rated(rating)) else :unreadable
+      expect read_cell(spelling.0 + unit) == due
+    }
+  }
+}
+
+test "asterisks are stars from two up" {
+  count = each(1..=10)
+  expect read_cell("*".repeat(count)) == if count == 1 { :unreadable } else { :rated(100 * count) }
+}
+
+test "what only looks like a rating is reported" {
+  text = each(
+    "4*",
+    "*4",
+    "4.5½",
+    "-0½",
+    "4½½",
+    "4★★",
+    "★4",
+    "-1 stars",
+    "stars",
+    "4 starts",
+    "4 stars★",
+    "4/5 stars",
+  )
+  expect read_cell(text) == :unreadable
+}
+
 test "dashes and short lines are blanks, and other words are blanks that are reported" {
   reading = read(Source { text: ",a,b,c,d,e\nAda,-,N/A,4\nBo,DNF,-1,101,☆☆,nan" })
   expect reading.sheet.table.rows == [tables.row_of("..4.."), tables.row_of(".....")]
