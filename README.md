@@ -16,8 +16,6 @@ The spec doesn't settle these. Each says what the page does today.
 
 - **Is one shared book enough?** Someone with a single rating is no distance from anyone who gave
   the same, and joins ahead of two people who nearly agree on twelve. A minimum would mean more ropes.
-- **Which other cells are ratings?** "4½", "4/5" and "4 ★" are reported and count as blank, while a
-  lone * is one star.
 - **Should older work be kept?** Replaced ratings are gone after ten seconds, and opening a file
   replaces a draft with no Undo.
 
@@ -47,8 +45,11 @@ The spec doesn't settle these. Each says what the page does today.
 - Columns at the left that are empty in every line are skipped. The last of them stays if skipping
   it would make a rating, or a DNF, into a name. A Markdown table is read without its line of dashes,
   and its opening bars count as such a column. In it, `\|` is a bar inside a cell.
-- A rating is a number from 0 to 100, or stars such as ★★★½. An empty cell or a dash is a blank. So
-  is anything else, such as "DNF", and the preview says so. A 0 is a rating unless you say it isn't.
+- A rating is a number from 0 to 100, such as 4.5 or 4½. It may be followed by ★, "star" or "stars",
+  in capitals or not. Or it's drawn, as ★★★½ or two or more asterisks. A 0 is a rating unless you say
+  it isn't.
+- An empty cell or a dash is a blank. So is anything else, and the preview says so. That includes a
+  lone *, which marks a footnote, and "4/5", which may be a date or another scale.
 - DNF, in capitals or not and alone in its cell, says that a member gave a book up. It's a blank for
   the trees, the labels and the weave. But that book is never suggested to that member, nor that
   member under the book's "Who might like it". The next best takes the place.

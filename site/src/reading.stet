@@ -294,13 +294,29 @@ fn read_cell(text: Str) -> Cell {
 
   if text.lower_ascii() is "" | "-" | "–" | "—" | "." | "?" | "n/a" | "na" { return :blank }
   if text.lower_ascii() == "dnf" { return :dnf }
-  stars = count_stars(text) else text.replace(",", ".").to_float() else return :unreadable
+  stars = count_stars(text) else read_number(without_unit(text)) else return :unreadable
   hundredths = (stars * 100.0).round().to_int() else return :unreadable
   :rated(Rating.of(hundredths) else return :unreadable)
 }
 
-// Reads a rating that's drawn, such as "★★★½" or "★★☆☆☆". Hollow stars alone aren't a rating.
+fn without_unit(text: Str) -> Text {
+  lower = text.lower_ascii()
+  for unit in ["★", "star", "stars"] {
+    if lower.strip_suffix(unit) is some(number) { return number.trim() }
+  }
+
+  lower
+}
+
+fn read_number(text: Str) -> F64? {
+  whole = text.strip_suffix("½") else return text.replace(",", ".").to_float()
+  F64(try whole.trim().parse_digits(10)) + 0.5
+}
+
+// Reads a rating that's drawn, such as "★★★½" or "★★☆☆☆". Hollow stars alone aren't a rating, and
+// nor is a lone asterisk, which marks a footnote.
 fn count_stars(text: Str) -> F64? {
+  if text == "*" { return none }
   var stars = 0.0
   for character in text.chars {
     match character {
