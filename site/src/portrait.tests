@@ -1,4 +1,4 @@
-import test_tabs { css, role }
+import test_tabs { css, role, wait }
 import ./visits { link_to, open_grown, plant }
 
 with test_tabs
@@ -73,4 +73,14 @@ test "a fruit on the loom opens its own member's portrait" {
   tab.click("Turn the table around")
   tab.click(css(".member", text: "Noor"))
   expect tab.texts(css(".portrait h2")) == ["Noor"]
+}
+
+test "the closer look is in the middle of the window" {
+  width = each(1280, 390)
+  tab = open_grown()
+  tab.resize(width, 800)
+  tab.click(role(:button, "Ada"))
+  wait(1s)
+  box = tab.bounding_box(role(:dialog))
+  expect (box.x - (F64(width) - box.x - box.width)).abs() <= 1.0
 }
