@@ -53,6 +53,20 @@ test "the page fits a phone, and the tree stays still while the saw moves" {
   expect tab.bounding_box(css(".picture")).y == top and not tab.overflows_horizontally(css("html"))
 }
 
+test "every dialog is in the middle of the window, whatever its width" {
+  opener = each(css(".masthead .primary"), css(".member", text: "Ada"), css(".spine", text: "Dune"))
+  tab = open_grown()
+  tab.click("Turn the table around")
+  tab.click("Skip")
+  tab.click(opener)
+  for width in [320, 390, 800, 1280, 1920] {
+    tab.resize(width, 800)
+    wait(1s)
+    box = tab.bounding_box(css("dialog"))
+    expect box.x > 0.0 and (2.0 * box.x + box.width - F64(width)).abs() <= 1.0
+  }
+}
+
 test "no sequence of clicks breaks the page" {
   set_time_limit(3m)
   tab = open_tab("/")
