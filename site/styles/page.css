@@ -21,7 +21,8 @@ main {
   padding: 16px 8px 48px;
 }
 
-main > :not(.picture) { margin-inline: 8px; }
+/* Pictures and dialogs are centered by their own margins. */
+main > :not(.picture, dialog) { margin-inline: 8px; }
 
 h1, h2, h3, h4 { margin: 0; font-family: var(--font-heading); }
 
