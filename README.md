@@ -10,15 +10,6 @@ It's written in Stet, whose pages are experimental. It has only been tried in Ch
     stet prove          # proves the claims
     stet release        # writes the site to site/dist
 
-## Open questions
-
-The spec doesn't settle these. Each says what the page does today.
-
-- **Is one shared book enough?** Someone with a single rating is no distance from anyone who gave
-  the same, and joins ahead of two people who nearly agree on twelve. A minimum would mean more ropes.
-- **Should older work be kept?** Replaced ratings are gone after ten seconds, and opening a file
-  replaces a draft with no Undo.
-
 ## Using it
 
 - **Drag the saw,** or use the arrow keys or the − and + buttons. Escape undoes a drag.
@@ -26,7 +17,8 @@ The spec doesn't settle these. Each says what the page does today.
 - **Paste your ratings** from a spreadsheet, or open a CSV file. The page shows a made-up club until
   you do, and keeps yours in the browser. It keeps one table, so the editor warns you if what you're
   editing, such as a link's ratings, would replace another. Undo is offered for ten seconds.
-  Changes aren't saved until you grow them, so the browser asks before you leave with any.
+  Changes aren't saved until you grow them, so the browser asks before you leave with any. Opening a
+  file replaces the draft, with no Undo.
 - **Turn the table around** to grow a tree of books, with the ratings woven between the two trees.
 - **Watch it grow** plays the joins one at a time.
 - **Pick a name** to see who is closest, and what their basket suggests that they read next.
@@ -68,7 +60,15 @@ The spec doesn't settle these. Each says what the page does today.
 - A book sets a basket apart if the basket's average differs from everyone else's by an eighth of
   the range of ratings. A label has up to three that are higher and two that are lower, and favors
   those that more people rated.
+
+## Its limits
+
 - There's room for 200 members and 200 books. At that size, turning the table takes several seconds.
+- A table in which nobody rated two books can be split at a stray semicolon, in place of its real
+  separator.
+- With commas, a title whose quotation mark isn't closed can pair with a later one on its line. The
+  titles between them are then read as one.
+- Saved ratings and links are kept as text, and are read by the rules above each time that they open.
 
 ## Its rules
 
@@ -110,8 +110,17 @@ turning the table is proved to move every rating and blank to its mirrored place
 - The strongest come first, and none is repeated. A book that qualifies is only left out if three
   higher ones, or two lower ones, rank ahead of it.
 
-It's also proved that a member's portrait has everyone else once, each with the true gap, and that
-it never suggests a book that the member has rated (kinship).
+**A book is never suggested to someone who rated it or marked it DNF** (reading, sheet, kinship)
+
+- Once a paste is split into cells, just those that say DNF are marked, and each is a blank in the
+  table. Turning the table moves each mark to its mirrored place.
+- Every suggestion is one of the member's blanks, and has no mark.
+- The trees and labels are made from the table alone, which has no marks. So to them a DNF is a blank
+  like any other.
+
+It's also proved that a member's portrait has everyone else once, each with the true gap (kinship),
+and that the preview picks the smallest of 5, 10 and 100 that holds four in five of the ratings
+(slips).
 
 ### Where the proofs stop
 
@@ -120,16 +129,19 @@ labeling don't is only tested, and their indexes, sums and the table's shape are
 
 The rest is only tested:
 
-- Splitting a paste into cells, which number a cell's text stands for, which cells the preview warns
-  of, and which pastes are refused. Every proved rule begins after this. Generated tables are written
-  out with several separators, line ends, decimal marks, blanks and stray marks, and read back.
+- Splitting a paste into cells, which number a cell's text stands for, and which pastes are
+  refused. Every proved rule begins after this. Generated tables are written out with several
+  separators, margins, line ends, decimal marks, blanks and stray marks, and in Markdown, and read back.
+- Which ratings, members and cells the preview warns of.
 - Where the first cut is, and that a step of the saw moves just one notch.
-- The baskets' titles, the order of a portrait's neighbors, and which unread books it suggests.
+- The baskets' titles, the order of a portrait's neighbors, and which of the unread books it
+  suggests. The last is compared with a plain model.
 - That the page passes the right table, tree and height to the proved functions, and all that it
   draws and says. For generated clubs, page tests go through every cut of both trees, and check the
   names, labels and weave against the ratings. The sample's answers came from a separate program.
 - Dragging, saving and links. Generated sessions edit, reload and follow links beside a second tab,
-  and check that nothing is dropped without a warning.
+  and check that nothing is dropped without a warning. Links from generated clubs have to open with
+  the sender's baskets, and hold no cell but names, titles, ratings and DNF marks.
 
 The generated clubs have up to 30 members and 12 books, with zeros beside blanks, half stars, and
 scales up to 100. Their trees are also compared with a slow, plain model, and have to stay the same
