@@ -164,7 +164,7 @@ fn split_cells(text: Str, mark: csv.Separator) -> List<List<Text>> fails Problem
   var reader = csv.reader(strict, mark), lines = List<List<Text>>()
   while reader.next() catch e { fail Problem.quotes(e.line) } {
     if reader.row.any(cell => has_swallowed_cells(mark, cell)) { fail Problem.quotes(reader.line) }
-    if not trimmed(reader.row).is_empty() { lines.push(reader.row) }
+    if reader.row.any(cell => not unicode.trim(cell).is_empty()) { lines.push(reader.row) }
   }
 
   is_markdown = mark == '|' and lines.size >= 2 and is_line_of_dashes(lines[1])
