@@ -20,12 +20,19 @@ It's written in Stet, whose pages are experimental. It has only been tried in Ch
   Changes aren't saved until you grow them, so the browser asks before you leave with any. Opening a
   file replaces the draft, with no Undo.
 - **Turn the table around** to grow a tree of books, with the ratings woven between the two trees.
+- **Allow for harsh and generous raters** groups members by which books they prefer, however high
+  or low they mark. Flipping it regrows the members' tree, and puts its saw at the first cut. It
+  starts off, and the browser keeps your choice, for your own ratings and the made-up club.
 - **Watch it grow** plays the joins one at a time.
 - **Pick a name** to see who is closest, and what their basket suggests that they read next.
 - **Share** copies the baskets as text, or a link. The link holds all the names, ratings and DNF
   marks, but no other cell, such as a note. It opens on the tree that you were looking at, with both
-  saws where you left them. An older link opens at the first cut. The made-up club has no link of
-  its own, so there it copies the page's address.
+  saws and the switch where you left them. An older link opens with the switch off, and at the first
+  cut if it holds no saws. The made-up club has no link of its own, so there it copies the page's
+  address.
+- **In a link,** a flip of the switch lasts until you leave or reload it, and your own choice is left
+  alone. If you edit its ratings and grow them, they become yours with the switch as it's showing.
+  Undo brings back both.
 
 ## How it decides
 
@@ -60,6 +67,26 @@ It's written in Stet, whose pages are experimental. It has only been tried in Ch
 - A book sets a basket apart if the basket's average differs from everyone else's by an eighth of
   the range of ratings. A label has up to three that are higher and two that are lower, and favors
   those that more people rated.
+- A title that's too long for its spine is cut short. If two would then read the same, their spines
+  skip to where they differ, as in "…Goblet of Fire". Any that still match are numbered.
+
+### With the allowance for harsh and generous raters
+
+- Two members' offset is how much higher one marks than the other, on average, over the books that
+  both rated. The exact offset is taken out of each of those books' differences. What's left is added
+  up without its signs, and rounded to a hundredth. Groups pool these sums and their counts of books.
+- A pair with fewer than three books in common has no offset, and counts as having none in common.
+  If a member has three in common with nobody and is alone in a basket, its card says so.
+- The closer look says how much higher or lower each other member marks. Those with no offset come
+  last, in the table's order, with their true number in common.
+- Each rating from a basket-mate who has an offset is moved onto the member's own scale, and rounded
+  to a hundredth. Their average, to a hundredth, is the guess. Up to three books are suggested whose
+  guess reaches the top third of the member's own range. The highest guess is first, then the one from
+  more ratings, then the table's order. One above the club's highest rating is shown as that rating.
+- Halves round up. For a guess it's the moved rating that's rounded, so 4 less an offset of 0.125 is
+  3.88. In the closer look it's the offset's size, so one marks 0.13 higher and the other 0.13 lower.
+- The labels, the weave and the preview have the ratings as written. The books' tree, its labels and
+  its closer looks make no allowance.
 
 ## Its limits
 
