@@ -1,14 +1,14 @@
 // How far apart two tastes are. Only the books that both sides rated are compared.
-import ./ratings { Rating, Row, rounded }
+import ./offsets { books_in_common }
+import ./ratings { Rating, Ratings, Row, rounded }
 
 part proofs/gaps
 
 // `total` adds up the differences between `shared` pairs of ratings.
 pub data Gap { total: Int = 0, shared: Int = 0 }
 
-spec fn is_shared(mine: Rating?, theirs: Rating?) -> Bool {
-  mine is not none and theirs is not none
-}
+// Whether ratings are compared as they stand, or allowing for harsh and generous raters.
+pub type Measure = as_written | allowing
 
 spec fn difference(mine: Rating?, theirs: Rating?) -> Int {
   if mine is some(a) and theirs is some(b) { max(a, b) - min(a, b) } else { 0 }
@@ -19,40 +19,50 @@ pub spec data TrueGap { total: Int, shared: Int }
 
 pub spec fn exactly(gap: Gap) -> TrueGap { TrueGap { total: gap.total, shared: gap.shared } }
 
-// Adds up every pair of ratings that someone on the left and someone on the right gave one book.
-pub spec fn gap_between(rows: [Row], left: [Int], right: [Int]) -> TrueGap {
+// What the claims mean by two members' gap. A book that either left blank adds nothing.
+pub spec fn true_gap(mine: [Rating?], theirs: [Rating?], measure: Measure) -> TrueGap {
+  shared = books_in_common(mine, theirs)
+  if measure == :as_written {
+    total = range_list(0, mine.size).sum(book => difference(mine[book], theirs[book]))
+    return TrueGap { total, shared }
+  }
+
+  if shared < 3 { return TrueGap { total: 0, shared: 0 } }
+  left_over = offsets.total_left_over(mine, theirs, offsets.total_lead(mine, theirs), shared)
+  TrueGap { total: offsets.nearest(left_over, shared), shared }
+}
+
+// Adds up the gaps between each member on the left and each on the right.
+pub spec fn gap_between(distances: Distances, left: [Int], right: [Int]) -> TrueGap {
   opaque
 
   claim is_possible(result)
 
   TrueGap {
-    total: left.sum(mine => right.sum(theirs => total_difference(rows, mine, theirs))),
-    shared: left.sum(mine => right.sum(theirs => books_in_common(rows, mine, theirs))),
+    total: left.sum(mine => right.sum(theirs => total_between(distances, mine, theirs))),
+    shared: left.sum(mine => right.sum(theirs => shared_between(distances, mine, theirs))),
   }
 }
 
-// How much two members' ratings differ in all. A book that either left blank adds nothing.
-pub spec fn total_difference(rows: [Row], mine: Int, theirs: Int) -> Int {
+spec fn total_between(distances: Distances, mine: Int, theirs: Int) -> Int {
   opaque
 
   claim result >= 0
-  claim if books_in_common(rows, mine, theirs) == 0 { result == 0 }
+  claim if shared_between(distances, mine, theirs) == 0 { result == 0 }
 
-  if not are_comparable(rows, mine, theirs) { return 0 }
-  range_list(0, rows[mine].size).sum(book => difference(rows[mine][book], rows[theirs][book]))
+  if are_members(distances, mine, theirs) { distances.gaps[mine][theirs].total } else { 0 }
 }
 
-pub spec fn books_in_common(rows: [Row], mine: Int, theirs: Int) -> Int {
+spec fn shared_between(distances: Distances, mine: Int, theirs: Int) -> Int {
   opaque
 
   claim result >= 0
 
-  if not are_comparable(rows, mine, theirs) { return 0 }
-  range_list(0, rows[mine].size).count(book => is_shared(rows[mine][book], rows[theirs][book]))
+  if are_members(distances, mine, theirs) { distances.gaps[mine][theirs].shared } else { 0 }
 }
 
-spec fn are_comparable(rows: [Row], mine: Int, theirs: Int) -> Bool {
-  0 <= mine < rows.size and 0 <= theirs < rows.size and rows[mine].size == rows[theirs].size
+spec fn are_members(distances: Distances, mine: Int, theirs: Int) -> Bool {
+  0 <= mine < distances.gaps.size and 0 <= theirs < distances.gaps.size
 }
 
 // Anything in common is closer than nothing. Then the lower average is, and then the more evidence.
@@ -78,16 +88,25 @@ pub spec fn everyone_agrees(rows: [Row]) -> Bool {
   }
 }
 
+pub spec fn are_all_zero(distances: Distances) -> Bool {
+  every row in distances.gaps {
+    every gap in row { gap.total == 0 }
+  }
+}
+
 // Whether ratings could add up to this.
 pub spec fn is_possible(gap: TrueGap) -> Bool {
   gap.total >= 0 and gap.shared >= 0 and (gap.shared > 0 or gap.total == 0)
 }
 
-pub fn between(mine: [Rating?], theirs: [Rating?]) -> Gap {
+pub fn between(mine: [Rating?], theirs: [Rating?], measure: Measure) -> Gap {
   require mine.size == theirs.size
-  spec books = range_list(0, mine.size)
-  claim result.shared == books.count(book => is_shared(mine[book], theirs[book]))
-  claim result.total == books.sum(book => difference(mine[book], theirs[book]))
+  claim exactly(result) == true_gap(mine, theirs, measure)
+
+  if measure == :allowing {
+    offset = offsets.between(mine, theirs) else return Gap {}
+    return Gap { total: offset.remainder(mine, theirs), shared: offset.shared }
+  }
 
   var gap = Gap {}
   for book in 0..mine.size {
@@ -99,22 +118,63 @@ pub fn between(mine: [Rating?], theirs: [Rating?]) -> Gap {
   gap
 }
 
-// Where I left a blank, nothing that you say about that book moves us closer or further apart.
-pub proof fn blanks_take_no_side(mine: [Rating?], theirs: [Rating?], changed: [Rating?]) {
+// Where I left a blank, nothing that you say about that book moves us closer or further apart, or
+// changes our offset.
+pub proof fn blanks_take_no_side(
+  mine: [Rating?],
+  theirs: [Rating?],
+  changed: [Rating?],
+  measure: Measure,
+) {
   require mine.size == theirs.size and mine.size == changed.size
   require every book in 0..mine.size { mine[book] is none or theirs[book] == changed[book] }
-  claim between(mine, theirs) == between(mine, changed)
-  claim between(theirs, mine) == between(changed, mine)
+  claim between(mine, theirs, measure) == between(mine, changed, measure)
+  claim between(theirs, mine, measure) == between(changed, mine, measure)
+  claim offsets.between(mine, theirs) == offsets.between(mine, changed)
+  claim offsets.between(theirs, mine) == offsets.between(changed, mine)
 }
 
 // Two people who agree on all that they both read are no distance apart, whatever else they read.
-pub proof fn blanks_never_divide(mine: [Rating?], theirs: [Rating?]) {
+pub proof fn blanks_never_divide(mine: [Rating?], theirs: [Rating?], measure: Measure) {
   require mine.size == theirs.size
   require every book in 0..mine.size {
     mine[book] is none or theirs[book] is none or mine[book] == theirs[book]
   }
 
-  claim between(mine, theirs).total == 0
+  claim between(mine, theirs, measure).total == 0
+}
+
+// The gap between each two members, which is all that a tree is grown from.
+pub type Distances { pub readonly gaps: List<List<Gap>> }
+  claim every row in @gaps { row.size == @gaps.size }
+  claim every mine, row in @gaps {
+    every theirs, gap in row { is_possible(exactly(gap)) and gap == @gaps[theirs][mine] }
+  }
+
+pub fn Distances.new(table: Ratings, measure: Measure) -> Distances {
+  claim result.gaps.size == table.rows.size
+  claim every mine, row in result.gaps {
+    every theirs, gap in row {
+      exactly(gap) == true_gap(table.rows[mine], table.rows[theirs], measure)
+    }
+  }
+
+  Distances {
+    gaps: table.rows.map(mine => table.rows.map(theirs => between(mine, theirs, measure))),
+  }
+}
+
+// Pools every comparison between the members of two branches, so two people who share twelve books
+// count for more than two who share one.
+pub fn Distances.pooled(self, left: [Int], right: [Int]) -> Gap {
+  claim exactly(result) == gap_between(self, left, right)
+
+  var gap = Gap {}
+  for mine in left {
+    for theirs in right { gap.add(@gaps[mine][theirs]) }
+  }
+
+  gap
 }
 
 pub fn Gap.add(edit self, other: Gap) {

@@ -1,10 +1,9 @@
 // Grows a tree, by joining the two most alike branches again and again.
 import ./gaps {
-  Gap, TrueGap, books_in_common, exactly, gap_between, is_closer, is_possible, rounds_to,
-  total_difference,
+  Distances, Gap, Measure, TrueGap, exactly, gap_between, is_closer, is_possible, rounds_to,
 }
 import ./joins
-import ./ratings { Ratings, Row }
+import ./ratings { Ratings }
 import ./tree { Fork, Tree, times_in, was_branch }
 
 part proofs/growing
@@ -23,7 +22,7 @@ spec fn is_at_its_height(fork: Fork, forks: [Fork]) -> Bool {
 }
 
 // Whether each fork has the gap between the two branches that it joined.
-pub spec fn has_true_gaps(rows: [Row], members: [Int], forks: [Fork]) -> Bool {
+pub spec fn has_true_gaps(distances: Distances, members: [Int], forks: [Fork]) -> Bool {
   opaque
 
   every place, fork in forks {
@@ -31,7 +30,8 @@ pub spec fn has_true_gaps(rows: [Row], members: [Int], forks: [Fork]) -> Bool {
       every end in place + 2..=members.size {
         if was_branch(forks, fork.step, start, place + 1)
             and was_branch(forks, fork.step, place + 1, end) {
-          exactly(fork.gap) == gap_between(rows, members[start..place + 1], members[place + 1..end])
+          exactly(fork.gap)
+            == gap_between(distances, members[start..place + 1], members[place + 1..end])
         }
       }
     }
@@ -50,45 +50,62 @@ spec fn branches_at(members: [Int], forks: [Fork], step: Int) -> [[Int]] {
 }
 
 // Whether no two of these branches are closer than `gap`.
-spec fn is_least(gap: Gap, rows: [Row], branches: [[Int]]) -> Bool {
+spec fn is_least(gap: Gap, distances: Distances, branches: [[Int]]) -> Bool {
   every one in branches {
     every other in branches {
-      one == other or not is_closer(gap_between(rows, one, other), exactly(gap))
+      one == other or not is_closer(gap_between(distances, one, other), exactly(gap))
     }
   }
 }
 
-pub fn grow(table: Ratings) -> Tree {
-  spec rows = table.rows
-  claim result.order.size == rows.size
-  claim has_true_gaps(rows, result.order, result.forks)
+pub fn grow(table: Ratings, measure: Measure = :as_written) -> Tree {
+  spec distances = Distances(table, measure)
+  claim result.order.size == table.rows.size
+  claim has_true_gaps(distances, result.order, result.forks)
   claim every fork in result.forks { is_at_its_height(fork, result.forks) }
 
   // Each step joined two branches that were as close as any.
   claim every fork in result.forks {
-    is_least(fork.gap, rows, branches_at(result.order, result.forks, fork.step))
+    is_least(fork.gap, distances, branches_at(result.order, result.forks, fork.step))
   }
 
   // Members who agree on all that they both read are no distance apart, however many blanks they
   // leave. So only a rope can hang above their twigs.
-  claim if gaps.everyone_agrees(rows) {
+  claim if gaps.everyone_agrees(table.rows) {
     every fork in result.forks { fork.gap.shared == 0 or fork.height == 0 }
   }
 
-  distances = Distances(table.rows)
-  var branches = List.filled_by(table.rows.size, member => Branch { members: [member], forks: [] })
+  join_all(Distances(table, measure))
+}
+
+// It isn't given the ratings, so two tables with the same distances grow the same tree.
+fn join_all(distances: Distances) -> Tree {
+  require distances.gaps.size >= 1
+  claim result.order.size == distances.gaps.size
+  claim has_true_gaps(distances, result.order, result.forks)
+  claim every fork in result.forks { is_at_its_height(fork, result.forks) }
+  claim every fork in result.forks {
+    is_least(fork.gap, distances, branches_at(result.order, result.forks, fork.step))
+  }
+
+  claim if gaps.are_all_zero(distances) {
+    every fork in result.forks { fork.gap.shared == 0 or fork.height == 0 }
+  }
+
+  count = distances.gaps.size
+  var branches = List.filled_by(count, member => Branch { members: [member], forks: [] })
   var tallest = 0
   spec var past = Past { forks: [], stages: [] }
-  for step in 0..table.rows.size - 1 {
-    invariant branches.size == rows.size - step and past.forks.size == step
-    invariant holds_all_once(branches, rows.size, step)
-    invariant has_grown_well(rows, branches, past, tallest)
-    invariant if gaps.everyone_agrees(rows) { tallest == 0 }
+  for step in 0..count - 1 {
+    invariant branches.size == count - step and past.forks.size == step
+    invariant holds_all_once(branches, count, step)
+    invariant has_grown_well(distances, branches, past, tallest)
+    invariant if gaps.are_all_zero(distances) { tallest == 0 }
 
     spec (before, was_tallest) = (branches, tallest)
     pair = closest_pair(distances, branches)
     proof gaps.agreement_leaves_no_gap(
-      rows,
+      distances,
       before[pair.first].members,
       before[pair.second].members,
     )
@@ -96,20 +113,20 @@ pub fn grow(table: Ratings) -> Tree {
     height = pair.gap.average() else height_of_strangers(tallest)
     fork = Fork { gap: pair.gap, height, step }
     join(edit branches, pair, fork)
-    proof step_grows_well(rows, before, branches, pair, fork, past, was_tallest, tallest)
+    proof step_grows_well(distances, before, branches, pair, fork, past, was_tallest, tallest)
     spec past = past.after(before, fork)
   }
 
   prove every fork in branches[0].forks { fork.gap.shared == 0 or 0 <= fork.height <= tallest }
-  proof joins_were_closest(rows, branches[0], past)
+  proof joins_were_closest(distances, branches[0], past)
   Tree(branches[0].members, branches[0].forks)
 }
 
 // What "Watch it grow" tells of each join is true of the ratings.
-pub proof fn joins_have_true_gaps(table: Ratings) {
-  claim if grow(table) returns tree and joins.history(tree) returns told {
+pub proof fn joins_have_true_gaps(table: Ratings, measure: Measure) {
+  claim if grow(table, measure) returns tree and joins.history(tree) returns told {
     every join in told {
-      exactly(join.fork.gap) == gap_between(table.rows, join.left, join.right)
+      exactly(join.fork.gap) == gap_between(Distances(table, measure), join.left, join.right)
     }
   }
 }
@@ -137,32 +154,14 @@ fn joined(left: Branch, fork: Fork, right: Branch) -> Branch {
   Branch { members: left.members + right.members, forks: left.forks + [fork] + right.forks }
 }
 
-// The gap between each two members. `rows` is what they were measured from, for the claims.
-type Distances { gaps: List<List<Gap>>, rows: ProofOnly<List<Row>> }
-  claim every mine, row in @gaps {
-    every theirs, gap in row {
-      gap.total == total_difference(@rows, mine, theirs)
-        and gap.shared == books_in_common(@rows, mine, theirs)
-    }
-  }
-
-fn Distances.new(rows: [Row]) -> Distances {
-  claim result.rows == rows
-
-  Distances {
-    gaps: rows.map(mine => rows.map(theirs => gaps.between(mine, theirs))),
-    rows: proof_only(rows),
-  }
-}
-
-spec fn apart(rows: [Row], left: Branch, right: Branch) -> TrueGap {
-  gap_between(rows, left.members, right.members)
+spec fn apart(distances: Distances, left: Branch, right: Branch) -> TrueGap {
+  gap_between(distances, left.members, right.members)
 }
 
 // Whether none of the pairs before (first, second) is closer than `gap`.
 spec fn is_closest_so_far(
   gap: Gap,
-  rows: [Row],
+  distances: Distances,
   branches: [Branch],
   first: Int,
   second: Int,
@@ -170,7 +169,7 @@ spec fn is_closest_so_far(
   every a in 0..branches.size {
     every b in a + 1..branches.size {
       if a < first or (a == first and b < second) {
-        not is_closer(apart(rows, branches[a], branches[b]), exactly(gap))
+        not is_closer(apart(distances, branches[a], branches[b]), exactly(gap))
       }
     }
   }
@@ -178,33 +177,24 @@ spec fn is_closest_so_far(
 
 fn closest_pair(distances: Distances, branches: [Branch]) -> Pair {
   require branches.size >= 2
-  spec rows = distances.rows
   claim 0 <= result.first < result.second < branches.size
-  claim exactly(result.gap) == apart(rows, branches[result.first], branches[result.second])
-  claim is_closest_so_far(result.gap, rows, branches, branches.size, 0)
+  claim exactly(result.gap) == apart(distances, branches[result.first], branches[result.second])
+  claim is_closest_so_far(result.gap, distances, branches, branches.size, 0)
 
-  var closest = Pair { first: 0, second: 1, gap: pooled(distances, branches[0], branches[1]) }
+  var closest = Pair {
+    first: 0,
+    second: 1,
+    gap: distances.pooled(branches[0].members, branches[1].members),
+  }
+
   for first in 0..branches.size {
     for second in first + 1..branches.size {
-      invariant is_closest_so_far(closest.gap, rows, branches, first, second)
+      invariant is_closest_so_far(closest.gap, distances, branches, first, second)
 
-      gap = pooled(distances, branches[first], branches[second])
+      gap = distances.pooled(branches[first].members, branches[second].members)
       if gap.is_closer_than(closest.gap) { closest = Pair { first, second, gap } }
     }
   }
 
   closest
-}
-
-// Pools every comparison between the members of two branches, so two people who share twelve books
-// count for more than two who share one.
-fn pooled(distances: Distances, left: Branch, right: Branch) -> Gap {
-  claim exactly(result) == apart(distances.rows, left, right)
-
-  var gap = Gap {}
-  for mine in left.members {
-    for theirs in right.members { gap.add(distances.gaps[mine][theirs]) }
-  }
-
-  gap
 }

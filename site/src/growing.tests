@@ -32,6 +32,19 @@ test "one member is a tree with no forks" {
   expect grow(table_of(["3"])).cut(0).map(basket => basket.members) == [[0]]
 }
 
+test "with the allowance, those who like the same books join, however they mark" {
+  tree = grow(table_of(["5454", "3232", "4545", "1323"]), :allowing)
+  expect tree.order == [0, 1, 2, 3] and tree.forks.map(fork => fork.height) == [0, 113, 38]
+  expect tree.forks.map(fork => (fork.gap.total, fork.gap.shared)) == [(0, 4), (1800, 16), (150, 4)]
+  expect grow(table_of(["5454", "2121", "4545", "1323"]), :allowing) == tree
+}
+
+test "with the allowance, two books in common only make a rope" {
+  table = table_of(["5454", "3232", "4545", "1323", "54.."])
+  expect grow(table).cut(0).map(basket => basket.members).has([0, 4])
+  expect grow(table, :allowing).forks.map(fork => fork.gap.shared) == [4, 16, 4, 0]
+}
+
 // The slow, plain way to compare two groups: list every difference, straight from the table.
 fn differences(table: Ratings, left: [Int], right: [Int]) -> List<Int> {
   var found = List<Int>()
@@ -44,28 +57,51 @@ fn differences(table: Ratings, left: [Int], right: [Int]) -> List<Int> {
   found
 }
 
-fn mean(numbers: [Int]) -> F64 {
-  if numbers.is_empty() { F64.infinity() } else { F64(numbers.sum()) / F64(numbers.size) }
+// With the allowance, each pair who have three books in common give one rounded sum.
+fn plain_gap(table: Ratings, left: [Int], right: [Int], measure: Measure) -> Gap {
+  if measure == :as_written {
+    found = differences(table, left, right)
+    return Gap { total: found.sum(), shared: found.size }
+  }
+
+  var total = 0, shared = 0
+  for mine in left {
+    for theirs in right {
+      leads = tables.leads(table, mine, theirs)
+      if leads.size < 3 { continue }
+      total += tables.half_up(
+        leads.sum(lead => (lead * leads.size - leads.sum()).abs()),
+        leads.size,
+      )
+      shared += leads.size
+    }
+  }
+
+  Gap { total, shared }
+}
+
+fn mean(gap: Gap) -> F64 {
+  if gap.shared == 0 { F64.infinity() } else { F64(gap.total) / F64(gap.shared) }
 }
 
 test "every step joins two groups that are as close as any, and no lower than the last" (
   club: Club,
 ) {
-  table = club.table()
-  tree = grow(table)
+  (table, measure) = (club.table(), each(Measure.as_written, Measure.allowing))
+  tree = grow(table, measure)
   var groups = tree.order.map(member => List.filled(1, member)), last_height = 0
   for step in 0..tree.forks.size {
     place = tree.forks.find_where(fork => fork.step == step) else panic("a step is missing")
     left =
       groups.find_where(group => group.has(tree.order[place])) else panic("a member is missing")
-    joined_by = differences(table, groups[left], groups[left + 1])
+    joined_by = plain_gap(table, groups[left], groups[left + 1], measure)
     distance = mean(joined_by)
-    expect tree.forks[place].gap == Gap { total: joined_by.sum(), shared: joined_by.size }
+    expect tree.forks[place].gap == joined_by
     for a in 0..groups.size {
       for b in 0..a {
-        rival = differences(table, groups[a], groups[b])
+        rival = plain_gap(table, groups[a], groups[b], measure)
         expect distance <= mean(rival)
-        expect distance < mean(rival) or joined_by.size >= rival.size
+        expect distance < mean(rival) or joined_by.shared >= rival.shared
       }
     }
 
@@ -87,6 +123,7 @@ test "the tree is the same with every rating upside down, wherever that puts the
   table = club.table()
   top = if is_raised { 10_000 } else { table.scale().highest }
   expect grow(tables.upside_down(table, top)) == grow(table)
+  expect grow(tables.upside_down(table, top), :allowing) == grow(table, :allowing)
 }
 
 test "a book that just one member has read changes nothing" (
@@ -100,5 +137,16 @@ test "a book that just one member has read changes nothing" (
     table.rows.size,
     member => table.rows[member] + [if member == reader { some(rating) } else { none }],
   )
-  expect grow(Ratings { ..table, column_names: table.column_names + ["New"], rows }) == grow(table)
+  longer = Ratings { ..table, column_names: table.column_names + ["New"], rows }
+  expect grow(longer) == grow(table) and grow(longer, :allowing) == grow(table, :allowing)
+}
+
+test "with the allowance, moving all of one member's ratings changes no fork" (
+  club: Club,
+  who: Size,
+  amount: Size,
+) {
+  table = club.table()
+  moved = tables.shifted(table, who % table.rows.size, amount)
+  expect grow(moved, :allowing) == grow(table, :allowing)
 }

@@ -17,7 +17,7 @@ pub fn neighbors(table: Ratings, member: Int) -> List<Neighbor> {
 
   claim every near in result {
     0 <= near.member < table.rows.size
-      and near.gap == gaps.between(table.rows[member], table.rows[near.member])
+      and near.gap == gaps.between(table.rows[member], table.rows[near.member], :as_written)
   }
 
   var found = List<Neighbor>()
@@ -27,7 +27,7 @@ pub fn neighbors(table: Ratings, member: Int) -> List<Neighbor> {
     }
 
     if other == member { continue }
-    found.push(Neighbor { member: other, gap: gaps.between(table.rows[member], row) })
+    found.push(Neighbor { member: other, gap: gaps.between(table.rows[member], row, :as_written) })
   }
 
   found.sort_with((a, b) => a.gap.is_closer_than(b.gap))

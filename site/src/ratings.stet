@@ -69,10 +69,10 @@ pub fn Scale.unit(self) -> Str {
 // Writes a number of hundredths with no zeros at its end, as in "4" or "3.25".
 pub fn show(hundredths: Int) -> Text { "{F64(hundredths) / 100.0}" }
 
-// Divides, and rounds to the nearest whole number.
+// Divides, and rounds to the nearest whole number. A half goes up, even below zero.
 pub fn rounded(total: Int, count: Int) -> Int {
   require count > 0
-  claim if total >= 0 { -count < 2 * (result * count - total) <= count }
+  claim -count < 2 * (result * count - total) <= count
 
-  (2 * total + count) / (2 * count)
+  (2 * total + count).floor_div(2 * count)
 }

@@ -15,3 +15,8 @@ test "a blank isn't the bottom of the scale" {
 
 expect [400, 450, 325, 7, 0].map(show) == ["4", "4.5", "3.25", "0.07", "0"]
 expect rounded(100, 3) == 33 and rounded(200, 3) == 67
+
+test "a half is rounded up, on both sides of zero" {
+  expect [-7, -6, -5, -2, -1, 1, 2, 5, 6].map(quarters => rounded(quarters, 4))
+    == [-2, -1, -1, 0, 0, 0, 1, 1, 2]
+}

@@ -54,6 +54,28 @@ pub fn upside_down(table: Ratings, top: Int) -> Ratings {
   Ratings { ..table, rows: table.rows.map(row => row.map(cell => Rating.of(top - try cell))) }
 }
 
+// Moves all of one member's ratings by the same amount. `pick` chooses it from those that keep them
+// between 0 and 100.
+pub fn shifted(table: Ratings, member: Int, pick: Size) -> Ratings {
+  own = table.rows[member].filter_map(cell => cell)
+  (lowest, highest) = (own.min() else 0, own.max() else 0)
+  amount = pick % (10_001 - highest + lowest) - lowest
+  var rows = table.rows
+  rows[member] = rows[member].map(cell => Rating.of(amount + try cell))
+  Ratings { ..table, rows }
+}
+
+// How much higher one member rated each book than another did, where both rated it.
+pub fn leads(table: Ratings, mine: Int, theirs: Int) -> List<Int> {
+  books = List.filled_by(table.column_names.size, book => book)
+  books.filter_map(book => Int(try table.rows[mine][book]) - try table.rows[theirs][book])
+}
+
+// Rounds with halves up, in a way that the page doesn't.
+pub fn half_up(total: Int, count: Int) -> Int {
+  (F64(total) / F64(count) + 0.5).floor().to_int() else panic("there was nothing to divide by")
+}
+
 fn named(take rows: List<Row>) -> Ratings {
   row_names =
     List.filled_by(rows.size, index => "{Char(u8(65 + index % 26))}".repeat(index / 26 + 1))

@@ -29,24 +29,24 @@ spec fn holds_all_once(branches: [Branch], members: Int, steps: Int) -> Bool {
     }
 }
 
-spec fn chose_closest(rows: [Row], past: Past) -> Bool {
+spec fn chose_closest(distances: Distances, past: Past) -> Bool {
   past.stages.size == past.forks.size
-    and every step, fork in past.forks { is_least(fork.gap, rows, past.stages[step]) }
+    and every step, fork in past.forks { is_least(fork.gap, distances, past.stages[step]) }
 }
 
-spec fn has_grown_well(rows: [Row], branches: [Branch], past: Past, tallest: Int) -> Bool {
-  chose_closest(rows, past)
+spec fn has_grown_well(distances: Distances, branches: [Branch], past: Past, tallest: Int) -> Bool {
+  chose_closest(distances, past)
     and has_risen(past.forks, tallest)
-    and are_beyond(rows, branches, tallest, has_rope(past.forks))
+    and are_beyond(distances, branches, tallest, has_rope(past.forks))
     and every branch in branches {
       are_among(branch.forks, past.forks)
-        and has_true_gaps(rows, branch.members, branch.forks)
+        and has_true_gaps(distances, branch.members, branch.forks)
         and went_through(branch, past.stages)
     }
 }
 
 proof fn step_grows_well(
-  rows: [Row],
+  distances: Distances,
   before: [Branch],
   after: [Branch],
   pair: Pair,
@@ -55,33 +55,33 @@ proof fn step_grows_well(
   was_tallest: Int,
   tallest: Int,
 ) {
-  require has_grown_well(rows, before, past, was_tallest) and is_join_of(after, before, pair)
+  require has_grown_well(distances, before, past, was_tallest) and is_join_of(after, before, pair)
 
   spec (left, right, both) = (before[pair.first], before[pair.second], after[pair.first])
 
   require is_joined(both, left, fork, right) and fork.step == past.forks.size
-  require exactly(fork.gap) == apart(rows, left, right)
-  require is_closest_so_far(fork.gap, rows, before, before.size, 0)
+  require exactly(fork.gap) == apart(distances, left, right)
+  require is_closest_so_far(fork.gap, distances, before, before.size, 0)
   require is_measured(fork, was_tallest, tallest)
 
   spec next = past.after(before, fork)
-  claim has_grown_well(rows, after, next, tallest)
+  claim has_grown_well(distances, after, next, tallest)
 
-  next_fork_is_higher(rows, before, pair, past.forks, fork, was_tallest, tallest)
-  joining_brings_none_closer(rows, before, after, pair, tallest, has_rope(next.forks))
-  closest_is_least(rows, before, fork.gap)
+  next_fork_is_higher(distances, before, pair, past.forks, fork, was_tallest, tallest)
+  joining_brings_none_closer(distances, before, after, pair, tallest, has_rope(next.forks))
+  closest_is_least(distances, before, fork.gap)
   prove every branch in before { went_through(branch, next.stages) }
 
-  joining_keeps_gaps(rows, left, fork, right, both)
+  joining_keeps_gaps(distances, left, fork, right, both)
   joining_keeps_stages(left, fork, right, both, next.stages)
 }
 
-proof fn joins_were_closest(rows: [Row], whole: Branch, past: Past) {
-  require chose_closest(rows, past)
+proof fn joins_were_closest(distances: Distances, whole: Branch, past: Past) {
+  require chose_closest(distances, past)
     and are_among(whole.forks, past.forks)
     and went_through(whole, past.stages)
   claim every fork in whole.forks {
-    is_least(fork.gap, rows, branches_at(whole.members, whole.forks, fork.step))
+    is_least(fork.gap, distances, branches_at(whole.members, whole.forks, fork.step))
   } by {
     stage_has_branches(whole, past.stages, fork.step)
   }
@@ -129,10 +129,10 @@ spec fn is_beyond(gap: TrueGap, tallest: Int, is_roped: Bool) -> Bool {
   if is_roped { gap.shared == 0 } else { 2 * tallest * gap.shared <= 2 * gap.total + gap.shared }
 }
 
-spec fn are_beyond(rows: [Row], branches: [Branch], tallest: Int, is_roped: Bool) -> Bool {
+spec fn are_beyond(distances: Distances, branches: [Branch], tallest: Int, is_roped: Bool) -> Bool {
   every a in 0..branches.size {
     every b in a + 1..branches.size {
-      is_beyond(apart(rows, branches[a], branches[b]), tallest, is_roped)
+      is_beyond(apart(distances, branches[a], branches[b]), tallest, is_roped)
     }
   }
 }
@@ -150,7 +150,7 @@ spec fn is_measured(fork: Fork, was_tallest: Int, tallest: Int) -> Bool {
 }
 
 proof fn next_fork_is_higher(
-  rows: [Row],
+  distances: Distances,
   branches: [Branch],
   pair: Pair,
   grown: [Fork],
@@ -159,45 +159,46 @@ proof fn next_fork_is_higher(
   tallest: Int,
 ) {
   require 0 <= pair.first < pair.second < branches.size
-  require exactly(fork.gap) == apart(rows, branches[pair.first], branches[pair.second])
-  require is_closest_so_far(fork.gap, rows, branches, branches.size, 0)
-  require has_risen(grown, was_tallest) and are_beyond(rows, branches, was_tallest, has_rope(grown))
+  require exactly(fork.gap) == apart(distances, branches[pair.first], branches[pair.second])
+  require is_closest_so_far(fork.gap, distances, branches, branches.size, 0)
+  require has_risen(grown, was_tallest)
+    and are_beyond(distances, branches, was_tallest, has_rope(grown))
   require is_measured(fork, was_tallest, tallest)
   claim has_risen(grown + [fork], tallest)
-  claim are_beyond(rows, branches, tallest, has_rope(grown + [fork]))
+  claim are_beyond(distances, branches, tallest, has_rope(grown + [fork]))
 
   prove every a in 0..branches.size {
     every b in a + 1..branches.size {
-      is_beyond(apart(rows, branches[a], branches[b]), tallest, fork.gap.shared == 0)
+      is_beyond(apart(distances, branches[a], branches[b]), tallest, fork.gap.shared == 0)
     }
   } by {
-    further_is_beyond(apart(rows, branches[a], branches[b]), exactly(fork.gap), tallest)
+    further_is_beyond(apart(distances, branches[a], branches[b]), exactly(fork.gap), tallest)
   }
 }
 
 // A joined branch's gap to another pools those of its two sides, so it's no closer than both.
 proof fn joining_brings_none_closer(
-  rows: [Row],
+  distances: Distances,
   before: [Branch],
   after: [Branch],
   pair: Pair,
   tallest: Int,
   is_roped: Bool,
 ) {
-  require is_join_of(after, before, pair) and are_beyond(rows, before, tallest, is_roped)
-  claim are_beyond(rows, after, tallest, is_roped)
+  require is_join_of(after, before, pair) and are_beyond(distances, before, tallest, is_roped)
+  claim are_beyond(distances, after, tallest, is_roped)
 
   spec (left, right, both) = (before[pair.first], before[pair.second], after[pair.first])
   prove every place, other in after {
     if place != pair.first {
-      is_beyond(apart(rows, both, other), tallest, is_roped)
-        and is_beyond(apart(rows, other, both), tallest, is_roped)
+      is_beyond(apart(distances, both, other), tallest, is_roped)
+        and is_beyond(apart(distances, other, both), tallest, is_roped)
     }
   } by {
-    gaps.gaps_are_mutual(rows, left.members, other.members)
-    gaps.gaps_add_up(rows, left.members, right.members, other.members)
-    prove is_beyond(apart(rows, left, other), tallest, is_roped)
-    prove is_beyond(apart(rows, right, other), tallest, is_roped)
+    gaps.gaps_are_mutual(distances, left.members, other.members)
+    gaps.gaps_add_up(distances, left.members, right.members, other.members)
+    prove is_beyond(apart(distances, left, other), tallest, is_roped)
+    prove is_beyond(apart(distances, right, other), tallest, is_roped)
   }
 }
 
@@ -235,14 +236,20 @@ proof fn was_on_one_side(
   }
 }
 
-proof fn joining_keeps_gaps(rows: [Row], left: Branch, fork: Fork, right: Branch, both: Branch) {
+proof fn joining_keeps_gaps(
+  distances: Distances,
+  left: Branch,
+  fork: Fork,
+  right: Branch,
+  both: Branch,
+) {
   require is_joined(both, left, fork, right)
     and is_older(left, fork.step)
     and is_older(right, fork.step)
-  require exactly(fork.gap) == apart(rows, left, right)
-  require has_true_gaps(rows, left.members, left.forks)
-    and has_true_gaps(rows, right.members, right.forks)
-  claim has_true_gaps(rows, both.members, both.forks)
+  require exactly(fork.gap) == apart(distances, left, right)
+  require has_true_gaps(distances, left.members, left.forks)
+    and has_true_gaps(distances, right.members, right.forks)
+  claim has_true_gaps(distances, both.members, both.forks)
 
   prove every place, one in both.forks {
     every start in 0..=place {
@@ -250,7 +257,7 @@ proof fn joining_keeps_gaps(rows: [Row], left: Branch, fork: Fork, right: Branch
         if was_branch(both.forks, one.step, start, place + 1)
             and was_branch(both.forks, one.step, place + 1, end) {
           exactly(one.gap)
-            == gap_between(rows, both.members[start..place + 1], both.members[place + 1..end])
+            == gap_between(distances, both.members[start..place + 1], both.members[place + 1..end])
         }
       }
     }
@@ -301,15 +308,15 @@ proof fn stage_has_branches(branch: Branch, stages: [List<List<Int>>], step: Int
   }
 }
 
-proof fn closest_is_least(rows: [Row], branches: [Branch], gap: Gap) {
-  require is_closest_so_far(gap, rows, branches, branches.size, 0)
-  claim is_least(gap, rows, branches.map(branch => branch.members))
+proof fn closest_is_least(distances: Distances, branches: [Branch], gap: Gap) {
+  require is_closest_so_far(gap, distances, branches, branches.size, 0)
+  claim is_least(gap, distances, branches.map(branch => branch.members))
 
   prove every a, one in branches {
     every b, other in branches {
-      a == b or not is_closer(apart(rows, one, other), exactly(gap))
+      a == b or not is_closer(apart(distances, one, other), exactly(gap))
     }
   } by {
-    gaps.gaps_are_mutual(rows, one.members, other.members)
+    gaps.gaps_are_mutual(distances, one.members, other.members)
   }
 }
