@@ -30,6 +30,15 @@ view Page() {
         </p>
       </hgroup>
       <div class="row">
+        <label>
+          <input
+            type="checkbox"
+            role="switch"
+            checked={club.is_allowing}
+            on.change={club.allow(checked)}
+          />
+          "Allow for harsh and generous raters"
+        </label>
         <button on.click={@is_turned = not @is_turned}>
           <Icon name={icons.rotate_cw_square}/>
           if @is_turned { "Turn it back" } else { "Turn the table around" }
@@ -47,8 +56,8 @@ view Page() {
 }
 
 view Trees(pasted: Sheet) {
-  live members = sawyer(pasted, :members)
-  live books = sawyer(pasted.turned(), :books)
+  live members = sawyer(pasted, :members, club.measure)
+  live books = sawyer(pasted.turned(), :books, :as_written)
   live cuts = Cuts { is_turned: @is_turned, members: @members.placed, books: @books.placed }
 
   task follow_link {
@@ -60,7 +69,12 @@ view Trees(pasted: Sheet) {
     @books.start_at(sent.books)
   }
 
-  task sprout_members { @members.growth.play(false) }
+  task sprout_members {
+    restart on club.measure
+
+    @members.start_at(club.sent_cuts?.members)
+    if @is_turned { @members.growth.finish() } else { @members.growth.play(false) }
+  }
 
   task sprout_books {
     run while @is_turned
@@ -91,8 +105,15 @@ view Explanation() {
     </p>
     <p>
       <b>"Blanks aren't dislikes. "</b>
-      "Two people are only compared on books that they both rated. Branches with none in common are "
-      "tied on at the very top, with dotted rope."
+      "Two people are only compared on books that they both rated. Branches with "
+      {if club.is_allowing { "too few books" } else { "none" }}
+      " in common are tied on at the very top, with dotted rope."
+    </p>
+    <p>
+      <b>"Some mark harder than others. "</b>
+      "The switch allows for harsh and generous raters. It takes out how much higher one member "
+      "marks than another, which needs three books in common, and guesses what to read next on each "
+      "member's own scale. The labels, the weave and the books' tree keep the ratings as written."
     </p>
     <p>
       <b>"It takes two to make a label. "</b>

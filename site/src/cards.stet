@@ -1,5 +1,6 @@
 // The baskets' labels: a short tag on each in the picture, and a card with the figures behind it.
 import ./harvest { Crop }
+import ./kinship
 import ./labels { Tally, Trait }
 import ./ratings { Scale }
 import ./sawyer { sawyer }
@@ -33,6 +34,10 @@ pub view Cards(work: sawyer) {
 }
 
 view Card(crop: Crop, work: sawyer) {
+  live is_stranger = work.measure == :allowing
+    and crop.basket.members is [member]
+    and kinship.has_no_offset(work.table, member)
+
   <article class="crop-card" style.--fruit={crop.color()}>
     <header>
       <h3>{crop.title()}</h3>
@@ -47,7 +52,9 @@ view Card(crop: Crop, work: sawyer) {
     </ul>
     <Traits traits={crop.label.higher} is_higher={true} work={work}/>
     <Traits traits={crop.label.lower} is_higher={false} work={work}/>
-    if crop.label.is_empty() {
+    if @is_stranger {
+      <p class="muted">{words.too_few_in_common}</p>
+    } else if crop.label.is_empty() {
       <p class="muted">
         {words.explain_no_label(crop.names.size, work.table.rows.size, work.subject)}
       </p>

@@ -3,6 +3,7 @@
 import router
 import storage
 import widgets/toasts
+import ./gaps { Measure }
 import ./links
 import ./reading { Source }
 import ./sample
@@ -12,6 +13,9 @@ pub type Origin = shared | own | made_up
 const no_source = Source { text: "" }
 
 live saved = storage.slot("ratings", no_source)
+
+// Whether this browser's owner allows for harsh and generous raters.
+live own_choice = storage.slot("allowance", false)
 
 // Links get cut short and storage can be written by hand, so either may not be a table.
 live own_sheet = reading.try_read(@saved.value)
@@ -31,6 +35,11 @@ pub live source = if @origin == :shared { @shared_source } else { @saved.value }
 pub live sheet = @shared_sheet else @own_sheet else sample.read()
 pub live sent_cuts = if @origin == :shared { @link?.cuts } else { none }
 pub live is_link_broken = links.is_packed(router.fragment()) and @origin != :shared
+
+pub live is_allowing = @own_choice.value
+pub live measure: Measure = if @is_allowing { :allowing } else { :as_written }
+
+pub fn allow(is_on: Bool) { @own_choice.set(is_on) }
 
 // Saved text is someone's work, even if it can't be read as a table.
 pub fn has_saved_other_than(other: Source) -> Bool {

@@ -1,6 +1,7 @@
 // What the ratings say about one member: who is like them, and what they might read next.
 import ./gaps { Gap }
 import ./labels { Trait, is_true_to }
+import ./offsets { books_in_common }
 import ./ratings { Ratings }
 import ./sheet { Sheet }
 
@@ -32,6 +33,20 @@ pub fn neighbors(table: Ratings, member: Int) -> List<Neighbor> {
 
   found.sort_with((a, b) => a.gap.is_closer_than(b.gap))
   found
+}
+
+// Whether a member has too few books in common with everyone else.
+pub fn has_no_offset(table: Ratings, member: Int) -> Bool {
+  require 0 <= member < table.rows.size
+  claim result == every other, row in table.rows {
+    other == member or books_in_common(table.rows[member], row) < 3
+  }
+
+  for other, row in table.rows {
+    if other != member and offsets.between(table.rows[member], row) is not none { return false }
+  }
+
+  true
 }
 
 // The books that a member hasn't rated or given up, and that their basket put in the top third of

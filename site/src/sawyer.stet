@@ -1,5 +1,6 @@
 // The state of one tree and its saw.
 import ./frame
+import ./gaps { Measure }
 import ./growing
 import ./growth
 import ./harvest
@@ -11,7 +12,7 @@ import ./words { Subject }
 // and `before` is where to put it back.
 data Grip { pointer: Int, offset: F64, before: Int? }
 
-pub helper sawyer(given: Sheet, about: Subject) {
+pub helper sawyer(given: Sheet, about: Subject, measured: Measure) {
   var chosen: Int? = none
   var grip: Grip? = none
 
@@ -24,8 +25,9 @@ pub helper sawyer(given: Sheet, about: Subject) {
   pub live sheet = given
   pub live table = given.table
   pub live subject = about
+  pub live measure = measured
   pub live scale = @table.scale()
-  pub live tree = growing.grow(@table)
+  pub live tree = growing.grow(@table, @measure)
   pub live growth = growth.growth(@tree)
   pub live is_grown = @growth.level is none
   pub live reach = frame.reach_of(@tree)

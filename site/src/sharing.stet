@@ -8,6 +8,7 @@ import ./harvest { Crop }
 import ./labels { Trait }
 import ./links { Cuts }
 import ./sawyer { sawyer }
+import ./words
 
 action copy_text(text: Text, success: Text) {
   skip if running
@@ -35,7 +36,8 @@ fn copy_link(cuts: Cuts) {
 }
 
 fn copy_baskets(work: sawyer) {
-  paragraphs = work.crops.map(crop => describe(crop, work.table.column_names))
+  var paragraphs = work.crops.map(crop => describe(crop, work.table.column_names))
+  if work.measure == :allowing { paragraphs.push(words.allowance) }
   copy_text(paragraphs.join("\n\n"), "Copied the baskets.")
 }
 

@@ -9,8 +9,8 @@ pub view Toolbar(work: sawyer, cuts: Cuts) {
   live count = work.crops.size
   live many = work.subject.many
   live caption = match work.growth.join {
-    some(join) => words.describe_join(join, work.table.row_names, work.scale, work.subject)
-    none if work.is_grown => words.describe_cut(work.tree, work.height, work.scale, work.subject)
+    some(join) => words.describe_join(join, work.table.row_names, work.scale, work.subject, work.measure)
+    none if work.is_grown => words.describe_cut(work.tree, work.height, work.scale, work.subject, work.measure)
     none => "Joining the most alike {@many}, again and again…"
   }
 
@@ -34,7 +34,10 @@ pub view Toolbar(work: sawyer, cuts: Cuts) {
         <Icon name={icons.plus}/>
       </button>
     </div>
-    <p class="caption" class.telling={not work.is_grown}>{@caption}</p>
+    <p class="caption" class.telling={not work.is_grown}>
+      {@caption}
+      if work.measure == :allowing { <span class="allowance">" {words.allowance}"</span> }
+    </p>
     <button
       class="ghost"
       aria-label={if work.is_grown { "Watch it grow" } else { "Skip" }}

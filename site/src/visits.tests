@@ -27,6 +27,25 @@ pub fn plant(tab: BrowserTab, text: Str) {
   tab.click("Skip")
 }
 
+pub const switch = "Allow for harsh and generous raters"
+
+// Ada and Bea like the same books, but Bea marks two stars lower.
+pub const harsh_club = "Name,Dune,Emma,Circe,Sula\nAda,5,4,5,4\nBea,3,2,3,2\nCy,4,5,4,5\nDev,1,3,2,3"
+
+// Flips the switch, and skips any growth that follows.
+pub fn flip(tab: BrowserTab) {
+  tab.click(switch)
+  if tab.is_visible("Skip") { tab.click("Skip") }
+}
+
+// Opens the page on some ratings of its own, with the switch on.
+pub fn open_allowing(text: Str) -> BrowserTab {
+  tab = open_grown()
+  plant(tab, text)
+  flip(tab)
+  tab
+}
+
 pub fn link_to(text: Str) -> Text { "/#{links.pack(Source { text })}" }
 
 // Opens the page on a table, by way of the text that a spreadsheet would give.

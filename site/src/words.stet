@@ -1,4 +1,5 @@
 // What the page says about a tree. The same rules grow both trees, and only the words differ.
+import ./gaps { Measure }
 import ./joins { Join }
 import ./ratings { Scale }
 import ./tree { Tree }
@@ -6,6 +7,16 @@ import ./tree { Tree }
 pub table Subject | one: Str | many: Str | other: Str | others: Str | higher: Str                  | lower: Str {
   members         | "member" | "members" | "book"     | "books"     | "Rated higher than the rest" | "Rated lower than the rest"
   books           | "book"   | "books"   | "member"   | "members"   | "Their fans"                 | "Their critics"
+}
+
+pub const allowance = "Allowance was made for harsh and generous raters."
+
+// Why two branches are joined by a rope.
+fn lack(subject: Subject, measure: Measure) -> Text {
+  match measure {
+    :as_written => "no {subject.other} in common"
+    :allowing => "too few {subject.others} in common"
+  }
 }
 
 // An average, which is in hundredths, to one decimal place.
@@ -19,7 +30,7 @@ pub fn distance(hundredths: Int, scale: Scale) -> Text {
 }
 
 // Says what a saw at this height does.
-pub fn describe_cut(tree: Tree, height: Int, scale: Scale, subject: Subject) -> Text {
+pub fn describe_cut(tree: Tree, height: Int, scale: Scale, subject: Subject, measure: Measure) -> Text {
   sawn = tree.forks.filter(fork => fork.height > height)
   if sawn.is_empty() {
     return "Nothing is parted, so all the {subject.many} fall together."
@@ -27,11 +38,14 @@ pub fn describe_cut(tree: Tree, height: Int, scale: Scale, subject: Subject) -> 
 
   if sawn.size == tree.forks.size { return "Every {subject.one} falls alone." }
   if sawn.all(fork => fork.gap.shared == 0) {
-    return "Only branches with no {subject.other} in common are parted."
+    return "Only branches with {lack(subject, measure)} are parted."
   }
 
   "Branches are parted if their ratings differ by more than {distance(height, scale)} on average."
 }
+
+pub const too_few_in_common =
+  "Has too few books in common with anyone. It takes three to tell how harshly someone marks."
 
 // Says why a basket has no label.
 pub fn explain_no_label(size: Int, everyone: Int, subject: Subject) -> Text {
@@ -43,11 +57,11 @@ pub fn explain_no_label(size: Int, everyone: Int, subject: Subject) -> Text {
   "No {subject.other} sets them apart. That takes two ratings here that stand out from the rest."
 }
 
-pub fn describe_join(join: Join, names: [Text], scale: Scale, subject: Subject) -> Text {
+pub fn describe_join(join: Join, names: [Text], scale: Scale, subject: Subject, measure: Measure) -> Text {
   sides = "{name_a_few(join.left, names)} + {name_a_few(join.right, names)}"
   gap = join.fork.gap
   apart =
-    gap.average() else return "{sides}: no {subject.other} in common, so they're only tied on."
+    gap.average() else return "{sides}: {lack(subject, measure)}, so they're only tied on."
   "{sides}: {distance(apart, scale)} apart, over {gap.shared.with_noun("pair", "pairs")} of ratings."
 }
 

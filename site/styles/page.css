@@ -55,12 +55,14 @@ h1, h2, h3, h4 { margin: 0; font-family: var(--font-heading); }
 .stepper h2 { min-width: 10em; font-size: 1.25rem; text-align: center; }
 .caption { flex: 1 1 18rem; margin: 0; color: var(--muted-foreground); }
 .caption.telling { color: var(--foreground); font-weight: 600; }
+.allowance { display: block; color: var(--muted-foreground); font-weight: normal; }
 
 /* The caption keeps one height as its words change, or the tree would jump under a dragged saw. */
 @media (width < 1100px) {
   .toolbar { column-gap: 0; }
   .stepper { margin-right: auto; }
   .caption { flex-basis: 100%; order: 1; min-height: 2lh; }
+  .caption:has(.allowance) { min-height: 3lh; }
 }
 
 @media (width < 480px) {
@@ -72,6 +74,7 @@ h1, h2, h3, h4 { margin: 0; font-family: var(--font-heading); }
 
 @media (width < 360px) {
   .caption { min-height: 3lh; }
+  .caption:has(.allowance) { min-height: 5lh; }
 }
 
 .explanation {
