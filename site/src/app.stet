@@ -58,7 +58,7 @@ view Page() {
 view Trees(pasted: Sheet) {
   live members = sawyer(pasted, :members, club.measure)
   live books = sawyer(pasted.turned(), :books, :as_written)
-  live cuts = Cuts { is_turned: @is_turned, members: @members.placed, books: @books.placed }
+  live cuts = Cuts { is_turned: @is_turned, members: @members.placed, books: @books.placed, is_allowing: club.is_allowing }
 
   task follow_link {
     restart on club.sent_cuts
@@ -72,7 +72,8 @@ view Trees(pasted: Sheet) {
   task sprout_members {
     restart on club.measure
 
-    @members.start_at(club.sent_cuts?.members)
+    // The switch moves when it's flipped, and also when a link is opened, whose saw must be kept.
+    @members.start_at(if club.is_flipped { none } else { club.sent_cuts?.members })
     if @is_turned { @members.growth.finish() } else { @members.growth.play(false) }
   }
 

@@ -10,6 +10,8 @@ import ./sample
 
 pub type Origin = shared | own | made_up
 
+data Flip { link: links.Link?, is_on: Bool }
+
 const no_source = Source { text: "" }
 
 live saved = storage.slot("ratings", no_source)
@@ -36,10 +38,24 @@ pub live sheet = @shared_sheet else @own_sheet else sample.read()
 pub live sent_cuts = if @origin == :shared { @link?.cuts } else { none }
 pub live is_link_broken = links.is_packed(router.fragment()) and @origin != :shared
 
-pub live is_allowing = @own_choice.value
+// A link brings its own setting of the switch. A flip there isn't saved, and lasts until it's left.
+var flip: Flip? = none
+live flipped = if @flip is some(made) and made.link == @link { some(made.is_on) } else { none }
+pub live is_flipped = @flipped is not none
+
+task forget_flip {
+  restart on @link
+
+  @flip = none
+}
+
+pub live is_allowing =
+  if @origin == :shared { @flipped else @sent_cuts?.is_allowing else false } else { @own_choice.value }
 pub live measure: Measure = if @is_allowing { :allowing } else { :as_written }
 
-pub fn allow(is_on: Bool) { @own_choice.set(is_on) }
+pub fn allow(is_on: Bool) {
+  if @origin == :shared { @flip = Flip { link: @link, is_on } } else { @own_choice.set(is_on) }
+}
 
 // Saved text is someone's work, even if it can't be read as a table.
 pub fn has_saved_other_than(other: Source) -> Bool {
@@ -50,18 +66,23 @@ pub fn leave_link() {
   if links.is_packed(router.fragment()) { router.push("#") }
 }
 
-pub fn forget() { plant(no_source) }
+pub fn forget() { plant(no_source, @is_allowing) }
 
-// Saves new ratings. If that replaces others, it offers to bring them back.
-pub action plant(next: Source) {
+// Saves new ratings, and the switch that goes with them. If that replaces others, it offers to bring
+// them back.
+pub action plant(next: Source, allows: Bool) {
   overlap if running
 
   (before, is_replacing) = (copy @saved.value, has_saved_other_than(next))
+  changes_choice = allows != @own_choice.value
   @saved.set(next)
+  if changes_choice { @own_choice.set(allows) }
   leave_link()
   if not is_replacing { return }
   if await toasts.show_with_button("Your earlier ratings were replaced.", "Undo") {
+    if changes_choice { @own_choice.set(not allows) }
+
     // If the ratings have changed again since, the newest get their own Undo.
-    if @saved.value == next { @saved.set(before) } else { plant(before) }
+    if @saved.value == next { @saved.set(before) } else { plant(before, @own_choice.value) }
   }
 }

@@ -72,7 +72,7 @@ view Form() {
 
   fn submit() {
     if @outcome is not :ready(_) { return }
-    club.plant(@draft)
+    club.plant(@draft, club.is_allowing)
     close(false)
   }
 

@@ -9,8 +9,9 @@ import ./sheet { Sheet }
 
 const prefix = "club="
 
-// Which tree is in view, and the height of each saw. A saw that has none is at its first cut.
-pub data Cuts { is_turned: Bool, members: Int?, books: Int? }
+// Which tree is in view, and the height of each saw. A saw that has none is at its first cut. Older
+// links don't say whether the members' tree allows for harsh and generous raters.
+pub data Cuts { is_turned: Bool, members: Int?, books: Int?, is_allowing: Bool = false }
 pub Cuts is Json
 
 // Older links have just the fields of a source.

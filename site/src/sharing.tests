@@ -1,7 +1,9 @@
+import codec
+import json
 import test_tabs { BrowserTab, css, open_tab, role }
 import ./reading { Source }
 import ./tables { Club }
-import ./visits { link_to, open_grown, plant }
+import ./visits { flip, harsh_club, link_to, open_allowing, open_grown, plant, switch }
 import ./ratings
 
 with test_tabs
@@ -105,13 +107,72 @@ test "a height that no saw could reach leaves it at the nearest end" {
   expect tab.attribute(saw, "aria-valuenow") == tab.attribute(saw, end)
 }
 
-type Move = turn | lower_the_members_saw | raise_the_members_saw | more_baskets | fewer_baskets
+test "a link carries the switch, and a flip there leaves one's own choice alone" {
+  tab = open_allowing(harsh_club)
+  tab.click("More baskets of members")
+  friend = open_tab("/", browser: "phone")
+  plant(friend, each(two_camps, harsh_club))
+  own = friend.texts(css(".names"))
+  friend.visit(copied_address(tab))
+  expect friend.texts(css(".names")) == ["Ada Bea", "Cy", "Dev"] and friend.is_checked(switch)
+  flip(friend)
+  expect friend.texts(css(".names")) == ["Ada Cy", "Bea Dev"]
+  flip(friend)
+  expect friend.texts(css(".names")) == ["Ada Bea", "Cy Dev"]
+  friend.click("Leave the link")
+  expect friend.texts(css(".names")) == own and not friend.is_checked(switch)
+  friend.reload()
+  expect not friend.is_checked(switch)
+}
+
+test "a link that was flipped and left opens as it was sent again" {
+  tab = open_allowing(harsh_club)
+  tab.click("More baskets of members")
+  tab.visit(copied_address(tab))
+  flip(tab)
+  tab.click("Leave the link")
+  expect tab.is_checked(switch)
+  tab.back()
+  expect tab.texts(css(".names")) == ["Ada Bea", "Cy", "Dev"] and tab.is_checked(switch)
+}
+
+test "a link from before the switch opens with it off, whatever one's own choice" {
+  tab = open_allowing(harsh_club)
+  tab.reload()
+  expect tab.is_checked(switch)
+  cuts = each("", `,"cuts":{"is_turned":false,"members":null,"books":null}`)
+  tab.visit("/#club={codec.base64_url(`{"text":` + json.encode(harsh_club) + cuts + "}")}")
+  expect tab.is_visible("Leave the link") and not tab.is_checked(switch)
+  expect tab.texts(css(".names")) == ["Ada Cy", "Bea Dev"]
+  tab.click("Leave the link")
+  expect tab.is_checked(switch) and tab.texts(css(".names")) == ["Ada Bea", "Cy Dev"]
+}
+
+test "a link's ratings that are made one's own keep their switch, and Undo brings back both" {
+  tab = open_grown()
+  plant(tab, two_camps)
+  tab.visit(link_to(harsh_club))
+  flip(tab)
+  plant(tab, "{harsh_club}\nEve,5,4,,")
+  expect tab.is_checked(switch) and tab.texts(css(".names")) == ["Ada Bea", "Cy Dev", "Eve"]
+  tab.click("Undo")
+  expect not tab.is_checked(switch) and tab.texts(css(".names")) == ["Al Zoë", "Bo Di"]
+}
+
+type Move =
+  | turn
+  | flip_the_switch
+  | lower_the_members_saw
+  | raise_the_members_saw
+  | more_baskets
+  | fewer_baskets
 
 fn make(tab: BrowserTab, move: Move) {
   is_turned = tab.is_visible("Turn it back")
   saw = if is_turned { "Saw for the books" } else { "Saw for the members" }
   match move {
     :turn => tab.click(if is_turned { "Turn it back" } else { "Turn the table around" })
+    :flip_the_switch => tab.click(switch)
     :lower_the_members_saw => tab.press_in("Saw for the members", "down")
     :raise_the_members_saw => tab.press_in("Saw for the members", "up")
     :more_baskets => tab.press_in(saw, "down")
@@ -126,11 +187,12 @@ fn finish_growing(tab: BrowserTab) {
 }
 
 // The members' saw is there even when the cards are the books'.
-fn cuts_on(tab: BrowserTab) -> (List<Text>, Text?) {
+fn cuts_on(tab: BrowserTab) -> (List<Text>, Text?, Bool) {
   finish_growing(tab)
   (
     tab.texts(css(".toolbar h2, .caption, .crop-card")),
     tab.attribute("Saw for the members", "aria-valuetext"),
+    tab.is_checked(switch),
   )
 }
 
