@@ -1,16 +1,18 @@
 // What the ratings say about one member: who is like them, and what they might read next.
-import ./gaps { Gap }
+import ./gaps { Gap, Measure }
 import ./labels { Trait, is_true_to }
-import ./offsets { books_in_common }
+import ./offsets { Offset, books_in_common }
 import ./ratings { Ratings }
 import ./sheet { Sheet }
 
 const most_suggestions = 3
 
-pub data Neighbor { member: Int, gap: Gap }
+// `offset` is how much higher the neighbor marks. `in_common` counts even the books that were too
+// few for a gap.
+pub data Neighbor { member: Int, gap: Gap, offset: Offset?, in_common: Int }
 
-// Everyone else, from the closest to the furthest. Those with nothing in common come last.
-pub fn neighbors(table: Ratings, member: Int) -> List<Neighbor> {
+// Everyone else, from the closest to the furthest. Those who can't be compared come last.
+pub fn neighbors(table: Ratings, member: Int, measure: Measure = :as_written) -> List<Neighbor> {
   require 0 <= member < table.rows.size
   claim every other in 0..table.rows.size {
     result.count(near => near.member == other) == if other == member { 0 } else { 1 }
@@ -18,7 +20,9 @@ pub fn neighbors(table: Ratings, member: Int) -> List<Neighbor> {
 
   claim every near in result {
     0 <= near.member < table.rows.size
-      and near.gap == gaps.between(table.rows[member], table.rows[near.member], :as_written)
+      and near.gap == gaps.between(table.rows[member], table.rows[near.member], measure)
+      and near.offset == offsets.between(table.rows[near.member], table.rows[member])
+      and near.in_common == books_in_common(table.rows[member], table.rows[near.member])
   }
 
   var found = List<Neighbor>()
@@ -28,7 +32,12 @@ pub fn neighbors(table: Ratings, member: Int) -> List<Neighbor> {
     }
 
     if other == member { continue }
-    found.push(Neighbor { member: other, gap: gaps.between(table.rows[member], row, :as_written) })
+    found.push(Neighbor {
+      member: other,
+      gap: gaps.between(table.rows[member], row, measure),
+      offset: offsets.between(row, table.rows[member]),
+      in_common: offsets.count_in_common(table.rows[member], row),
+    })
   }
 
   found.sort_with((a, b) => a.gap.is_closer_than(b.gap))

@@ -36,6 +36,18 @@ pub spec fn total_left_over(mine: [Rating?], theirs: [Rating?], total: Int, shar
 // What the claims mean by a quotient that's rounded, with halves up.
 pub spec fn nearest(total: Int, count: Int) -> Int { (2 * total + count).floor_div(2 * count) }
 
+pub fn count_in_common(mine: [Rating?], theirs: [Rating?]) -> Int {
+  require mine.size == theirs.size
+  claim result == books_in_common(mine, theirs)
+
+  var count = 0
+  for book in 0..mine.size {
+    if mine[book] is not none and theirs[book] is not none { count += 1 }
+  }
+
+  count
+}
+
 // How much higher I mark than you do, or none if we have too few books in common.
 pub fn between(mine: [Rating?], theirs: [Rating?]) -> Offset? {
   require mine.size == theirs.size

@@ -55,21 +55,32 @@ view Suggestions(work: sawyer, member: Int, crop: Crop) {
   }
 }
 
-data Line { name: Text, apart: Text, shared: Int }
+data Line { name: Text, apart: Text, marks: Text, shared: Int }
 Line is fields.Fields
 
 view Neighbors(work: sawyer, member: Int) {
-  live lines = kinship.neighbors(work.table, member).map(neighbor => Line {
+  live lines = kinship.neighbors(work.table, member, work.measure).map(neighbor => Line {
     name: work.table.row_names[neighbor.member],
     apart: neighbor.gap.average().map(gap => words.distance(gap, work.scale)) else "Unknown",
-    shared: neighbor.gap.shared,
+    marks: neighbor.offset.map(offset => words.describe_offset(offset)) else "Unknown",
+    shared: neighbor.in_common,
   })
 
-  live columns = [
-    data_table.column("name", "Name", sortable: false, width: 110),
-    data_table.column("apart", "Apart by", sortable: false, width: 100, numeric: true),
-    data_table.column("shared", "In common", sortable: false, width: 96, numeric: true),
-  ]
+  // Four columns only fit a phone if each is as narrow as its words allow.
+  live columns: List<data_table.Column> = match work.measure {
+    :as_written => [
+      data_table.column("name", "Name", sortable: false, width: 110),
+      data_table.column("apart", "Apart by", sortable: false, width: 100, numeric: true),
+      data_table.column("shared", "In common", sortable: false, width: 96, numeric: true),
+    ]
+    :allowing => [
+      data_table.column("name", "Name", sortable: false),
+      data_table.column("apart", "Apart by", sortable: false, numeric: true),
+      data_table.column("marks", "Marks", sortable: false, numeric: true),
+      data_table.column("shared", "In common", sortable: false, numeric: true),
+    ]
+  }
+
   live table = data_table.table(@lines, line => line.name, @columns, is_paged: false)
 
   <h3>"From most to least alike"</h3>
@@ -78,5 +89,6 @@ view Neighbors(work: sawyer, member: Int) {
     label="From most to least alike"
     cards={false}
     class="neighbors"
+    class.crowded={work.measure == :allowing}
   />
 }

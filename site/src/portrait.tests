@@ -1,5 +1,5 @@
-import test_tabs { css, role, wait }
-import ./visits { link_to, open_grown, plant }
+import test_tabs { BrowserTab, css, role, wait }
+import ./visits { flip, harsh_club, link_to, open_allowing, open_grown, plant }
 
 with test_tabs
 
@@ -83,4 +83,52 @@ test "the closer look is in the middle of the window" {
   wait(1s)
   box = tab.bounding_box(role(:dialog))
   expect (box.x - (F64(width) - box.x - box.width)).abs() <= 1.0
+}
+
+// Opens a closer look from its card, and reads some of it.
+fn look_at(tab: BrowserTab, name: Str, part: Str) -> List<Text> {
+  tab.click(role(:button, name))
+  found = tab.texts(css(part))
+  tab.click("Close")
+  found
+}
+
+const neighbors = ".neighbors tbody tr"
+
+test "with the switch on, a closer look says how each member marks, and who can't be compared" {
+  tab = open_allowing("{harsh_club}\nFay,,,,1\nEve,5,4,,")
+  expect look_at(tab, "Ada", neighbors) == [
+    "Bea 0.00 stars 2.00 lower 4",
+    "Cy 1.00 stars the same 4",
+    "Dev 1.25 stars 2.25 lower 4",
+    "Fay Unknown Unknown 1",
+    "Eve Unknown Unknown 2",
+  ]
+}
+
+test "an offset is told to a hundredth, and is the same size from both sides" {
+  (text, told) = each(
+    ("Name,Dune,Emma,Circe\nAda,5,4,4\nBea,3,3,3", "0.44 stars 1.33"),
+    ("Name,a,b,c,d\nAda,3.5,3,3,3\nBea,3,3,3,3", "0.19 stars 0.13"),
+  )
+  tab = open_allowing(text)
+  expect look_at(tab, "Bea", neighbors)[0].starts_with("Ada {told} higher")
+  expect look_at(tab, "Ada", neighbors)[0].starts_with("Bea {told} lower")
+}
+
+test "the switch doesn't change a book's closer look" {
+  tab = open_grown()
+  tab.click("Turn the table around")
+  before = look_at(tab, "Dune", ".portrait")
+  flip(tab)
+  expect look_at(tab, "Dune", ".portrait") == before and before[0].contains("Who might like it")
+}
+
+test "with the switch on, all of a closer look's columns fit a phone" {
+  tab = open_grown()
+  flip(tab)
+  tab.resize(each(360, 390, 1280), 800)
+  tab.click(role(:button, "Ada"))
+  wait(1s)
+  expect not tab.overflows_horizontally(css(".neighbors"))
 }

@@ -1,6 +1,7 @@
 // What the page says about a tree. The same rules grow both trees, and only the words differ.
 import ./gaps { Measure }
 import ./joins { Join }
+import ./offsets { Offset }
 import ./ratings { Scale }
 import ./tree { Tree }
 
@@ -25,8 +26,16 @@ pub fn average(total: Int, count: Int) -> Text {
 }
 
 // A distance such as "0.82 stars".
-pub fn distance(hundredths: Int, scale: Scale) -> Text {
-  "{(F64(hundredths) / 100.0).to_fixed(2)} {scale.unit()}"
+pub fn distance(hundredths: Int, scale: Scale) -> Text { "{two_places(hundredths)} {scale.unit()}" }
+
+fn two_places(hundredths: Int) -> Text { (F64(hundredths) / 100.0).to_fixed(2) }
+
+// How someone marks, such as "2.25 lower". It's the size that's rounded, so that two members are
+// told the same amount about each other.
+pub fn describe_offset(offset: Offset) -> Text {
+  size = ratings.rounded(offset.total.abs(), offset.shared)
+  if size == 0 { return "the same" }
+  "{two_places(size)} {if offset.total > 0 { "higher" } else { "lower" }}"
 }
 
 // Says what a saw at this height does.

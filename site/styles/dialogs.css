@@ -31,6 +31,11 @@ dialog.portrait { width: min(30rem, 100vw - 1.5rem); overflow-wrap: anywhere; }
 .portrait .chip { margin-right: 4px; }
 .portrait h3 { margin-top: 8px; font-size: 1.1rem; }
 .portrait .neighbors { max-height: min(20rem, 42vh); }
+.crowded table { width: 100%; min-width: 0; table-layout: auto; }
+.crowded :is(th, td) { overflow-wrap: normal; white-space: normal; }
+.crowded td:first-child { min-width: 4.5em; overflow-wrap: anywhere; }
+.crowded :is(th, td):not(:first-child) { padding-left: 0; }
+.crowded :is(th, td):not(:last-child) { padding-right: 6px; }
 .suggestions { margin: 0; padding: 0; list-style: none; }
 .suggestions li { display: flex; gap: 12px; align-items: baseline; justify-content: space-between; }
 .suggestions small { flex: none; color: var(--muted-foreground); }
