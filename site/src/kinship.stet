@@ -5,7 +5,7 @@ import ./offsets { Offset, books_in_common }
 import ./ratings { Ratings }
 import ./sheet { Sheet }
 
-const most_suggestions = 3
+pub const most_suggestions = 3
 
 // `offset` is how much higher the neighbor marks. `in_common` counts even the books that were too
 // few for a gap.

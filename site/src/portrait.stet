@@ -3,6 +3,7 @@ import fields
 import icons { Icon }
 import extra/data_table
 import widgets/dialog
+import ./guesses
 import ./harvest { Crop }
 import ./kinship
 import ./sawyer { sawyer }
@@ -32,8 +33,22 @@ pub view Portrait(work: sawyer) {
   </dialog.Dialog>
 }
 
+data Suggestion { key book: Int, figure: Text, raters: Int }
+
 view Suggestions(work: sawyer, member: Int, crop: Crop) {
-  live liked = kinship.suggestions(work.sheet, member, crop.basket.members)
+  live liked = match work.measure {
+    :as_written => kinship.suggestions(work.sheet, member, crop.basket.members)
+      .map(found => Suggestion {
+        book: found.book,
+        figure: words.average(found.inside.total, found.inside.raters),
+        raters: found.inside.raters,
+      })
+    :allowing => guesses.best(work.sheet, member, crop.basket.members).map(found => Suggestion {
+      book: found.book,
+      figure: words.guess(found.rating, work.scale),
+      raters: found.raters,
+    })
+  }
 
   <h3>
     {if work.subject == :members { "What to read next" } else { "Who might like it" }}
@@ -41,13 +56,12 @@ view Suggestions(work: sawyer, member: Int, crop: Crop) {
   if @liked.is_empty() {
     <p class="muted">"The rest of this basket has nothing new to suggest."</p>
   } else {
-    <ul class="suggestions">
-      for found in @liked key found.book {
-        (total, count) = (found.inside.total, found.inside.raters)
+    <ul class="suggestions" class.guessed={work.measure == :allowing}>
+      for found in @liked {
         <li>
           <b>{work.table.column_names[found.book]}</b>
           <small>
-            "{words.average(total, count)} from {count.with_noun("rating", "ratings")} in this basket"
+            "{found.figure} from {found.raters.with_noun("rating", "ratings")} in this basket"
           </small>
         </li>
       }

@@ -132,3 +132,31 @@ test "with the switch on, all of a closer look's columns fit a phone" {
   wait(1s)
   expect not tab.overflows_horizontally(css(".neighbors"))
 }
+
+test "with the switch on, what to read next is guessed on the member's own scale" {
+  text = "Name,Dune,Emma,Circe,Sula,Ulysses,Beloved\nAda,5,3,4,,,\nBea,3,1,2,3,2,4"
+  tab = open_grown()
+  plant(tab, text)
+  expect look_at(tab, "Ada", ".suggestions li") == ["Beloved 4.0 from 1 rating in this basket"]
+  flip(tab)
+  expect look_at(tab, "Ada", ".suggestions li") == [
+    "Beloved A guess of 5.0 from 1 rating in this basket",
+    "Sula A guess of 5.0 from 1 rating in this basket",
+  ]
+
+  plant(tab, text.replace("4,,,", "4,,,DNF"))
+  expect look_at(tab, "Ada", ".suggestions b") == ["Sula"]
+}
+
+test "a guess is held to the club's highest rating, and not to the member's" {
+  tab = open_allowing("Name,a,b,c,d\nAda,3,1,2,\nBea,4,2,3,5\nCy,4,2,3,4.5")
+  tab.press_in("Saw for the members", "home")
+  expect look_at(tab, "Ada", ".suggestions li")
+    == ["d A guess of 3.8 from 2 ratings in this basket"]
+}
+
+test "a member with no offset is suggested nothing, even with everyone in one basket" {
+  tab = open_allowing("{harsh_club}\nEve,5,4,,")
+  tab.press_in("Saw for the members", "home")
+  expect tab.count(css(".names")) == 1 and look_at(tab, "Eve", ".suggestions li").is_empty()
+}

@@ -55,6 +55,20 @@ pub fn Ratings.scale(self) -> Scale {
   Scale { lowest: given.min() else 0, highest: given.max() else 0 }
 }
 
+// The lowest and the highest rating that one member has used.
+pub fn scale_of(row: [Rating?]) -> Scale {
+  claim every cell in row {
+    if cell is some(rating) { result.lowest <= rating <= result.highest }
+  }
+
+  claim if row.any(cell => cell is not none) {
+    row.has(some(result.lowest)) and row.has(some(result.highest))
+  }
+
+  given = row.filter_map(cell => cell)
+  Scale { lowest: given.min() else 0, highest: given.max() else 0 }
+}
+
 pub fn Scale.width(self) -> Int { @highest - @lowest }
 
 // How far up the scale a rating is, from 0 to 1.

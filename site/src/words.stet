@@ -25,6 +25,11 @@ pub fn average(total: Int, count: Int) -> Text {
   (F64(ratings.rounded(total, count * 10)) / 10.0).to_fixed(1)
 }
 
+// A guess is never shown above the highest rating that the club has used.
+pub fn guess(hundredths: Int, scale: Scale) -> Text {
+  "A guess of {average(min(hundredths, scale.highest), 1)}"
+}
+
 // A distance such as "0.82 stars".
 pub fn distance(hundredths: Int, scale: Scale) -> Text { "{two_places(hundredths)} {scale.unit()}" }
 
