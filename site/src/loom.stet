@@ -1,5 +1,4 @@
 // The table turned around: two trees, with the ratings woven between them.
-import unicode
 import ./branches { Member, Wood }
 import ./cloth { Cloth }
 import ./frame { Frame }
@@ -7,6 +6,7 @@ import ./limbs
 import ./saw { Saw, SawControl }
 import ./sawyer { sawyer }
 import ./screen
+import ./spines
 import ./weave { Legend, Slits, Weave }
 
 // Mirrors a drawing in its diagonal, which lays a hanging tree on its side.
@@ -83,6 +83,7 @@ view Spines(books: sawyer, layout: Cloth) {
   live length = layout.members.left - 8.0 - @left
   live thickness = layout.books.slot - 3.0
   live letters = ((@length - 14.0) / 7.0).to_int_clamped(4, 40)
+  live labels = spines.shorten(books.table.row_names, @letters)
 
   for crop in books.crops {
     for i, title in crop.names key i {
@@ -97,7 +98,7 @@ view Spines(books: sawyer, layout: Cloth) {
       >
         <rect y={-@thickness / 2.0} width={@length} height={@thickness} rx="3"/>
         <path d="M 5 {-@thickness / 2.0} v {@thickness} M {@length - 5.0} {-@thickness / 2.0} v {@thickness}"/>
-        <text x={@length / 2.0}>{unicode.truncate(title, @letters)}</text>
+        <text x={@length / 2.0}>{@labels[crop.basket.members[i]]}</text>
       </g>
     }
   }

@@ -84,3 +84,18 @@ test "turning the table while the members' tree is growing finishes it" {
   turn(tab)
   expect tab.count(css(".saw")) == 2
 }
+
+test "the spines of a series read differently, on a desktop and on a phone" {
+  (width, spines) = each(
+    (1280, "…Goblet of Fire | …Half-Blood Prin… | Dune"),
+    (390, "…Goblet of… | …Half-Bloo… | Dune"),
+  )
+  tab = open_grown()
+  tab.resize(width, 800)
+  plant(
+    tab,
+    "Name,Harry Potter and the Goblet of Fire,Dune,Harry Potter and the Half-Blood Prince\nAl,5,1,5",
+  )
+  turn(tab)
+  expect tab.texts(css(".spine")).join(" | ") == spines
+}

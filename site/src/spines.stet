@@ -1,0 +1,67 @@
+// Shortens titles to fit their spines, so that the books of a series can be told apart.
+import unicode
+
+// Returns each title in at most `letters` columns, with no two the same.
+pub fn shorten(titles: [Text], letters: Int) -> List<Text> {
+  var taken = Set<Text>(), labels = List<Text>()
+  for wanted in tell_apart(titles, letters, 0, 0) {
+    // Two series can be left with the same words, and some differences can't be seen.
+    var label = wanted, number = 1
+    while taken.has(label) {
+      number += 1
+      ending = " ({number})"
+      label = unicode.truncate(wanted, letters - ending.size) + ending
+    }
+
+    taken.add(label)
+    labels.push(label)
+  }
+
+  labels
+}
+
+// Shows each title from the byte at `start`. Those that still read the same skip further.
+fn tell_apart(titles: [Text], letters: Int, lead_in: Int, start: Int) -> List<Text> {
+  var labels = titles.map(title => abridge(title, letters, lead_in, start))
+  var lookalikes = Map<Text, List<Int>>()
+  for place, label in labels {
+    lookalikes.get_or_insert(label.lower_ascii(), []).push(place)
+  }
+
+  for _, places in lookalikes {
+    if places.size == 1 { continue }
+    series = places.map(place => titles[place])
+    next = parting(series, letters, start)
+    if next <= start { continue }
+    for i, label in tell_apart(series, letters, start, next) { labels[places[i]] = label }
+  }
+
+  labels
+}
+
+// Where some titles begin to differ. That's the start of a word, unless a spine that began there
+// would end too soon to show the difference.
+fn parting(titles: [Text], letters: Int, start: Int) -> Int {
+  lowered = titles.map(title => title.lower_ascii())
+  first = lowered[0]
+  var same = 0
+  while lowered.all(title => same < title.size and title[same] == first[same]) { same += 1 }
+  letter = lowered.map(title => unicode.grapheme_start(title, same)).min() else 0
+  word = first[..letter].find_last(' ').map(space => space + 1) else 0
+  is_in_view = word > start and unicode.display_width(first[word..letter]) < letters - 3
+  if is_in_view { word } else { letter }
+}
+
+// Any room that's left goes to the words from `lead_in`, as in "Wheel of Time B…2".
+fn abridge(title: Str, letters: Int, lead_in: Int, start: Int) -> Text {
+  if start == 0 or unicode.display_width(title) <= letters {
+    return unicode.truncate(title, letters)
+  }
+
+  ending = unicode.truncate(title[start..], letters - 1)
+  room = letters - 1 - unicode.display_width(ending)
+
+  // A letter or two would only be noise.
+  opening = if room < 4 { "" } else { unicode.truncate(title[lead_in..start], room, ellipsis: "") }
+  "{opening.trim()}…{ending}"
+}
