@@ -58,7 +58,12 @@ view Page() {
 view Trees(pasted: Sheet) {
   live members = sawyer(pasted, :members, club.measure)
   live books = sawyer(pasted.turned(), :books, :as_written)
-  live cuts = Cuts { is_turned: @is_turned, members: @members.placed, books: @books.placed, is_allowing: club.is_allowing }
+  live cuts = Cuts {
+    is_turned: @is_turned,
+    members: @members.placed,
+    books: @books.placed,
+    is_allowing: club.is_allowing,
+  }
 
   task follow_link {
     restart on club.sent_cuts

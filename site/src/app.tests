@@ -110,3 +110,21 @@ test "so can whatever is too wide on the other screens, in a small window or a l
   tab.focus(start)
   expect keys_scroll(tab, content)
 }
+
+test "the ruler's numbers are in view at both ends of a wide tree" {
+  var text = ",a,b,c"
+  for member in 0..60 { text += "\n{member},{member % 5},{member % 4},{member % 3}" }
+  tab = open_grown(link_to(text))
+  tab.resize(each(1280, 390), 800)
+  expect tab.overflows_horizontally(css(".orchard"))
+  for distance in [0.0, 100.0, 5000.0] {
+    tab.scroll_by(css(".orchard"), distance, 0.0)
+    wait(1s)
+    picture = tab.bounding_box(css(".orchard"))
+    expect (tab.bounding_box(css(".orchard > svg")).x < picture.x) == (distance > 0.0)
+    numbers = tab.bounding_boxes(css(".ruler text"))
+    expect numbers.size > 3
+    expect numbers.all(box => picture.x <= box.x and box.x + box.width <= picture.x + picture.width)
+    expect not tab.bounding_box(css(".saw-grip span")).overlaps(tab.bounding_box(css(".ruler")))
+  }
+}

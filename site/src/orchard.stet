@@ -22,7 +22,6 @@ pub view Orchard(work: sawyer) {
   <div class="picture orchard" role="group" aria-label="The orchard" tabindex="0">
     <svg width={@layout.width} height={@layout.height()} role="img" aria-label="The members' tree">
       <scenery.Landscape scene={@layout}/>
-      <Ruler work={work} layout={@layout}/>
       <scenery.Trunk scene={@layout} root={@all_limbs[0]}/>
       if work.is_grown {
         <Wood pieces={limbs.standing(@all_limbs, @baskets, @saw_y)} frame={@frame}/>
@@ -42,6 +41,7 @@ pub view Orchard(work: sawyer) {
       <scenery.Canopy scene={@layout}/>
       if work.is_grown { <Saw frame={@frame} work={work}/> }
     </svg>
+    <Ruler work={work} layout={@layout}/>
     if work.is_grown {
       for crop in work.crops {
         if not crop.label.is_empty() { <Tag crop={crop} work={work} layout={@layout}/> }
@@ -74,16 +74,24 @@ view Fallen(crop: Crop, layout: Scene, all_limbs: [Limb], saw_y: F64, on.pick: I
   </g>
 }
 
-// Marks how far apart the tastes are that meet at each height.
+const ruler_width = 40.0
+
+// Marks how far apart the tastes are that meet at each height. It slides along a rail, so that it
+// stays in view as a wide tree scrolls under it.
 view Ruler(work: sawyer, layout: Scene) {
   live frame = layout.frame
 
-  <g class="ruler">
-    for height in notches.ruler_marks(work.tree) {
-      <path d="M {layout.width} {@frame.y_of(height)} h -6"/>
-      <text x={layout.width - 9.0} y={@frame.y_of(height)}>{ratings.show(height)}</text>
-    }
-    <text x={layout.width - 5.0} y={@frame.bottom + 14.0}>{work.scale.unit()}</text>
-    <text x={layout.width - 5.0} y={@frame.bottom + 27.0}>"apart"</text>
-  </g>
+  <div class="ruler-rail" style.width="{layout.width}px" aria-hidden="true">
+    <svg class="ruler" width={ruler_width} height={layout.height()}>
+      if layout.width > screen.room {
+        <rect y={@frame.top - 4.0} width={ruler_width + 8.0} height={@frame.bottom - @frame.top + 42.0} rx="8"/>
+      }
+      for height in notches.ruler_marks(work.tree) {
+        <path d="M {ruler_width} {@frame.y_of(height)} h -6"/>
+        <text x={ruler_width - 9.0} y={@frame.y_of(height)}>{ratings.show(height)}</text>
+      }
+      <text x={ruler_width - 5.0} y={@frame.bottom + 14.0}>{work.scale.unit()}</text>
+      <text x={ruler_width - 5.0} y={@frame.bottom + 27.0}>"apart"</text>
+    </svg>
+  </div>
 }

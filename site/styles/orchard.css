@@ -9,7 +9,9 @@
 .near-hills { fill: light-dark(#cddfa3, #2a3d3b); }
 .lawn { fill: light-dark(#a5c676, #294630); }
 
-.ruler { color: light-dark(#55634f, #b3bcc9); }
+.ruler-rail { position: absolute; top: 0; left: 0; display: flex; justify-content: end; pointer-events: none; }
+.ruler { position: sticky; right: 0; color: light-dark(#55634f, #b3bcc9); }
+.ruler rect { fill: var(--sheet); opacity: 0.85; }
 .ruler path { stroke: currentColor; }
 .ruler text { fill: currentColor; font-size: 11px; text-anchor: end; dominant-baseline: central; }
 

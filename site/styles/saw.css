@@ -33,6 +33,9 @@
   white-space: nowrap;
 }
 
+/* In a tree that scrolls, it stops short of the ruler. */
+.orchard .saw-grip span { right: 48px; }
+
 .saw-track[aria-orientation=horizontal] { cursor: ew-resize; }
 [aria-orientation=horizontal] .saw-grip { inset: 0 auto 0 var(--at); width: 48px; height: auto; margin: 0 0 0 -11px; }
 [aria-orientation=horizontal] .saw-grip span { padding: 14px 3px; writing-mode: vertical-rl; }
