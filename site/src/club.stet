@@ -49,8 +49,12 @@ task forget_flip {
   @flip = none
 }
 
-pub live is_allowing =
-  if @origin == :shared { @flipped else @sent_cuts?.is_allowing else false } else { @own_choice.value }
+pub live is_allowing = if @origin == :shared {
+  @flipped else @sent_cuts?.is_allowing else false
+} else {
+  @own_choice.value
+}
+
 pub live measure: Measure = if @is_allowing { :allowing } else { :as_written }
 
 pub fn allow(is_on: Bool) {
@@ -68,8 +72,8 @@ pub fn leave_link() {
 
 pub fn forget() { plant(no_source, @is_allowing) }
 
-// Saves new ratings, and the switch that goes with them. If that replaces others, it offers to bring
-// them back.
+// Saves new ratings, and the switch that goes with them. If that replaces others, it offers to
+// bring them back.
 pub action plant(next: Source, allows: Bool) {
   overlap if running
 

@@ -84,7 +84,12 @@ view Ruler(work: sawyer, layout: Scene) {
   <div class="ruler-rail" style.width="{layout.width}px" aria-hidden="true">
     <svg class="ruler" width={ruler_width} height={layout.height()}>
       if layout.width > screen.room {
-        <rect y={@frame.top - 4.0} width={ruler_width + 8.0} height={@frame.bottom - @frame.top + 42.0} rx="8"/>
+        <rect
+          y={@frame.top - 4.0}
+          width={ruler_width + 8.0}
+          height={@frame.bottom - @frame.top + 42.0}
+          rx="8"
+        />
       }
       for height in notches.ruler_marks(work.tree) {
         <path d="M {ruler_width} {@frame.y_of(height)} h -6"/>

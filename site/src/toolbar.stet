@@ -9,8 +9,10 @@ pub view Toolbar(work: sawyer, cuts: Cuts) {
   live count = work.crops.size
   live many = work.subject.many
   live caption = match work.growth.join {
-    some(join) => words.describe_join(join, work.table.row_names, work.scale, work.subject, work.measure)
-    none if work.is_grown => words.describe_cut(work.tree, work.height, work.scale, work.subject, work.measure)
+    some(join) =>
+      words.describe_join(join, work.table.row_names, work.scale, work.subject, work.measure)
+    none if work.is_grown =>
+      words.describe_cut(work.tree, work.height, work.scale, work.subject, work.measure)
     none => "Joining the most alike {@many}, again and again…"
   }
 

@@ -30,7 +30,8 @@ pub fn plant(tab: BrowserTab, text: Str) {
 pub const switch = "Allow for harsh and generous raters"
 
 // Ada and Bea like the same books, but Bea marks two stars lower.
-pub const harsh_club = "Name,Dune,Emma,Circe,Sula\nAda,5,4,5,4\nBea,3,2,3,2\nCy,4,5,4,5\nDev,1,3,2,3"
+pub const harsh_club =
+  "Name,Dune,Emma,Circe,Sula\nAda,5,4,5,4\nBea,3,2,3,2\nCy,4,5,4,5\nDev,1,3,2,3"
 
 // Flips the switch, and skips any growth that follows.
 pub fn flip(tab: BrowserTab) {

@@ -44,7 +44,13 @@ pub fn describe_offset(offset: Offset) -> Text {
 }
 
 // Says what a saw at this height does.
-pub fn describe_cut(tree: Tree, height: Int, scale: Scale, subject: Subject, measure: Measure) -> Text {
+pub fn describe_cut(
+  tree: Tree,
+  height: Int,
+  scale: Scale,
+  subject: Subject,
+  measure: Measure,
+) -> Text {
   sawn = tree.forks.filter(fork => fork.height > height)
   if sawn.is_empty() {
     return "Nothing is parted, so all the {subject.many} fall together."
@@ -71,11 +77,16 @@ pub fn explain_no_label(size: Int, everyone: Int, subject: Subject) -> Text {
   "No {subject.other} sets them apart. That takes two ratings here that stand out from the rest."
 }
 
-pub fn describe_join(join: Join, names: [Text], scale: Scale, subject: Subject, measure: Measure) -> Text {
+pub fn describe_join(
+  join: Join,
+  names: [Text],
+  scale: Scale,
+  subject: Subject,
+  measure: Measure,
+) -> Text {
   sides = "{name_a_few(join.left, names)} + {name_a_few(join.right, names)}"
   gap = join.fork.gap
-  apart =
-    gap.average() else return "{sides}: {lack(subject, measure)}, so they're only tied on."
+  apart = gap.average() else return "{sides}: {lack(subject, measure)}, so they're only tied on."
   "{sides}: {distance(apart, scale)} apart, over {gap.shared.with_noun("pair", "pairs")} of ratings."
 }
 
