@@ -159,6 +159,15 @@ pub fn Distances.new(table: Ratings, measure: Measure) -> Distances {
     }
   }
 
+  prove every mine in table.rows {
+    every theirs in table.rows {
+      is_possible(true_gap(mine, theirs, measure))
+        and true_gap(mine, theirs, measure) == true_gap(theirs, mine, measure)
+    }
+  } by {
+    true_gaps_are_mutual(mine, theirs, measure)
+  }
+
   Distances {
     gaps: table.rows.map(mine => table.rows.map(theirs => between(mine, theirs, measure))),
   }

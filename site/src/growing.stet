@@ -3,6 +3,7 @@ import ./gaps {
   Distances, Gap, Measure, TrueGap, exactly, gap_between, is_closer, is_possible, rounds_to,
 }
 import ./joins
+import ./offsets
 import ./ratings { Ratings }
 import ./tree { Fork, Tree, times_in, was_branch }
 
@@ -75,6 +76,7 @@ pub fn grow(table: Ratings, measure: Measure = :as_written) -> Tree {
     every fork in result.forks { fork.gap.shared == 0 or fork.height == 0 }
   }
 
+  proof gaps.agreement_leaves_no_distance(table, measure)
   join_all(Distances(table, measure))
 }
 
@@ -129,6 +131,17 @@ pub proof fn joins_have_true_gaps(table: Ratings, measure: Measure) {
       exactly(join.fork.gap) == gap_between(Distances(table, measure), join.left, join.right)
     }
   }
+}
+
+// With the allowance, it makes no difference how high anyone marks. The saw and the baskets are
+// only given the tree, so they stay the same too.
+pub proof fn shifts_change_no_fork(before: Ratings, after: Ratings, amounts: [Int]) {
+  require offsets.are_shifted(before.rows, after.rows, amounts)
+  claim if grow(before, :allowing) returns one and grow(after, :allowing) returns other {
+    one == other
+  }
+
+  gaps.shifts_change_no_distance(before, after, amounts)
 }
 
 // Puts one branch in place of a pair.

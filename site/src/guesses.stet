@@ -4,6 +4,8 @@ import ./offsets { books_in_common, nearest, total_lead }
 import ./ratings { Ratings, Row, rounded, scale_of }
 import ./sheet { Sheet }
 
+part proofs/guesses
+
 // What a member might rate a book, going by `raters` others. It can be off either end of the scale.
 pub data Guess { book: Int, rating: Int, raters: Int }
 
@@ -12,11 +14,13 @@ pub data Guess { book: Int, rating: Int, raters: Int }
 data Prospect { book: Int, shortfall: Int, raters: Int }
 
 spec fn has_a_say(own: Row, mate: Row, book: Int) -> Bool {
-  mate[book] is not none and books_in_common(own, mate) >= 3
+  own.size == mate.size and mate.get(book) is some(some(_)) and books_in_common(own, mate) >= 3
 }
 
 // A mate's rating on the member's own scale, or 0 if they have no say.
 spec fn moved(own: Row, mate: Row, book: Int) -> Int {
+  opaque
+
   if not has_a_say(own, mate, book) { return 0 }
   Int(mate[book] else 0) + nearest(total_lead(own, mate), books_in_common(own, mate))
 }
@@ -57,6 +61,34 @@ pub fn best(given: Sheet, member: Int, basket: [Int]) -> List<Guess> {
   })
 }
 
+// It makes no difference to the books, or to their order, how high anyone marks.
+pub proof fn shifts_change_no_suggestion(
+  before: Sheet,
+  after: Sheet,
+  amounts: [Int],
+  member: Int,
+  basket: [Int],
+) {
+  require offsets.are_shifted(before.table.rows, after.table.rows, amounts)
+    and before.dnf == after.dnf
+  require 0 <= member < before.table.rows.size
+  require every mate in basket { 0 <= mate < before.table.rows.size }
+  claim best(after, member, basket).map(found => found.book)
+    == best(before, member, basket).map(found => found.book)
+
+  spec (own, next) = (before.table.rows[member], after.table.rows[member])
+  own_scale_follows_a_shift(own, next, amounts[member])
+  prove every book in 0..own.size {
+    prospect(after.table, member, basket, book, scale_of(next).highest)
+      == prospect(before.table, member, basket, book, scale_of(own).highest)
+  } by {
+    guesses_follow_a_shift(before.table, after.table, amounts, member, basket, book)
+  }
+
+  prove prospects(after, member, basket, scale_of(next).highest)
+    == prospects(before, member, basket, scale_of(own).highest)
+}
+
 fn prospects(given: Sheet, member: Int, basket: [Int], highest: Int) -> List<Prospect?> {
   List.filled_by(given.table.column_names.size, book => {
     is_new = given.table.rows[member][book] is none and not given.dnf[member][book]
@@ -65,6 +97,8 @@ fn prospects(given: Sheet, member: Int, basket: [Int], highest: Int) -> List<Pro
 }
 
 fn prospect(table: Ratings, member: Int, basket: [Int], book: Int, highest: Int) -> Prospect? {
+  require 0 <= member < table.rows.size and 0 <= book < table.column_names.size
+  require every mate in basket { 0 <= mate < table.rows.size }
   spec count = say_count(table, member, basket, book)
   claim (result is none) == (count == 0)
   claim if result is some(found) {
@@ -74,7 +108,10 @@ fn prospect(table: Ratings, member: Int, basket: [Int], book: Int, highest: Int)
   }
 
   var total = 0, raters = 0
-  for mate in basket {
+  for at, mate in basket {
+    invariant raters == say_count(table, member, basket[..at], book)
+    invariant total == moved_total(table, member, basket[..at], book)
+
     rating = table.rows[mate][book] else continue
     offset = offsets.between(table.rows[member], table.rows[mate]) else continue
     total += rating + rounded(offset.total, offset.shared)

@@ -1,5 +1,8 @@
-// How much higher one member marks than another, and how far apart they are once that's allowed for.
-import ./ratings { Rating, rounded }
+// How much higher one member marks than another, and how far apart they are once that's allowed
+// for.
+import ./ratings { Rating, Row, rounded }
+
+part proofs/offsets
 
 // With fewer books in common, an offset would explain away nearly any disagreement.
 const fewest_in_common = 3
@@ -31,6 +34,24 @@ spec fn left_over(mine: Rating?, theirs: Rating?, total: Int, shared: Int) -> In
 
 pub spec fn total_left_over(mine: [Rating?], theirs: [Rating?], total: Int, shared: Int) -> Int {
   range_list(0, mine.size).sum(book => left_over(mine[book], theirs[book], total, shared))
+}
+
+// Whether `after` has the same blanks as `before`, with `amount` added to each of its ratings.
+pub spec fn is_shifted(before: [Rating?], after: [Rating?], amount: Int) -> Bool {
+  before.size == after.size and every book in 0..before.size {
+    if before[book] is some(a) {
+      after[book] is some(b) and b == a + amount
+    } else {
+      after[book] is none
+    }
+  }
+}
+
+// Whether each member's ratings have been moved by an amount of their own, which may be 0.
+pub spec fn are_shifted(before: [Row], after: [Row], amounts: [Int]) -> Bool {
+  before.size == after.size
+    and before.size == amounts.size
+    and every member, row in before { is_shifted(row, after[member], amounts[member]) }
 }
 
 // What the claims mean by a quotient that's rounded, with halves up.

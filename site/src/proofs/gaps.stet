@@ -46,3 +46,68 @@ pub proof fn agreement_leaves_no_gap(distances: Distances, left: [Int], right: [
     }
   }
 }
+
+proof fn true_gaps_are_mutual(mine: [Rating?], theirs: [Rating?], measure: Measure) {
+  require mine.size == theirs.size
+  claim is_possible(true_gap(mine, theirs, measure))
+  claim true_gap(mine, theirs, measure) == true_gap(theirs, mine, measure)
+
+  offsets.offsets_are_mutual(mine, theirs)
+}
+
+proof fn shifts_change_no_gap(
+  before: Ratings,
+  after: Ratings,
+  amounts: [Int],
+  mine: Int,
+  theirs: Int,
+) {
+  require offsets.are_shifted(before.rows, after.rows, amounts)
+  require 0 <= mine < before.rows.size and 0 <= theirs < before.rows.size
+  claim true_gap(after.rows[mine], after.rows[theirs], :allowing)
+    == true_gap(before.rows[mine], before.rows[theirs], :allowing)
+
+  offsets.offsets_absorb_shifts(
+    before.rows[mine],
+    before.rows[theirs],
+    after.rows[mine],
+    after.rows[theirs],
+    amounts[mine],
+    amounts[theirs],
+  )
+}
+
+pub proof fn shifts_change_no_distance(before: Ratings, after: Ratings, amounts: [Int]) {
+  require offsets.are_shifted(before.rows, after.rows, amounts)
+  claim if Distances(before, :allowing) returns one and Distances(after, :allowing) returns other {
+    identical(one, other)
+  }
+
+  prove every mine in 0..before.rows.size {
+    every theirs in 0..before.rows.size {
+      true_gap(after.rows[mine], after.rows[theirs], :allowing)
+        == true_gap(before.rows[mine], before.rows[theirs], :allowing)
+    }
+  } by {
+    shifts_change_no_gap(before, after, amounts, mine, theirs)
+  }
+}
+
+proof fn agreement_leaves_no_true_gap(mine: [Rating?], theirs: [Rating?], measure: Measure) {
+  require mine.size == theirs.size
+  require every book in 0..mine.size {
+    mine[book] is none or theirs[book] is none or mine[book] == theirs[book]
+  }
+
+  claim true_gap(mine, theirs, measure).total == 0
+}
+
+pub proof fn agreement_leaves_no_distance(table: Ratings, measure: Measure) {
+  claim every mine in table.rows {
+    every theirs in table.rows {
+      if everyone_agrees(table.rows) { true_gap(mine, theirs, measure).total == 0 }
+    }
+  } by {
+    if everyone_agrees(table.rows) { agreement_leaves_no_true_gap(mine, theirs, measure) }
+  }
+}
