@@ -109,7 +109,6 @@ fn prospect(table: Ratings, member: Int, basket: [Int], book: Int, highest: Int)
 
   var total = 0, raters = 0
   for at, mate in basket {
-    invariant raters == say_count(table, member, basket[..at], book)
     invariant total == moved_total(table, member, basket[..at], book)
 
     rating = table.rows[mate][book] else continue

@@ -4,13 +4,6 @@ part of gaps
 pub proof fn gaps_are_mutual(distances: Distances, left: [Int], right: [Int]) {
   claim gap_between(distances, left, right) == gap_between(distances, right, left)
 
-  prove every a in left {
-    every b in right {
-      total_between(distances, a, b) == total_between(distances, b, a)
-        and shared_between(distances, a, b) == shared_between(distances, b, a)
-    }
-  }
-
   sum_by_rows_or_columns(
     left,
     right,
@@ -40,11 +33,7 @@ pub proof fn closeness_carries_over(a: TrueGap, b: TrueGap, c: TrueGap) {
 }
 
 pub proof fn agreement_leaves_no_gap(distances: Distances, left: [Int], right: [Int]) {
-  claim if are_all_zero(distances) { gap_between(distances, left, right).total == 0 } by {
-    prove every mine in left {
-      every theirs in right { total_between(distances, mine, theirs) == 0 }
-    }
-  }
+  claim if are_all_zero(distances) { gap_between(distances, left, right).total == 0 }
 }
 
 proof fn true_gaps_are_mutual(mine: [Rating?], theirs: [Rating?], measure: Measure) {
