@@ -39,4 +39,4 @@ dialog.portrait { width: min(30rem, 100vw - 1.5rem); overflow-wrap: anywhere; }
 .suggestions { margin: 0; padding: 0; list-style: none; }
 .suggestions li { display: flex; gap: 12px; align-items: baseline; justify-content: space-between; }
 .suggestions small { flex: none; color: var(--muted-foreground); }
-.guessed li { flex-wrap: wrap; row-gap: 0; }
+.guessed li { flex-direction: column; gap: 0; margin-block: 4px; }
