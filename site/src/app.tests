@@ -1,5 +1,5 @@
 import test_tabs { BrowserTab, becomes_true, css, open_tab, wait }
-import ./visits { link_to, open_grown }
+import ./visits { flip, link_to, open_grown }
 
 with test_tabs
 
@@ -16,6 +16,7 @@ test "everyone in the sample hangs from the tree" {
 test "odd clubs can be sawn from top to bottom, and turned around" {
   text = each(",a\nAl,3", ",a,b\nAl,3,3\nBo,3,3", ",a,b\nAl,5\nBo,,1\nCy", ",a\nAl,0\nBo,100")
   tab = open_grown(link_to(text))
+  if each(false, true) { flip(tab) }
   everyone = tab.texts(css(".member"))
   expect everyone.size == text.lines().size - 1
   tab.press_in("Saw for the members", "home")
@@ -41,6 +42,8 @@ test "the largest club is all there" {
   }
 
   tab = open_grown(link_to(text))
+  expect tab.count(css(".member")) == 200 and tab.count(css(".names li")) == 200
+  flip(tab)
   expect tab.count(css(".member")) == 200 and tab.count(css(".names li")) == 200
 }
 

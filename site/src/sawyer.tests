@@ -4,7 +4,7 @@
 import test_tabs { BrowserTab, css }
 import ./ratings { Ratings }
 import ./tables { Club }
-import ./visits { open_table }
+import ./visits { flip, open_table }
 
 with test_tabs
 
@@ -65,11 +65,14 @@ fn check_every_cut(tab: BrowserTab, table: Ratings, saw: Str, twig: Str) {
 
 test "every cut of the members has each once, only divides, and is labeled from real ratings" (
   club: Club,
+  is_allowing: Bool,
 ) {
   set_time_limit(6m)
   table = club.table()
   if table.given().is_empty() { return }
-  check_every_cut(open_table(table), table, "Saw for the members", ".member")
+  tab = open_table(table)
+  if is_allowing { flip(tab) }
+  check_every_cut(tab, table, "Saw for the members", ".member")
 }
 
 test "so does every cut of the books, with each rating woven where its member and book cross" (
