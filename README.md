@@ -90,7 +90,8 @@ It's written in Stet, whose pages are experimental. It has only been tried in Ch
 
 ## Its limits
 
-- There's room for 200 members and 200 books. At that size, turning the table takes several seconds.
+- There's room for 200 members and 200 books. At that size, turning the table takes several seconds,
+  and so does flipping the switch while it's turned.
 - A table in which nobody rated two books can be split at a stray semicolon, in place of its real
   separator.
 - With commas, a title whose quotation mark isn't closed can pair with a later one on its line. The
@@ -99,8 +100,9 @@ It's written in Stet, whose pages are experimental. It has only been tried in Ch
 
 ## Its rules
 
-These are proved for every table. They hold for the books' tree too, with the words swapped, since
-turning the table is proved to move every rating and blank to its mirrored place.
+These are proved for every table, with the switch on or off. They hold for the books' tree too, with
+the words swapped, since turning the table is proved to move every rating and blank to its mirrored
+place.
 
 **Every cut puts each member in exactly one basket** (growing, tree, harvest, reading)
 
@@ -115,15 +117,18 @@ turning the table is proved to move every rating and blank to its mirrored place
 - Each basket of a lower cut comes entirely out of one basket of a higher cut.
 - The notch that the page cuts at gives the same baskets as the height that the saw is drawn at.
 
-**The most alike join first, and blanks never count as dislikes** (reading, gaps, growing, joins)
+**The most alike join first, and blanks never count as dislikes** (reading, offsets, gaps, growing,
+joins)
 
 - Once a paste is split into cells, an empty, missing or dashed one is a blank. Each cell that's
   read as a rating is kept in its place, under its own name and title, unless it's a 0 that you
   said was a blank.
 - The gap between two members adds up just the books that both rated. Where one left a blank, the
-  other's rating can't change it.
-- Each fork's gap pools just those pairs of ratings between its two branches, and its height is
-  their average, to a hundredth. A fork with no such pair is above all that have one.
+  other's rating can't change it, or their offset.
+- With the switch on, that gap is what's left without their exact offset, rounded once. With fewer
+  than three books in common they have no offset, and their gap counts no books.
+- Each fork's gap pools just the gaps between its two branches' members, and its height is their
+  average, to a hundredth. A fork whose gap counts no books is above all that count some.
 - Each step joins two branches that are as close as any, and a tie goes to those with more in
   common. Each join that "Watch it grow" tells has its real two branches and their gap.
 - If everyone agrees on the books that they share, no blanks can raise a fork, other than a rope.
@@ -137,7 +142,8 @@ turning the table is proved to move every rating and blank to its mirrored place
 - The strongest come first, and none is repeated. A book that qualifies is only left out if three
   higher ones, or two lower ones, rank ahead of it.
 
-**A book is never suggested to someone who rated it or marked it DNF** (reading, sheet, kinship)
+**A book is never suggested to someone who rated it or marked it DNF** (reading, sheet, kinship,
+guesses)
 
 - Once a paste is split into cells, just those that say DNF are marked, and each is a blank in the
   table. Turning the table moves each mark to its mirrored place.
@@ -145,14 +151,24 @@ turning the table is proved to move every rating and blank to its mirrored place
 - The trees and labels are made from the table alone, which has no marks. So to them a DNF is a blank
   like any other.
 
-It's also proved that a member's portrait has everyone else once, each with the true gap (kinship),
-and that the preview picks the smallest of 5, 10 and 100 that holds four in five of the ratings
+**With the switch on, it doesn't matter how high a member marks** (growing, guesses)
+
+- Adding the same amount to all of a member's ratings leaves the tree just as it was. A cut is made
+  from the tree alone, so the baskets stay too.
+- It changes no book that a basket suggests to anyone, and nor does it change their order.
+- At most three books are suggested. Each one's guess is the average of the moved ratings from just
+  those in the basket who have an offset, and reaches the top third of the member's own range.
+
+It's also proved that a member's portrait has everyone else once, each with the true gap, offset and
+number in common, and that the test for having three books in common with nobody is right (kinship).
+So is the preview's choice of the smallest of 5, 10 and 100 that holds four in five of the ratings
 (slips).
 
 ### Where the proofs stop
 
-The claims are about calls that return. A cut is proved never to panic. That reading, growing and
-labeling don't is only tested, and their indexes, sums and the table's shape are checked as they run.
+The claims are about calls that return. A cut is proved never to panic. That reading, growing,
+labeling and guessing don't is only tested, and their indexes, sums and the table's shape are checked
+as they run.
 
 The rest is only tested:
 
@@ -162,13 +178,15 @@ The rest is only tested:
 - Which ratings, members and cells the preview warns of.
 - Where the first cut is, and that a step of the saw moves just one notch.
 - The baskets' titles, the order of a portrait's neighbors, and which of the unread books it
-  suggests. The last is compared with a plain model.
-- That the page passes the right table, tree and height to the proved functions, and all that it
-  draws and says. For generated clubs, page tests go through every cut of both trees, and check the
-  names, labels and weave against the ratings. The sample's answers came from a separate program.
+  suggests. The last is compared with a plain model, with the switch on and off.
+- How an offset or a guess is worded, that the spines all differ, and that the ruler stays in view.
+- That the page passes the right table, switch, tree and height to the proved functions, and all
+  that it draws and says. For generated clubs, page tests go through every cut of both trees, and
+  check the names, labels and weave against the ratings. The sample's answers came from a separate
+  program.
 - Dragging, saving and links. Generated sessions edit, reload and follow links beside a second tab,
   and check that nothing is dropped without a warning. Links from generated clubs have to open with
-  the sender's baskets, and hold no cell but names, titles, ratings and DNF marks.
+  the sender's baskets and switch, and hold no cell but names, titles, ratings and DNF marks.
 
 The generated clubs have up to 30 members and 12 books, with zeros beside blanks, half stars, and
 scales up to 100. Their trees are also compared with a slow, plain model, and have to stay the same
@@ -180,9 +198,9 @@ It's all in site/src, and the styles are in site/styles.
 
 | Part | Files |
 |-|-|
-| The rules, with no vars or views | ratings, sheet, reading, slips, gaps, growing, tree, labels, harvest, notches, joins, kinship, links, words |
-| Lemmas for the growth's claims | proofs/gaps, proofs/growing |
-| Shapes and layout | frame, limbs, scene, cloth, lettering |
+| The rules, with no vars or views | ratings, sheet, reading, slips, offsets, gaps, growing, tree, labels, harvest, notches, joins, kinship, guesses, links, words |
+| Lemmas for their claims | proofs/offsets, proofs/gaps, proofs/growing, proofs/guesses |
+| Shapes and layout | frame, limbs, scene, cloth, lettering, spines |
 | State | club, sawyer, growth, screen |
 | Views | app, toolbar, orchard, scenery, branches, saw, cards, loom, weave, editor, preview, portrait, sharing |
 
