@@ -1,7 +1,13 @@
 # Saw the Taste Tree
 
 A web page that grows a book club's ratings into a tree of similar tastes. Saw it at any height, and
-the branches drop into baskets of like-minded members, each labeled with the books that set it apart.
+the branches drop into baskets of like-minded members, each labeled with its favorite and the
+books that set it apart.
+
+**A question for the owner:** may a book that only one of a basket's members rated be its favorite?
+The ticket asked for the highest average, but SPEC.md says that a label uses only books that two of
+its members rated. The favorite is on the label, so SPEC.md's rule is kept: a lone 5 loses to two
+4s, and a basket of one has no favorite.
 
 It's written in Stet, whose pages are experimental. It has only been tried in Chromium.
 
@@ -64,9 +70,17 @@ It's written in Stet, whose pages are experimental. It has only been tried in Ch
 - The closest two join first, and a tie goes to the pair with more in common. Branches with no book
   in common join last, by a rope. Forks at the same height, to a hundredth, are sawn together, so
   some numbers of baskets can't be had.
+- A label begins with the basket's favorite. Of the books that at least two of its members rated,
+  that's the one with the highest average there. Averages are compared exactly, from the ratings as
+  written, with the switch on or off. A tie goes to the book with more ratings in the basket, and then
+  to the table's order. It needn't stand out, or have been rated outside the basket.
+- A basket in which no two members rated the same book has no favorite, and no tag. A basket of books
+  has a "Biggest fan", who has to have rated two of them, by the same rules.
 - A book sets a basket apart if the basket's average differs from everyone else's by an eighth of
   the range of ratings. A label has up to three that are higher and two that are lower, and favors
-  those that more people rated.
+  those that more people rated. The favorite may be among them.
+- A basket's tag has its favorite with a heart, and then the strongest higher book and the strongest
+  lower one, each other than the favorite.
 - A title that's too long for its spine is cut short. If two would then read the same, their spines
   skip to where they differ, as in "…Goblet of Fire". Any that still match are numbered.
 
