@@ -54,7 +54,7 @@ view Card(crop: Crop, work: sawyer) {
     <Traits traits={crop.label.lower} is_higher={false} work={work}/>
     if @is_stranger {
       <p class="muted">{words.too_few_in_common}</p>
-    } else if crop.label.is_empty() {
+    } else if not crop.label.sets_apart() {
       <p class="muted">
         {words.explain_no_label(crop.names.size, work.table.rows.size, work.subject)}
       </p>

@@ -1,4 +1,4 @@
-// The books that set a basket apart from everyone else.
+// A basket's favorite, and the books that set it apart from everyone else.
 import ./ratings { Ratings, Scale, rounded }
 
 const most_higher = 3
@@ -57,10 +57,16 @@ fn Trait.stands_out(self, scale_width: Int) -> Bool {
     and 8 * @lean().abs() >= scale_width * @inside.raters * @outside.raters
 }
 
-// The books that a basket rated higher and lower than the rest did, with the strongest first.
-pub data Label { higher: List<Trait>, lower: List<Trait> }
+// Whether these ratings have the higher average, compared exactly, or the same from more people.
+fn Tally.beats(self, other: Tally) -> Bool {
+  (@total * other.raters, @raters) > (other.total * @raters, other.raters)
+}
 
-pub fn Label.is_empty(self) -> Bool { @higher.is_empty() and @lower.is_empty() }
+// The book that a basket liked best, and those that it rated higher and lower than the rest did,
+// with the strongest first.
+pub data Label { favorite: Trait?, higher: List<Trait>, lower: List<Trait> }
+
+pub fn Label.sets_apart(self) -> Bool { not (@higher.is_empty() and @lower.is_empty()) }
 
 // Whether a trait's figures are those of the ratings that were given, with no blank among them.
 pub spec fn is_true_to(found: Trait, table: Ratings, members: [Int]) -> Bool {
@@ -118,7 +124,33 @@ spec fn has_its_due(other: Trait, shown: [Trait], most: Int) -> Bool {
   shown.has(other) or (shown.size == most and every found in shown { outranks(found, other) })
 }
 
+// Whether a book may be the favorite. Like any on a label, it needs two of the basket's ratings.
+spec fn is_in_the_running(found: Trait, table: Ratings, members: [Int]) -> Bool {
+  is_true_to(found, table, members) and found.inside.raters >= 2
+}
+
+// The higher average wins. A tie goes to more ratings in the basket, and then to the table's order.
+spec fn is_liked_as_well(a: Trait, b: Trait) -> Bool {
+  if is_below(b.inside, a.inside) { return true }
+  if is_below(a.inside, b.inside) { return false }
+  a.inside.raters > b.inside.raters or (a.inside.raters == b.inside.raters and a.book <= b.book)
+}
+
 pub fn label(table: Ratings, members: [Int], scale: Scale) -> Label {
+  claim if result.favorite is some(best) { is_in_the_running(best, table, members) }
+
+  // There's a favorite whenever any book is in the running, and none of those is liked better.
+  claim every other: Trait {
+    if is_in_the_running(other, table, members) {
+      result.favorite is some(best) and is_liked_as_well(best, other)
+    }
+  }
+
+  // A card never shows a book with a better average than the one that it calls the favorite.
+  claim every found in result.higher + result.lower {
+    result.favorite is some(best) and not is_below(best.inside, found.inside)
+  }
+
   claim every found in result.higher { is_fair(found, table, members) }
   claim every found in result.lower { is_fair(found, table, members) }
 
@@ -144,6 +176,7 @@ pub fn label(table: Ratings, members: [Int], scale: Scale) -> Label {
     }
   }
 
+  var favorite: Trait? = none
   var traits = List<Trait>()
   for book in 0..table.column_names.size {
     invariant every kept in traits { is_fair(kept, table, members) }
@@ -157,9 +190,13 @@ pub fn label(table: Ratings, members: [Int], scale: Scale) -> Label {
 
     found = trait_of(table, members, book)
     if found.stands_out(scale.width()) { traits.push(found) }
+    if found.inside.raters < 2 { continue }
+    if favorite is some(best) and not found.inside.beats(best.inside) { continue }
+    favorite = found
   }
 
   Label {
+    favorite,
     higher: strongest(traits.filter(found => found.lean() > 0), most_higher),
     lower: strongest(traits.filter(found => found.lean() < 0), most_lower),
   }

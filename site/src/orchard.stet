@@ -44,7 +44,7 @@ pub view Orchard(work: sawyer) {
     <Ruler work={work} layout={@layout}/>
     if work.is_grown {
       for crop in work.crops {
-        if not crop.label.is_empty() { <Tag crop={crop} work={work} layout={@layout}/> }
+        if crop.label.sets_apart() { <Tag crop={crop} work={work} layout={@layout}/> }
       }
       <SawControl work={work} frame={@frame}/>
     }
