@@ -123,8 +123,10 @@ view Explanation() {
     </p>
     <p>
       <b>"It takes two to make a label. "</b>
-      "A book can only label a basket if at least two of its members rated it, and their average "
-      "stands well apart from everyone else's."
+      "A book can only label a basket if at least two of its members rated it. Of those books, the "
+      "favorite has the highest average in the basket, and a tie goes to the one with more ratings "
+      "there, and then to the table's order. A book is marked higher or lower if its average stands "
+      "well apart from everyone else's. A basket of books gets its biggest fan in the same way."
     </p>
   </footer>
 }

@@ -50,6 +50,7 @@ view Card(crop: Crop, work: sawyer) {
         </li>
       }
     </ul>
+    if crop.label.favorite is some(best) { <Favorite best={best} work={work}/> }
     <Traits traits={crop.label.higher} is_higher={true} work={work}/>
     <Traits traits={crop.label.lower} is_higher={false} work={work}/>
     if @is_stranger {
@@ -60,6 +61,16 @@ view Card(crop: Crop, work: sawyer) {
       </p>
     }
   </article>
+}
+
+view Favorite(best: Trait, work: sawyer) {
+  <div class="best">
+    <h4 class="favorite">{work.subject.favorite}</h4>
+    <div>
+      <b>{work.table.column_names[best.book]}</b>
+      <small>", {average(best.inside)} from {best.inside.raters} here"</small>
+    </div>
+  </div>
 }
 
 view Traits(traits: [Trait], is_higher: Bool, work: sawyer) {

@@ -1,6 +1,6 @@
-// The answers here were worked out from sample.csv by a separate program.
-import test_tabs { css }
-import ./visits { open_grown }
+// The made-up club's answers were worked out from sample.csv by a separate program.
+import test_tabs { BrowserTab, css }
+import ./visits { flip, harsh_club, link_to, open_grown, patchy_club }
 
 with test_tabs
 
@@ -74,4 +74,64 @@ test "each tag hangs in the middle of its own basket" {
   for i, tag in tags {
     expect (tag.x + tag.width / 2.0 - rims[i].x - rims[i].width / 2.0).abs() < 2.0
   }
+}
+
+fn favorites(tab: BrowserTab) -> List<Text> { tab.texts(css(".best div")) }
+
+fn open_in_one_basket(text: Str) -> BrowserTab {
+  tab = open_grown(link_to(text))
+  tab.press_in("Saw for the members", "home")
+  tab
+}
+
+test "a label begins with the favorite, and still lists that book as higher or lower" {
+  tab = open_grown(link_to(harsh_club))
+  expect tab.texts(css(".names")) == ["Ada Cy", "Bea Dev"]
+  expect favorites(tab) == ["Dune, 4.5 from 2 here", "Emma, 2.5 from 2 here"]
+  expect tab.texts(css(".crop-card h4"))
+    == ["Favorite", "Rated higher than the rest", "Favorite", "Rated lower than the rest"]
+  expect tab.texts(css("{first_card} .traits b")) == ["Dune", "Emma", "Circe"]
+  expect tab.texts(css(".crop-card:last-child .traits b")) == ["Dune", "Emma"]
+}
+
+test "with the switch on, a favorite still comes from the ratings as written" {
+  tab = open_grown(link_to(harsh_club))
+  flip(tab)
+  expect tab.texts(css(".names")) == ["Ada Bea", "Cy Dev"]
+  expect favorites(tab) == ["Dune, 4.0 from 2 here", "Emma, 4.0 from 2 here"]
+}
+
+test "with everyone in one basket, it has the club's favorite, and nothing sets it apart" {
+  (text, favorite) = each(
+    (harsh_club, "Emma, 3.5 from 4 here"),
+    ("Name,Dune,Emma,Circe\nAda,5,5,4\nBea,5,5,4\nCy,DNF,5,4", "Emma, 5.0 from 3 here"),
+    ("Name,Dune,Emma,Circe\nAda,5,5,4\nBea,5,5,4\nCy,DNF,4,4", "Dune, 5.0 from 2 here"),
+    ("Name,Dune,Emma\nAda,4.5,4.5\nBea,4.5,4.5\nCy,4.49,4.5", "Emma, 4.5 from 3 here"),
+  )
+  tab = open_in_one_basket(text)
+  expect favorites(tab) == [favorite]
+  expect tab.is_visible("With no other basket, there's nothing to be set apart from.")
+}
+
+test "a favorite needs no rating from outside, and a member who rated nothing has none" {
+  tab = open_grown(link_to(patchy_club))
+  expect tab.texts(css(".names")) == ["Ada Bea", "Cy Dev", "Eve"]
+  expect favorites(tab) == ["Circe, 5.0 from 2 here", "Emma, 4.0 from 2 here"]
+  expect tab.texts(css(".crop-card:last-child > :not(header)"))
+    == ["Eve", "One of a kind. A label needs two members."]
+}
+
+test "a book that only one of the basket rated isn't its favorite" {
+  tab = open_in_one_basket("Name,Dune,Emma\nAda,5,4\nBea,,4")
+  expect favorites(tab) == ["Emma, 4.0 from 2 here"]
+  tab.press("end")
+  expect favorites(tab).is_empty()
+}
+
+test "a basket of books has a biggest fan" {
+  tab = open_grown(link_to(harsh_club))
+  tab.click("Turn the table around")
+  expect tab.texts(css(".names")) == ["Dune Circe", "Emma Sula"]
+  expect tab.texts(css(".best h4")) == ["Biggest fan", "Biggest fan"]
+  expect favorites(tab) == ["Ada, 5.0 from 2 here", "Cy, 5.0 from 2 here"]
 }

@@ -40,6 +40,16 @@ fn check_label(tab: BrowserTab, table: Ratings, card: Int, basket: [Text], is_hi
   }
 }
 
+// What a card should say of its favorite, if it has one.
+fn favorite_line(table: Ratings, basket: [Text]) -> Text? {
+  columns = List.filled_by(table.column_names.size, column => given(table, column, basket, true))
+  running = columns.filter(inside => inside.size >= 2)
+  highest = running.filter(inside => running.all(other => mean(other) <= mean(inside)))
+  most = try highest.map(inside => inside.size).max()
+  column = try columns.find_where(inside => highest.has(inside) and inside.size == most)
+  "{table.column_names[column]}, {figure(columns[column])} from {most} here"
+}
+
 // Steps a saw from the top of its tree to the twigs.
 fn check_every_cut(tab: BrowserTab, table: Ratings, saw: Str, twig: Str) {
   tab.press_in(saw, "home")
@@ -57,6 +67,7 @@ fn check_every_cut(tab: BrowserTab, table: Ratings, saw: Str, twig: Str) {
       }
     }
 
+    expect tab.texts(css(".best div")) == baskets.filter_map(basket => favorite_line(table, basket))
     expect tab.count(css(".crop-card:has(.traits):not(:has(.names li + li))")) == 0
     above = baskets
     tab.press("down")

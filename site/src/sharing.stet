@@ -43,6 +43,7 @@ fn copy_baskets(work: sawyer) {
 
 fn describe(crop: Crop, titles: [Text]) -> Text {
   "{crop.title()}: {crop.names.join(", ")}"
+    + (crop.label.favorite.map(best => line_of(crop.subject.favorite, [best], titles)) else "")
     + line_of(crop.subject.higher, crop.label.higher, titles)
     + line_of(crop.subject.lower, crop.label.lower, titles)
 }

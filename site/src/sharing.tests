@@ -3,26 +3,56 @@ import json
 import test_tabs { BrowserTab, css, open_tab, role }
 import ./reading { Source }
 import ./tables { Club }
-import ./visits { flip, harsh_club, link_to, open_allowing, open_grown, plant, switch }
+import ./visits { flip, harsh_club, link_to, open_allowing, open_grown, patchy_club, plant, switch }
 import ./ratings
 
 with test_tabs
 
 const two_camps = "Name,Dune,Emma\nAl,5,1\nBo,1,5\nZoë,5,\nDi,2,5"
 
+fn copied_baskets(tab: BrowserTab) -> Text {
+  tab.click("Share")
+  tab.click("Copy the baskets as text")
+  tab.copied() else panic("nothing was copied")
+}
+
 test "the baskets are copied with their labels" {
   tab = open_grown()
   plant(tab, two_camps)
-  tab.click("Share")
-  tab.click("Copy the baskets as text")
-  expect tab.copied() == """
+  expect copied_baskets(tab) == """
     The Apples: Al, Zoë
+    Favorite: Dune
     Rated higher than the rest: Dune
 
     The Blueberries: Bo, Di
+    Favorite: Emma
     Rated higher than the rest: Emma
     Rated lower than the rest: Dune
     """
+}
+
+test "the favorite is copied just under the names, with the switch on too" {
+  expect copied_baskets(open_allowing(harsh_club)).lines()[..4] == [
+    "The Apples: Ada, Bea",
+    "Favorite: Dune",
+    "Rated higher than the rest: Dune; Circe",
+    "Rated lower than the rest: Emma; Sula",
+  ]
+}
+
+test "a basket of books is copied with its biggest fan" {
+  tab = open_grown(link_to(harsh_club))
+  tab.click("Turn the table around")
+  expect copied_baskets(tab).lines()[..4] == [
+    "The sand basket: Dune, Circe",
+    "Biggest fan: Ada",
+    "Their fans: Ada; Bea",
+    "Their critics: Dev; Cy",
+  ]
+}
+
+test "a basket with no favorite is copied as just its names" {
+  expect copied_baskets(open_grown(link_to(patchy_club))).ends_with("\n\nThe Blueberries: Eve")
 }
 
 fn copied_address(tab: BrowserTab) -> Text {

@@ -33,6 +33,9 @@ pub const switch = "Allow for harsh and generous raters"
 pub const harsh_club =
   "Name,Dune,Emma,Circe,Sula\nAda,5,4,5,4\nBea,3,2,3,2\nCy,4,5,4,5\nDev,1,3,2,3"
 
+// Only Ada and Bea rated Circe, and Eve rated nothing.
+pub const patchy_club = "Name,Dune,Emma,Circe\nAda,4,2,5\nBea,4,2,5\nCy,1,4,\nDev,1,4,\nEve,,,"
+
 // Flips the switch, and skips any growth that follows.
 pub fn flip(tab: BrowserTab) {
   tab.click(switch)

@@ -5,9 +5,9 @@ import ./offsets { Offset }
 import ./ratings { Scale }
 import ./tree { Tree }
 
-pub table Subject | one: Str | many: Str | other: Str | others: Str | higher: Str                  | lower: Str {
-  members         | "member" | "members" | "book"     | "books"     | "Rated higher than the rest" | "Rated lower than the rest"
-  books           | "book"   | "books"   | "member"   | "members"   | "Their fans"                 | "Their critics"
+pub table Subject | one: Str | many: Str | other: Str | others: Str | favorite: Str | higher: Str                  | lower: Str {
+  members         | "member" | "members" | "book"     | "books"     | "Favorite" | "Rated higher than the rest" | "Rated lower than the rest"
+  books           | "book"   | "books"   | "member"   | "members"   | "Biggest fan" | "Their fans"                 | "Their critics"
 }
 
 pub const allowance = "Allowance was made for harsh and generous raters."
@@ -67,7 +67,7 @@ pub fn describe_cut(
 pub const too_few_in_common =
   "Has too few books in common with anyone. It takes three to tell how harshly someone marks."
 
-// Says why a basket has no label.
+// Says why nothing sets a basket apart.
 pub fn explain_no_label(size: Int, everyone: Int, subject: Subject) -> Text {
   if size == 1 { return "One of a kind. A label needs two {subject.many}." }
   if size == everyone {

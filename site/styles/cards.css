@@ -1,7 +1,8 @@
 /* The baskets' tags and cards. */
+.favorite::before { content: "♥\FE0E" / ""; color: var(--loved); }
 .higher::before { content: "▲" / ""; color: var(--liked); }
 .lower::before { content: "▼" / ""; color: var(--disliked); }
-.higher::before, .lower::before { margin-right: 0.5em; font-size: 0.75em; }
+.favorite::before, .higher::before, .lower::before { margin-right: 0.5em; font-size: 0.75em; }
 
 .tag {
   position: absolute;
@@ -60,9 +61,10 @@
 .chip { padding: 2px 10px; border-radius: 13px; background: var(--fruit); color: var(--ink); font-weight: 600; }
 button.chip:hover { filter: brightness(1.08); text-decoration: underline; }
 
-.traits h4 { color: var(--muted-foreground); font: 600 0.75rem var(--font-sans); }
+.best h4, .traits h4 { color: var(--muted-foreground); font: 600 0.75rem var(--font-sans); }
+.best div { margin-top: 6px; line-height: 1.25; }
 .traits li { max-width: 22rem; display: grid; grid-template-columns: minmax(0, 1fr) 72px; gap: 0 6px; align-items: center; margin-top: 6px; line-height: 1.25; }
-.traits b { font: 600 1rem/1.2 var(--font-heading); }
+.best b, .traits b { font: 600 1rem/1.2 var(--font-heading); }
 .traits small { grid-column: 1 / -1; }
 .traits .scale { stroke: var(--border); stroke-width: 2; stroke-linecap: round; }
 .traits .span { stroke: var(--fruit); stroke-width: 3; }

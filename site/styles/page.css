@@ -5,6 +5,7 @@
   --paper: light-dark(#faf5e9, #171a17);
   --sheet: light-dark(#fffdf7, #222622);
   --ink: #2b2015;
+  --loved: light-dark(#c2306b, #f58fb6);
   --liked: light-dark(#3c8133, #86c873);
   --disliked: light-dark(#b5452c, #f0907a);
 }
