@@ -7,8 +7,8 @@ import ./sawyer { sawyer }
 import ./scene { Scene }
 import ./words
 
-// Has room for the two strongest likes, and the strongest dislike.
-pub view Tag(crop: Crop, work: sawyer, layout: Scene) {
+// Has room for the favorite, and the strongest like and dislike among the other books.
+pub view Tag(crop: Crop, best: Trait, work: sawyer, layout: Scene) {
   live titles = work.table.column_names
   live room = F64(crop.names.size) * layout.frame.slot - 3.0
 
@@ -20,10 +20,13 @@ pub view Tag(crop: Crop, work: sawyer, layout: Scene) {
     style.top="{layout.rim() + 30.0}px"
     style.max-width="{@room}px"
   >
-    for i, found in crop.label.higher key found.book {
-      if i < 2 { <li class="higher">{@titles[found.book]}</li> }
+    <li class="favorite">{@titles[best.book]}</li>
+    if labels.strongest_besides(crop.label.higher, best) is some(found) {
+      <li class="higher">{@titles[found.book]}</li>
     }
-    if crop.label.lower.first() is some(found) { <li class="lower">{@titles[found.book]}</li> }
+    if labels.strongest_besides(crop.label.lower, best) is some(found) {
+      <li class="lower">{@titles[found.book]}</li>
+    }
   </ul>
 }
 

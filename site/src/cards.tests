@@ -1,5 +1,5 @@
 // The made-up club's answers were worked out from sample.csv by a separate program.
-import test_tabs { BrowserTab, css }
+import test_tabs { BrowserTab, css, wait }
 import ./visits { flip, harsh_club, link_to, open_grown, patchy_club }
 
 with test_tabs
@@ -37,9 +37,12 @@ test "a card gives the books that set its basket apart, with both averages" {
   expect (cx.to_float() else 0.0).is_near(24.3, 0.01)
 }
 
-test "each basket's tag has its strongest books" {
+test "each basket's tag has its favorite, and its strongest other books" {
   tab = open_grown()
-  expect tab.texts(css(".tag .higher"))[..4] == ["Middlemarch", "Emma", "Normal People", "Beloved"]
+  expect tab.texts(css(".tag .favorite"))
+    == ["Jane Eyre", "Beloved", "The Dry", "Dune", "The Hobbit"]
+  expect tab.texts(css(".tag .higher"))
+    == ["Middlemarch", "Normal People", "Gone Girl", "The Martian", "Piranesi"]
   expect tab.texts(css(".tag .lower"))
     == ["The Road", "The Martian", "Piranesi", "Jane Eyre", "In Cold Blood"]
 }
@@ -134,4 +137,61 @@ test "a basket of books has a biggest fan" {
   expect tab.texts(css(".names")) == ["Dune Circe", "Emma Sula"]
   expect tab.texts(css(".best h4")) == ["Biggest fan", "Biggest fan"]
   expect favorites(tab) == ["Ada, 5.0 from 2 here", "Cy, 5.0 from 2 here"]
+}
+
+// Each tag's lines, with the marks that the styles put before them.
+fn tags_on(tab: BrowserTab) -> List<Text> {
+  List.filled_by(tab.count(css(".tag")), place => {
+    tag = ".tag:nth-of-type({place + 1})"
+    lines = List.filled_by(tab.count(css("{tag} li")), index => {
+      line = css("{tag} li:nth-child({index + 1})")
+      mark = match tab.attribute(line, "class") else "" {
+        "favorite" => "♥"
+        "higher" => "▲"
+        "lower" => "▼"
+        else => panic("a tag's line has no mark")
+      }
+
+      "{mark}{tab.texts(line)[0]}"
+    })
+
+    lines.join(" ")
+  })
+}
+
+test "a tag names the favorite just once, and has it even if nothing sets the basket apart" {
+  tab = open_grown(link_to(harsh_club))
+  expect tags_on(tab) == ["♥Dune ▲Emma", "♥Emma ▼Dune"]
+  tab.press_in("Saw for the members", "home")
+  expect tags_on(tab) == ["♥Emma"]
+  flip(tab)
+  expect tags_on(tab) == ["♥Dune ▲Circe ▼Emma", "♥Emma ▲Sula ▼Dune"]
+}
+
+test "a basket with no favorite has no tag" {
+  expect tags_on(open_grown(link_to(patchy_club))) == ["♥Circe ▲Dune ▼Emma", "♥Emma ▼Dune"]
+}
+
+test "a tag's three lines fit inside the picture, on a desktop and on a phone" {
+  // On a phone these tags are narrow, and every title wraps.
+  var crowded =
+    ",The Name of the Rose,The Remains of the Day,The Wind in the Willows,Of Mice and Men"
+  for member in 0..12 {
+    crowded += "\n{member},{["5,4,5,1", "1,5,2,5", "5,5,1,1"][member % 3]}"
+  }
+
+  tab = open_grown(link_to(each(harsh_club, crowded)))
+  flip(tab)
+  for width in [320, 390, 800, 1280, 1920] {
+    tab.resize(width, 800)
+    wait(1s)
+    picture = tab.bounding_box(css(".orchard > svg"))
+    tags = tab.bounding_boxes(css(".tag"))
+    lines = tab.bounding_boxes(css(".tag li"))
+    expect tags.size >= 2 and lines.count(line => line.height > 0.0) == 3 * tags.size
+    for tag in tags {
+      expect picture.x <= tag.x and tag.x + tag.width <= picture.x + picture.width
+      expect tag.y + tag.height <= picture.y + picture.height
+    }
+  }
 }

@@ -225,3 +225,16 @@ fn strongest(traits: [Trait], most: Size) -> List<Trait> {
   ranked.truncate(most)
   ranked
 }
+
+// Returns the strongest of a label's higher books, or of its lower ones, that isn't the favorite.
+pub fn strongest_besides(shown: [Trait], favorite: Trait) -> Trait? {
+  claim if result is some(found) { shown.has(found) and found.book != favorite.book }
+  claim if is_ranked(shown) {
+    every other in shown {
+      other.book == favorite.book
+        or (result is some(found) and (found == other or outranks(found, other)))
+    }
+  }
+
+  shown.first_where(found => found.book != favorite.book)
+}

@@ -44,7 +44,9 @@ pub view Orchard(work: sawyer) {
     <Ruler work={work} layout={@layout}/>
     if work.is_grown {
       for crop in work.crops {
-        if crop.label.sets_apart() { <Tag crop={crop} work={work} layout={@layout}/> }
+        if crop.label.favorite is some(best) {
+          <Tag crop={crop} best={best} work={work} layout={@layout}/>
+        }
       }
       <SawControl work={work} frame={@frame}/>
     }

@@ -1,8 +1,8 @@
 /* The baskets' tags and cards. */
-.favorite::before { content: "♥\FE0E" / ""; color: var(--loved); }
 .higher::before { content: "▲" / ""; color: var(--liked); }
 .lower::before { content: "▼" / ""; color: var(--disliked); }
-.favorite::before, .higher::before, .lower::before { margin-right: 0.5em; font-size: 0.75em; }
+.higher::before, .lower::before { margin-right: 0.5em; font-size: 0.75em; }
+.favorite::before { content: "♥\FE0E" / ""; margin-right: 0.25em; color: var(--loved); font-size: 1.2em; line-height: 0; }
 
 .tag {
   position: absolute;
@@ -12,6 +12,7 @@
   background: #fffaea;
   box-shadow: 0 2px 4px #0004;
   color: var(--ink);
+  --loved: #c2306b;
   --liked: #3c8133;
   --disliked: #b5452c;
   font: 600 15px/1.25 var(--font-heading);
@@ -23,11 +24,10 @@
 .tag:nth-of-type(even) { rotate: 1.2deg; }
 .tag li { margin: 0; overflow: hidden; text-overflow: ellipsis; white-space: nowrap; }
 
-/* A narrow tag has one like and one dislike, and gives each two lines. */
-.tag.narrow { width: max-content; padding: 4px 2px; font-size: 10px; text-align: center; }
+/* A narrow tag lets each title wrap once, and is set tight so that all three still fit. */
+.tag.narrow { width: max-content; padding: 3px 2px; font-size: 10px; line-height: 1.2; text-align: center; }
 .tag.narrow li { display: -webkit-box; -webkit-box-orient: vertical; -webkit-line-clamp: 2; white-space: normal; }
 .tag.narrow li::before { margin-right: 0.1em; }
-.tag.narrow .higher + .higher { display: none; }
 
 .cards {
   display: grid;
