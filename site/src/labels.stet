@@ -176,9 +176,13 @@ pub fn label(table: Ratings, members: [Int], scale: Scale) -> Label {
     }
   }
 
-  var favorite: Trait? = none
+  books = List.filled_by(table.column_names.size, book => trait_of(table, members, book))
+  prove every other: Trait {
+    if is_true_to(other, table, members) { books[other.book] == other and books.has(other) }
+  }
+
   var traits = List<Trait>()
-  for book in 0..table.column_names.size {
+  for book, found in books {
     invariant every kept in traits { is_fair(kept, table, members) }
     invariant every kept in traits { kept.book < book and kept.stands_out(scale.width()) }
     invariant is_in_table_order(traits)
@@ -188,18 +192,36 @@ pub fn label(table: Ratings, members: [Int], scale: Scale) -> Label {
       }
     }
 
-    found = trait_of(table, members, book)
     if found.stands_out(scale.width()) { traits.push(found) }
+  }
+
+  Label {
+    favorite: favorite_among(books),
+    higher: strongest(traits.filter(found => found.lean() > 0), most_higher),
+    lower: strongest(traits.filter(found => found.lean() < 0), most_lower),
+  }
+}
+
+fn favorite_among(books: [Trait]) -> Trait? {
+  proved require is_in_table_order(books)
+  claim if result is some(best) { books.has(best) and best.inside.raters >= 2 }
+  claim every other in books {
+    if other.inside.raters >= 2 { result is some(best) and is_liked_as_well(best, other) }
+  }
+
+  var favorite: Trait? = none
+  for place, found in books {
+    invariant if favorite is some(best) { books[..place].has(best) and best.inside.raters >= 2 }
+    invariant every other in books[..place] {
+      if other.inside.raters >= 2 { favorite is some(best) and is_liked_as_well(best, other) }
+    }
+
     if found.inside.raters < 2 { continue }
     if favorite is some(best) and not found.inside.beats(best.inside) { continue }
     favorite = found
   }
 
-  Label {
-    favorite,
-    higher: strongest(traits.filter(found => found.lean() > 0), most_higher),
-    lower: strongest(traits.filter(found => found.lean() < 0), most_lower),
-  }
+  favorite
 }
 
 spec fn is_far_apart(found: Trait, scale: Scale) -> Bool {
@@ -229,7 +251,8 @@ fn strongest(traits: [Trait], most: Size) -> List<Trait> {
 // Returns the strongest of a label's higher books, or of its lower ones, that isn't the favorite.
 pub fn strongest_besides(shown: [Trait], favorite: Trait) -> Trait? {
   claim if result is some(found) { shown.has(found) and found.book != favorite.book }
-  claim if is_ranked(shown) {
+  claim if shown.all(found => found.inside.raters >= 2 and found.outside.raters >= 1)
+      and is_ranked(shown) {
     every other in shown {
       other.book == favorite.book
         or (result is some(found) and (found == other or outranks(found, other)))

@@ -5,9 +5,10 @@ import ./offsets { Offset }
 import ./ratings { Scale }
 import ./tree { Tree }
 
-pub table Subject | one: Str | many: Str | other: Str | others: Str | favorite: Str | higher: Str                  | lower: Str {
-  members         | "member" | "members" | "book"     | "books"     | "Favorite" | "Rated higher than the rest" | "Rated lower than the rest"
-  books           | "book"   | "books"   | "member"   | "members"   | "Biggest fan" | "Their fans"                 | "Their critics"
+pub table Subject | one: Str | many: Str | other: Str | others: Str | favorite: Str | higher: Str
+    | lower: Str {
+  members | "member" | "members" | "book"   | "books"   | "Favorite"    | "Rated higher than the rest" | "Rated lower than the rest"
+  books   | "book"   | "books"   | "member" | "members" | "Biggest fan" | "Their fans"                 | "Their critics"
 }
 
 pub const allowance = "Allowance was made for harsh and generous raters."
