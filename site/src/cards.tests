@@ -116,6 +116,11 @@ test "with everyone in one basket, it has the club's favorite, and nothing sets 
   expect tab.is_visible("With no other basket, there's nothing to be set apart from.")
 }
 
+test "a club whose first cut is one basket opens with its favorite" {
+  tab = open_grown(link_to("Name,Dune,Emma,Circe\nAda,5,5,4\nBea,5,5,4\nCy,DNF,5,4"))
+  expect tab.texts(css(".names")) == ["Ada Bea Cy"] and favorites(tab) == ["Emma, 5.0 from 3 here"]
+}
+
 test "a favorite needs no rating from outside, and a member who rated nothing has none" {
   tab = open_grown(link_to(patchy_club))
   expect tab.texts(css(".names")) == ["Ada Bea", "Cy Dev", "Eve"]

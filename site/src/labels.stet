@@ -177,6 +177,8 @@ pub fn label(table: Ratings, members: [Int], scale: Scale) -> Label {
   }
 
   books = List.filled_by(table.column_names.size, book => trait_of(table, members, book))
+
+  // A book has only one true set of figures, so the claims' `other` is always one of these.
   prove every other: Trait {
     if is_true_to(other, table, members) { books[other.book] == other and books.has(other) }
   }
@@ -212,6 +214,8 @@ fn favorite_among(books: [Trait]) -> Trait? {
   var favorite: Trait? = none
   for place, found in books {
     invariant if favorite is some(best) { books[..place].has(best) and best.inside.raters >= 2 }
+
+    // Averages are ordered, so a book that beats the best so far beats all that came before it.
     invariant every other in books[..place] {
       if other.inside.raters >= 2 { favorite is some(best) and is_liked_as_well(best, other) }
     }
