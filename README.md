@@ -80,7 +80,7 @@ It's written in Stet, whose pages are experimental. It has only been tried in Ch
   the range of ratings. A label has up to three that are higher and two that are lower, and favors
   those that more people rated. The favorite may be among them.
 - A basket's tag has its favorite with a heart, and then the strongest higher book and the strongest
-  lower one, each other than the favorite.
+  lower one, each other than the favorite. On a narrow tag, each of the three may wrap once.
 - A title that's too long for its spine is cut short. If two would then read the same, their spines
   skip to where they differ, as in "…Goblet of Fire". Any that still match are numbered.
 
@@ -149,12 +149,17 @@ joins)
 
 **A label uses only books that two of its members rated** (labels, ratings, harvest)
 
-- Each book on a label was rated by at least two different members of that basket, and by someone
-  outside it. Its totals and counts are those of the ratings that were given.
-- One that's marked higher or lower has an average that's higher or lower by an eighth of the range
-  or more. That range runs from the lowest rating that was given to the highest.
-- The strongest come first, and none is repeated. A book that qualifies is only left out if three
-  higher ones, or two lower ones, rank ahead of it.
+- Each book on a label, the favorite included, was rated by at least two different members of that
+  basket. Its total and count there come from just the ratings that those members gave.
+- A basket has a favorite whenever two of its members rated the same book. No other such book has a
+  higher exact average, and a tie goes to more ratings and then to the table's order. So no book that's
+  marked higher or lower has a better average in the basket than its favorite.
+- One that's marked higher or lower was also rated by someone outside the basket, and its figures for
+  them are true too. Its average is higher or lower by an eighth of the range or more. That range runs
+  from the lowest rating that was given to the highest.
+- Of those, the strongest come first, and none is repeated. A book that qualifies is only left out if
+  three higher ones, or two lower ones, rank ahead of it.
+- The higher or lower book that's picked for a tag is the strongest of them that isn't the favorite.
 
 **A book is never suggested to someone who rated it or marked it DNF** (reading, sheet, kinship,
 guesses)
@@ -193,7 +198,8 @@ The rest is only tested:
 - Where the first cut is, and that a step of the saw moves just one notch.
 - The baskets' titles, the order of a portrait's neighbors, and which of the unread books it
   suggests. The last is compared with a plain model, with the switch on and off.
-- How an offset or a guess is worded, that the spines all differ, and that the ruler stays in view.
+- How an average, an offset or a guess is worded, that the spines all differ, that the tags fit in
+  the picture, and that the ruler stays in view.
 - That the page passes the right table, switch, tree and height to the proved functions, and all
   that it draws and says. For generated clubs, page tests go through every cut of both trees, and
   check the names, labels and weave against the ratings. The sample's answers came from a separate
