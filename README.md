@@ -114,9 +114,17 @@ It's written in Stet, whose pages are experimental. It has only been tried in Ch
 
 ## Its rules
 
-These are proved for every table, with the switch on or off. They hold for the books' tree too, with
-the words swapped, since turning the table is proved to move every rating and blank to its mirrored
-place.
+These are proved for every table as it was read, which is what the preview shows. So check the
+preview, since reading a paste is mostly only tested:
+
+- Each of its rows is a member, and each column is a book. A name that's there twice makes two
+  members, "Ada" and "Ada (2)", and a row of averages is a member too.
+- Each rating is rounded to a hundredth. The rules, even the exact averages, use the rounded ones.
+- A cell such as "2/5" or "DNF at p. 50" is a plain blank, so that book may still be suggested.
+
+Unless a rule names the switch, it holds with the switch on or off. It then holds for the books' tree
+too, with the words swapped, since turning the table is proved to keep each cell with its member and
+book.
 
 **Every cut puts each member in exactly one basket** (growing, tree, harvest, reading)
 
@@ -126,10 +134,10 @@ place.
 
 **Whole branches fall, and cutting nearer the twigs only divides groups** (tree, notches)
 
-- A fork is at least as high as every fork that grew before it. So the baskets of a cut are the
-  branches that there were at one step of the growth.
+- A fork, where two branches join, is at least as high as every fork that grew before it. So a cut
+  undoes the last joins, and each basket is a whole branch.
 - Each basket of a lower cut comes entirely out of one basket of a higher cut.
-- The notch that the page cuts at gives the same baskets as the height that the saw is drawn at.
+- Wherever the saw is left, it parts just the forks that are above it.
 
 **The most alike join first, and blanks never count as dislikes** (reading, offsets, gaps, growing,
 joins)
@@ -137,14 +145,14 @@ joins)
 - Once a paste is split into cells, an empty, missing or dashed one is a blank. Each cell that's
   read as a rating is kept in its place, under its own name and title, unless it's a 0 that you
   said was a blank.
-- The gap between two members adds up just the books that both rated. Where one left a blank, the
-  other's rating can't change it, or their offset.
-- With the switch on, that gap is what's left without their exact offset, rounded once. With fewer
-  than three books in common they have no offset, and their gap counts no books.
-- Each fork's gap pools just the gaps between its two branches' members, and its height is their
-  average, to a hundredth. A fork whose gap counts no books is above all that count some.
+- Two members are compared on just the books that both rated. Where one left a blank, the other's
+  rating can't change how far apart they are, or their offset (how much higher one marks).
+- With the switch on, their exact offset is taken out first. With fewer than three books in common
+  they have no offset, and aren't compared.
+- A fork's height is the average difference between the ratings that were compared across its two
+  branches, to a hundredth. If none were, it's a rope, which is above every other kind of fork.
 - Each step joins two branches that are as close as any, and a tie goes to those with more in
-  common. Each join that "Watch it grow" tells has its real two branches and their gap.
+  common. "Watch it grow" is given each join's real branches and distance.
 - If everyone agrees on the books that they share, no blanks can raise a fork, other than a rope.
 
 **A label uses only books that two of its members rated** (labels, ratings, harvest)
@@ -157,47 +165,51 @@ joins)
 - One that's marked higher or lower was also rated by someone outside the basket, and its figures for
   them are true too. Its average is higher or lower by an eighth of the range or more. That range runs
   from the lowest rating that was given to the highest.
-- Of those, the strongest come first, and none is repeated. A book that qualifies is only left out if
-  three higher ones, or two lower ones, rank ahead of it.
+- Of those, the strongest come first, and none is repeated. A book is stronger if the difference is
+  larger, and if more people rated it on each side. A book that qualifies is only left out if three
+  higher ones, or two lower ones, rank ahead of it.
 - The higher or lower book that's picked for a tag is the strongest of them that isn't the favorite.
 
 **A book is never suggested to someone who rated it or marked it DNF** (reading, sheet, kinship,
 guesses)
 
-- Once a paste is split into cells, just those that say DNF are marked, and each is a blank in the
-  table. Turning the table moves each mark to its mirrored place.
+- Once a paste is split into cells, just those that say DNF and nothing else are marked, and each is
+  a blank in the table.
 - Every suggestion is one of the member's blanks, and has no mark.
 - The trees and labels are made from the table alone, which has no marks. So to them a DNF is a blank
   like any other.
 
-**With the switch on, it doesn't matter how high a member marks** (growing, guesses)
+**With the switch on, how high a member marks changes no basket of members** (growing, guesses)
 
-- Adding the same amount to all of a member's ratings leaves the tree just as it was. A cut is made
-  from the tree alone, so the baskets stay too.
-- It changes no book that a basket suggests to anyone, and nor does it change their order.
+- Adding the same amount to all of a member's ratings leaves the members' tree just as it was, and so
+  its baskets too. It can still change the labels, the favorites and the books' tree.
+- It doesn't change which books are suggested to any member, or their order.
 - At most three books are suggested. Each one's guess is the average of the moved ratings from just
   those in the basket who have an offset, and reaches the top third of the member's own range.
 
-It's also proved that a member's portrait has everyone else once, each with the true gap, offset and
-number in common, and that the test for having three books in common with nobody is right (kinship).
-So is the preview's choice of the smallest of 5, 10 and 100 that holds four in five of the ratings
-(slips).
+Three smaller things are proved too (kinship, slips):
+
+- The closer look at a member lists everyone else once, with the true distance, offset and number of
+  books in common.
+- The check for whether a member has three books in common with anyone is right.
+- The preview takes a club to rate out of the smallest of 5, 10 and 100 that four ratings in five
+  don't exceed.
 
 ### Where the proofs stop
 
-The claims are about calls that return. A cut is proved never to panic. That reading, growing,
-labeling and guessing don't is only tested, and their indexes, sums and the table's shape are checked
-as they run.
+A cut is proved never to crash. For reading, growing, labeling and guessing, it's proved that any
+answer follows the rules, but only tested that there always is one.
 
 The rest is only tested:
 
-- Splitting a paste into cells, which number a cell's text stands for, and which pastes are
-  refused. Every proved rule begins after this. Generated tables are written out with several
-  separators, margins, line ends, decimal marks, blanks and stray marks, and in Markdown, and read back.
+- Splitting a paste into cells, which cells are ratings and what numbers they stand for, and which
+  pastes are refused. Generated tables are written out with several separators, margins, line ends,
+  decimal marks, blanks and stray marks, and in Markdown, and read back.
 - Which ratings, members and cells the preview warns of.
-- Where the first cut is, and that a step of the saw moves just one notch.
-- The baskets' titles, the order of a portrait's neighbors, and which of the unread books it
-  suggests. The last is compared with a plain model, with the switch on and off.
+- Where the first cut is, and that a step of the saw skips no cut.
+- The baskets' titles, and the order of the members in a closer look.
+- That the best of the unread books are the ones suggested, or that any are. The suggestions are
+  compared with a plain model, with the switch on and off.
 - How an average, an offset or a guess is worded, that the spines all differ, that the tags fit in
   the picture, and that the ruler stays in view.
 - That the page passes the right table, switch, tree and height to the proved functions, and all
