@@ -114,3 +114,25 @@ test "however members come to have no ratings, they're counted and the first thr
     expect warnings(tab).filter(shown => not shown.starts_with("Counted as blank")) == [warning]
   }
 }
+
+const wrong_headings = "Ratings may be under the wrong headings, since no other line has the same "
+  + "number of cells as the top line. Is a heading missing, or does a title need quotation marks?"
+
+test "a paste with no heading over the names is warned of, and not guessed at" {
+  tab = start_typing("Dune,Emma,Circe\nAda,5,1,\nBea,5,2,")
+  expect warnings(tab) == [wrong_headings]
+    and tab.has_text(css(".summary"), "2 members and 2 books")
+  expect tab.texts(css(".preview tr")) == ["Member Emma Circe", "Ada 5 1", "Bea 5 2"]
+  expect tab.is_enabled("Grow the tree")
+  replace_text(tab, "Name,Dune,Emma\nAda,5\nBea,4,3")
+  expect warnings(tab).is_empty()
+  replace_text(tab, "Dune,Emma,Circe\nAda,5,1,3\nBea,5,2,")
+  expect tab.is_disabled("Grow the tree")
+}
+
+test "so is a title that its commas have split" {
+  tab = start_typing("Name,Eat, Pray, Love,Dune,Emma\nAda,1,5,2\nBea,1,5,2")
+  expect warnings(tab) == [wrong_headings]
+  tab.click("Grow the tree")
+  expect tab.texts(css(".best b")) == ["Pray"]
+}
