@@ -136,3 +136,33 @@ test "so is a title that its commas have split" {
   tab.click("Grow the tree")
   expect tab.texts(css(".best b")) == ["Pray"]
 }
+
+// How a table's lines are set out, where → is a separator and `rule` goes under the top line.
+table Layout | mark: Str | before: Str | after: Str | rule: Str {
+  commas     | ","       | ""          | ""         | ""
+  tabs       | "\t"      | ""          | ""         | ""
+  margin     | ";"       | "→"         | ""         | ""
+  markdown   | "|"       | "→"         | "→"        | "→-→-→-→-→\n"
+}
+
+test "however a paste is set out, it's warned of just when no line has the top line's cells" {
+  set_time_limit(2m)
+  tab = start_typing("")
+  var dice = random.new(1)
+  for round in 0..48 {
+    layout = Layout.all[round % 4]
+    inner_mark = if layout == :markdown { `\|` } else { layout.mark }
+    title = if layout.mark != "\t" and dice.below(2) == 0 { "\"b{inner_mark} c\"" } else { "b" }
+    var text = "{layout.before}Name→a→{title}→d{layout.after}\n{layout.rule}", has_match = false
+    for name in ["Ada", "Bea"] {
+      (rated, empty) = (1 + dice.below(3), dice.below(4))
+      has_match = has_match or rated + empty == 3
+      text += layout.before + name + "→4".repeat(rated) + "→".repeat(empty) + layout.after + "\n"
+      text += ["", "\n", "{layout.before}→ →→{layout.after}\n"][dice.below(3)]
+    }
+
+    replace_text(tab, text.replace("→", layout.mark))
+    expect tab.has_text(css(".summary"), "2 members and 3 books")
+    expect warnings(tab).has(wrong_headings) == not has_match
+  }
+}
