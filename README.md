@@ -58,6 +58,8 @@ It's written in Stet, whose pages are experimental. It has only been tried in Ch
 - DNF, in capitals or not and alone in its cell, says that a member gave a book up. It's a blank for
   the trees, the labels and the weave. But that book is never suggested to that member, nor that
   member under the book's "Who might like it". The next best takes the place.
+- If no other line has the same number of cells as the top line, the preview warns that ratings may
+  be under the wrong headings. Empty cells count, but empty lines and Markdown's dashes don't.
 - The preview warns of ratings above the smallest of 5, 10 and 100 that four ratings in five don't
   exceed. It counts them, and gives the first three, member by member. They still count as written.
 - It warns of members who have no ratings, with their number and the first three names. In a paste
@@ -106,6 +108,8 @@ It's written in Stet, whose pages are experimental. It has only been tried in Ch
 
 - There's room for 200 members and 200 books. At that size, turning the table takes several seconds,
   and so does flipping the switch while it's turned.
+- If a heading is missing or split in two, but some line still has as many cells as the top one,
+  the ratings shift with no warning. So do those on a single line that has lost a cell.
 - A table in which nobody rated two books can be split at a stray semicolon, in place of its real
   separator.
 - With commas, a title whose quotation mark isn't closed can pair with a later one on its line. The

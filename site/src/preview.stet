@@ -42,6 +42,12 @@ fn summary(table: Ratings) -> Text {
 
 fn first_few<T>(all: [T]) -> [T] { all[..min(all.size, 3)] }
 
+fn warn_of_headings(found: Reading) -> Text? {
+  if found.fits_headings { return none }
+  "Ratings may be under the wrong headings, since no other line has the same number of cells as "
+    + "the top line. Is a heading missing, or does a title need quotation marks?"
+}
+
 fn warn_of_strays(table: Ratings) -> Text? {
   top = slips.usual_top(table)
   strays = slips.strays(table, top)
@@ -84,6 +90,7 @@ pub view Preview(found: Reading) {
   live table = data_table.table(@lines, line => line.name, @columns, is_paged: false)
 
   <p class="summary" role="status">{summary(found.sheet.table)}</p>
+  <Warning text={warn_of_headings(found)}/>
   <Warning text={warn_of_strays(found.sheet.table)}/>
   <Warning text={warn_of_unrated(found)}/>
   <Warning text={warn_of_skipped(found.skipped)}/>

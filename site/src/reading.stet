@@ -13,7 +13,14 @@ pub data Source { text: Text, has_books_in_rows: Bool = false, is_zero_blank: Bo
 pub Source is Json
 
 // `skipped` has the cells that were neither ratings nor blanks, such as "DNF". They count as blank.
-pub data Reading { sheet: Sheet, skipped: List<Text>, has_zeros: Bool, separator: csv.Separator }
+pub data Reading {
+  sheet: Sheet,
+  skipped: List<Text>,
+  has_zeros: Bool,
+  separator: csv.Separator,
+  // Whether another line has as many cells as the top one, counting the empty ones at their ends.
+  fits_headings: Bool,
+}
 
 pub type Problem =
   | empty
@@ -35,6 +42,10 @@ pub fn Problem.message(self) -> Text {
       "The line for {name} has more cells than the first line. Is a heading missing?"
     :quotes(line) => "Line {line} can't be read. Does it have a quotation mark that isn't closed?"
   }
+}
+
+spec fn split_cells(text: Str, mark: csv.Separator) -> List<List<Text>> fails Problem {
+  tidied(split_lines(text, mark))
 }
 
 // Whether `found` is what a line says in one of its cells. A cell that's empty or missing is a
@@ -110,7 +121,8 @@ pub fn read(source: Source) -> Reading fails Problem {
   }
 
   separator = find_separator(source.text)
-  lines = split_cells(source.text, separator)
+  as_pasted = split_lines(source.text, separator)
+  lines = tidied(as_pasted)
   header = lines.first() else fail Problem.empty
   if header.size < 2 { fail Problem.no_columns }
   if lines.size < 2 { fail Problem.no_rows }
@@ -142,6 +154,7 @@ pub fn read(source: Source) -> Reading fails Problem {
     skipped,
     has_zeros,
     separator,
+    fits_headings: as_pasted[1..].any(line => line.size == as_pasted[0].size),
   }
 }
 
@@ -157,9 +170,8 @@ pub fn Reading.needs_tabs(self, name: Str) -> Bool {
     and name.split(',').list()[1..].any(cell => read_cell(cell.trim()) != :unreadable)
 }
 
-// Returns each line's trimmed cells, without the margin or the empty ones at its end. Empty lines
-// are left out.
-fn split_cells(text: Str, mark: csv.Separator) -> List<List<Text>> fails Problem {
+// Returns all of each line's cells. Empty lines are left out.
+fn split_lines(text: Str, mark: csv.Separator) -> List<List<Text>> fails Problem {
   strict = repaired(mark, text, :allow_stray)
   var reader = csv.reader(strict, mark), lines = List<List<Text>>()
   while reader.next() catch e { fail Problem.quotes(e.line) } {
@@ -173,6 +185,11 @@ fn split_cells(text: Str, mark: csv.Separator) -> List<List<Text>> fails Problem
     lines = lines.map(line => with_escaped_bars(line))
   }
 
+  lines
+}
+
+// Trims each line's cells, and drops the margin and the empty ones at its end.
+fn tidied(lines: [List<Text>]) -> List<List<Text>> {
   without_margin(lines.map(line => trimmed(line)))
 }
 
