@@ -1,6 +1,6 @@
 // The made-up club's answers were worked out from sample.csv by a separate program.
 import test_tabs { BrowserTab, css, wait }
-import ./visits { flip, harsh_club, link_to, open_grown, patchy_club }
+import ./visits { flip, harsh_club, link_to, open_grown, patchy_club, potters }
 
 with test_tabs
 
@@ -199,4 +199,21 @@ test "a tag's three lines fit inside the picture, on a desktop and on a phone" {
       expect tag.y + tag.height <= picture.y + picture.height
     }
   }
+}
+
+test "on a phone, tags skip to where the titles of a series differ, and the cards keep them whole" {
+  titles = potters + ["Harry Potter and the Deathly Hallows"]
+  lines = "Ada,5,4,1,2\nBea,5,4,1,2\nCy,1,2,5,4\nDev,1,2,5,4"
+  tab = open_grown(link_to("Name,{titles.join(",")}\n{lines}"))
+  tab.resize(390, 800)
+  expect tab.texts(css(".names")) == ["Ada Bea", "Cy Dev"]
+  expect not tab.overflows_horizontally(css(".tag li"))
+  words = ["Goblet", "Chamber", "Half-Blood", "Half-Blood", "Deathly", "Goblet"]
+  expect tab.count(css(".tag li")) == words.size
+  for i, line in tab.texts(css(".tag li")) { expect line.starts_with("…{words[i]}") }
+  expect tab.texts(css(".best b")) == [titles[0], titles[2]]
+  tab.click("Share")
+  tab.click("Copy the baskets as text")
+  copied = tab.copied() else ""
+  expect titles.all(title => copied.contains(title))
 }

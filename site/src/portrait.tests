@@ -1,5 +1,7 @@
 import test_tabs { BrowserTab, css, role, wait }
-import ./visits { flip, harsh_club, link_to, open_allowing, open_grown, plant }
+import ./visits {
+  flip, harsh_club, link_to, open_allowing, open_grown, plant, potter_club, potters,
+}
 
 with test_tabs
 
@@ -159,4 +161,22 @@ test "a member with no offset is suggested nothing, even with everyone in one ba
   tab = open_allowing("{harsh_club}\nEve,5,4,,")
   tab.press_in("Saw for the members", "home")
   expect tab.count(css(".names")) == 1 and look_at(tab, "Eve", ".suggestions li").is_empty()
+}
+
+test "a book's closer look has the whole titles of its series" {
+  tab = open_grown(link_to(potter_club))
+  tab.resize(each(1280, 390), 800)
+  tab.click("Turn the table around")
+  tab.click(role(:button, potters[0]))
+  expect tab.texts(css(neighbors)) == ["{potters[1]} 1.00 stars 2", "{potters[2]} 3.50 stars 2"]
+  expect not tab.overflows_horizontally(css(".neighbors, .neighbors td"))
+}
+
+test "a member's whole name fits a phone, with the switch on or off" {
+  tab = open_grown(link_to(harsh_club.replace("Bea", "Alexandra Stone")))
+  tab.resize(390, 800)
+  if each(false, true) { flip(tab) }
+  tab.click(role(:button, "Ada"))
+  expect tab.texts(css(".neighbors td")).has("Alexandra Stone")
+  expect not tab.overflows_horizontally(css(".neighbors, .neighbors td"))
 }

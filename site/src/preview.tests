@@ -1,6 +1,6 @@
 import random
 import test_tabs { BrowserTab, css }
-import ./visits { start_typing }
+import ./visits { potter_club, potters, start_typing }
 
 with test_tabs
 
@@ -164,5 +164,15 @@ test "however a paste is set out, it's warned of just when no line has the top l
     replace_text(tab, text.replace("→", layout.mark))
     expect tab.has_text(css(".summary"), "2 members and 3 books")
     expect warnings(tab).has(wrong_headings) == not has_match
+  }
+}
+
+test "the titles of a series are whole, on a desktop and on a phone" {
+  tab = start_typing("")
+  replace_text(tab, potter_club)
+  for width in [1280, 390] {
+    tab.resize(width, 800)
+    expect tab.texts(css(".preview th"))[1..] == potters
+    expect not tab.overflows_horizontally(css(".preview th"))
   }
 }

@@ -36,6 +36,14 @@ pub const harsh_club =
 // Only Ada and Bea rated Circe, and Eve rated nothing.
 pub const patchy_club = "Name,Dune,Emma,Circe\nAda,4,2,5\nBea,4,2,5\nCy,1,4,\nDev,1,4,\nEve,,,"
 
+pub const potters: List<Text> = [
+  "Harry Potter and the Goblet of Fire",
+  "Harry Potter and the Chamber of Secrets",
+  "Harry Potter and the Half-Blood Prince",
+]
+
+pub const potter_club = "Name,{potters.join(",")}\nAda,5,4,1\nBea,5,4,2"
+
 // Flips the switch, and skips any growth that follows.
 pub fn flip(tab: BrowserTab) {
   tab.click(switch)
