@@ -20,12 +20,12 @@ pub view Tag(crop: Crop, best: Trait, work: sawyer, layout: Scene) {
     style.top="{layout.rim() + 30.0}px"
     style.max-width="{@room}px"
   >
-    <li class="favorite">{@titles[best.book]}</li>
+    <li class="favorite"><span>{@titles[best.book]}</span></li>
     if labels.strongest_besides(crop.label.higher, best) is some(found) {
-      <li class="higher">{@titles[found.book]}</li>
+      <li class="higher"><span>{@titles[found.book]}</span></li>
     }
     if labels.strongest_besides(crop.label.lower, best) is some(found) {
-      <li class="lower">{@titles[found.book]}</li>
+      <li class="lower"><span>{@titles[found.book]}</span></li>
     }
   </ul>
 }

@@ -1,5 +1,6 @@
 // The made-up club's answers were worked out from sample.csv by a separate program.
 import test_tabs { BrowserTab, css, wait }
+import ./tables
 import ./visits { flip, harsh_club, link_to, open_grown, patchy_club, potters }
 
 with test_tabs
@@ -216,4 +217,33 @@ test "on a phone, tags skip to where the titles of a series differ, and the card
   tab.click("Copy the baskets as text")
   copied = tab.copied() else ""
   expect titles.all(title => copied.contains(title))
+}
+
+test "titles that differ by their last letter read differently, on a tag of any width" {
+  set_time_limit(3m)
+  tab = open_grown()
+
+  // The narrowest tags, some that are barely wide, and the widest.
+  (width, members) = each((390, 14), (390, 8), (330, 4), (390, 4), (1280, 4))
+  tab.resize(width, 800)
+  for phrase in tables.phrases {
+    for length in [4, 8, 11, 14, 19, 26, 60] {
+      var text = "," + tables.series(phrase, length, 4).join(",")
+      for member in 0..members {
+        text += "\n{member},{if member < 2 { "5,4,1,2" } else { "1,2,5,4" }}"
+      }
+
+      visits.receive(tab, text)
+      lines = tab.texts(css(".tag li"))
+      expect lines.map(line => line[line.size - 1..]) == ["A", "B", "C", "C", "D", "A"]
+      expect not tab.overflows_horizontally(css(".tag li"))
+      picture = tab.bounding_box(css(".orchard > svg"))
+      boxes = tab.bounding_boxes(css(".tag li"))
+      for i, letters in tab.bounding_boxes(css(".tag span")) {
+        // A line that's hidden would be at least 12 pixels high.
+        expect letters.height < boxes[i].height + 6.0
+        expect letters.y + letters.height <= picture.y + picture.height
+      }
+    }
+  }
 }

@@ -1,4 +1,5 @@
 import test_tabs { BrowserTab, css, role, wait }
+import ./tables
 import ./visits {
   flip, harsh_club, link_to, open_allowing, open_grown, plant, potter_club, potters,
 }
@@ -179,4 +180,24 @@ test "a member's whole name fits a phone, with the switch on or off" {
   tab.click(role(:button, "Ada"))
   expect tab.texts(css(".neighbors td")).has("Alexandra Stone")
   expect not tab.overflows_horizontally(css(".neighbors, .neighbors td"))
+}
+
+test "no part of a closer look is cut off, whatever its names and titles, and the window's width" {
+  set_time_limit(3m)
+  tab = open_grown()
+  if each(false, true) { flip(tab) }
+  for phrase in tables.phrases {
+    for length in [16, 150] {
+      [a, b, c, d] = tables.series(phrase, length, 4) else panic("there are four")
+      visits.receive(tab, ",{a},{b},{c},{d}\n{a},5,3,4,\n{b},5,3,4,5")
+      tab.click(role(:button, a))
+      expect tab.texts(css(".portrait h2, .suggestions b, .neighbors td:first-child")) == [a, d, b]
+      for width in [360, 390, 1280] {
+        tab.resize(width, 800)
+        expect not tab.overflows_horizontally(css(".portrait, .portrait *"))
+      }
+
+      tab.click("Close")
+    }
+  }
 }

@@ -1,5 +1,6 @@
 import random
-import test_tabs { BrowserTab, css }
+import test_tabs { BrowserTab, css, wait }
+import ./tables
 import ./visits { potter_club, potters, start_typing }
 
 with test_tabs
@@ -174,5 +175,29 @@ test "the titles of a series are whole, on a desktop and on a phone" {
     tab.resize(width, 800)
     expect tab.texts(css(".preview th"))[1..] == potters
     expect not tab.overflows_horizontally(css(".preview th"))
+  }
+}
+
+test "no name or title is cut off or covered, whatever its length, and the window's width" {
+  set_time_limit(3m)
+  tab = start_typing("")
+  for phrase in tables.phrases {
+    for length in [16, 50, 150] {
+      names = tables.series(phrase, length, 8)
+      replace_text(tab, ",{names.join(",")}\n{names.join(",4\n")},4")
+      for width in [320, 1280] {
+        tab.resize(width, 1600)
+        expect tab.texts(css(".preview th"))[1..] == names
+        expect not tab.overflows_horizontally(css(".editor, .warning, .preview :is(th, td)"))
+
+        // Headings that stay in view have to leave room for the lines to pass under them.
+        tab.scroll_by(css(".preview"), 0.0, 9000.0)
+        wait(500ms)
+        box = tab.bounding_box(css(".preview"))
+        heading = tab.bounding_boxes(css(".preview th"))[0]
+        expect tab.texts(css(".preview td:first-child")).last() == names.last()
+        expect heading.y + heading.height + 40.0 <= box.y + box.height
+      }
+    }
   }
 }

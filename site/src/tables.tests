@@ -1,4 +1,5 @@
 // Ways for tests to write a table of ratings.
+import unicode
 import ./ratings { Rating, Ratings, Row }
 import ./sheet { Sheet }
 
@@ -47,6 +48,18 @@ pub fn Club.table(self) -> Ratings {
     mark = try readers[member].marks[book]
     Rating.of(@marking.lowest + mark % @marking.choices * @marking.step)
   })))
+}
+
+// What long names are made of: words, capitals, the widest letters, the thinnest, and another
+// script.
+pub const phrases: List<Text> = [
+  "The Wheel of Time ", "WOMEN WHO ROW ", "WM", "ill it lilt ", "ハリー・ポッター",
+]
+
+// Names of about `length` columns, which only differ in their last letter.
+pub fn series(phrase: Str, length: Int, count: Int) -> List<Text> {
+  opening = unicode.truncate(phrase.repeat(length), length - 1, ellipsis: "")
+  List.filled_by(count, index => "{opening}{Char(u8(65 + index))}")
 }
 
 // Swaps likes for dislikes, by taking each rating from `top`.

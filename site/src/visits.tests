@@ -1,4 +1,5 @@
 // Ways for page tests to begin.
+import json
 import test_tabs { BrowserTab, css, open_tab }
 import ./links
 import ./ratings { Ratings, show }
@@ -59,6 +60,12 @@ pub fn open_allowing(text: Str) -> BrowserTab {
 }
 
 pub fn link_to(text: Str) -> Text { "/#{links.pack(Source { text })}" }
+
+// Has another tab save some ratings, which is quicker than pasting them.
+pub fn receive(tab: BrowserTab, text: Str) {
+  tab.store(:local, "ratings", json.encode(Source { text }))
+  tab.click("Skip")
+}
 
 // Opens the page on a table, by way of the text that a spreadsheet would give.
 pub fn open_table(table: Ratings) -> BrowserTab {
