@@ -82,9 +82,13 @@ It's written in Stet, whose pages are experimental. It has only been tried in Ch
   the range of ratings. A label has up to three that are higher and two that are lower, and favors
   those that more people rated. The favorite may be among them.
 - A basket's tag has its favorite with a heart, and then the strongest higher book and the strongest
-  lower one, each other than the favorite. On a narrow tag, each of the three may wrap once.
+  lower one, each other than the favorite. On a narrow tag, each of the three may wrap.
 - A title that's too long for its spine is cut short. If two would then read the same, their spines
   skip to where they differ, as in "…Goblet of Fire". Any that still match are numbered.
+- A tag does the same, for a title that could read like any other in the table. If its titles then
+  wrap too far for the picture, it moves up its basket.
+- The closer look and the preview wrap names and titles, and never cut them. A wide preview scrolls.
+  Its headings stay in view, unless a title has over 48 letters and might cover the lines.
 
 ### With the allowance for harsh and generous raters
 

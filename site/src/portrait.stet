@@ -80,20 +80,18 @@ view Neighbors(work: sawyer, member: Int) {
     shared: neighbor.in_common,
   })
 
-  // Four columns only fit a phone if each is as narrow as its words allow.
-  live columns: List<data_table.Column> = match work.measure {
-    :as_written => [
-      data_table.column("name", "Name", sortable: false, width: 110),
-      data_table.column("apart", "Apart by", sortable: false, width: 100, numeric: true),
-      data_table.column("shared", "In common", sortable: false, width: 96, numeric: true),
-    ]
-    :allowing => [
-      data_table.column("name", "Name", sortable: false),
-      data_table.column("apart", "Apart by", sortable: false, numeric: true),
-      data_table.column("marks", "Marks", sortable: false, numeric: true),
-      data_table.column("shared", "In common", sortable: false, numeric: true),
-    ]
-  }
+  live columns: List<data_table.Column> = [
+    data_table.column("name", "Name", sortable: false),
+    data_table.column("apart", "Apart by", sortable: false, numeric: true),
+    data_table.column(
+      "marks",
+      "Marks",
+      sortable: false,
+      hidden: work.measure == :as_written,
+      numeric: true,
+    ),
+    data_table.column("shared", "In common", sortable: false, numeric: true),
+  ]
 
   live table = data_table.table(@lines, line => line.name, @columns, is_paged: false)
 

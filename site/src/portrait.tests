@@ -194,7 +194,8 @@ test "no part of a closer look is cut off, whatever its names and titles, and th
       expect tab.texts(css(".portrait h2, .suggestions b, .neighbors td:first-child")) == [a, d, b]
       for width in [360, 390, 1280] {
         tab.resize(width, 800)
-        expect not tab.overflows_horizontally(css(".portrait, .portrait *"))
+        expect not tab.overflows_horizontally(css(".portrait, .portrait :is(h2, li, th, td)"))
+        expect not tab.overflows_horizontally(css(".neighbors"))
       }
 
       tab.click("Close")

@@ -28,6 +28,9 @@ fn columns_of(table: Ratings) -> List<data_table.Column> {
   columns
 }
 
+// Whether a title could wrap onto most of the preview's height.
+fn is_tall(title: Str) -> Bool { unicode.display_width(title) > 48 }
+
 fn Line.cell(self, field: Str) -> Str {
   if field.to_int() is some(index) { @cells.get(index) else "" } else { @name }
 }
@@ -99,6 +102,7 @@ pub view Preview(found: Reading) {
     label="The ratings as they were read"
     cards={false}
     class="preview"
+    class.tall-headings={found.sheet.table.column_names.any(title => is_tall(title))}
   >
     view cell(line, field) { {line.cell(field)} }
   </data_table.Table>

@@ -1,4 +1,4 @@
-// Shortens titles to fit their spines, so that the books of a series can be told apart.
+// Shortens titles to fit their spines or tags, so that the books of a series can be told apart.
 import unicode
 
 // Returns each title in at most `letters` columns, with no two the same.
@@ -18,6 +18,12 @@ pub fn shorten(titles: [Text], letters: Int) -> List<Text> {
   }
 
   labels
+}
+
+// Whether another title begins with the same `letters` columns as the one at `place`.
+pub fn has_lookalike(titles: [Text], place: Int, letters: Int) -> Bool {
+  opening = unicode.truncate(titles[place], letters, ellipsis: "").lower_ascii()
+  titles.count(title => title.lower_ascii().starts_with(opening)) > 1
 }
 
 // Shows each title from the byte at `start`. Those that still read the same skip further.

@@ -22,7 +22,11 @@ dialog.editor { width: min(52rem, 100vw - 1.5rem); max-width: none; }
 .summary { font-weight: 600; }
 .editor .warning { overflow-wrap: anywhere; }
 .editor .preview { max-height: 12rem; }
-.preview th, .preview td { white-space: nowrap; }
+.preview th, .preview td { overflow-wrap: anywhere; white-space: normal; }
+.preview th { padding-block: 4px; line-height: 1.25; }
+
+/* Headings that stayed in view would cover every line. */
+.preview.tall-headings th { position: static; }
 
 dialog.portrait { width: min(30rem, 100vw - 1.5rem); overflow-wrap: anywhere; }
 .portrait .stack { --gap: 10px; }
@@ -31,9 +35,11 @@ dialog.portrait { width: min(30rem, 100vw - 1.5rem); overflow-wrap: anywhere; }
 .portrait .chip { margin-right: 4px; }
 .portrait h3 { margin-top: 8px; font-size: 1.1rem; }
 .portrait .neighbors { max-height: min(20rem, 42vh); }
-.crowded table { width: 100%; min-width: 0; table-layout: auto; }
+.neighbors table { width: 100%; min-width: 0; table-layout: auto; }
+.neighbors td:first-child { min-width: 4.5em; overflow-wrap: anywhere; white-space: normal; }
+
+/* Four columns only fit a phone if each is as narrow as its words allow. */
 .crowded :is(th, td) { overflow-wrap: normal; white-space: normal; }
-.crowded td:first-child { min-width: 4.5em; overflow-wrap: anywhere; }
 .crowded :is(th, td):not(:first-child) { padding-left: 0; }
 .crowded :is(th, td):not(:last-child) { padding-right: 6px; }
 .suggestions { margin: 0; padding: 0; list-style: none; }
