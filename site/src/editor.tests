@@ -1,4 +1,5 @@
 import json
+import random
 import test_tabs { BrowserTab, css, open_blank_tab, role, wait }
 import ./visits { link_to, open_grown, plant, start_typing }
 
@@ -71,6 +72,45 @@ test "forgetting the ratings brings back the sample, and can be undone" {
   expect baskets(tab).size == 5
   tab.click("Undo")
   expect baskets(tab) == ["Al Cy", "Bo Di"]
+}
+
+// A page that only draws once a second stands for a frozen one.
+test "whenever the page freezes, and for however long, Undo lasts ten seconds in which it responds" {
+  set_time_limit(2m)
+  tab = open_grown()
+  plant(tab, two_camps)
+  var dice = random.new(1)
+  for _ in 0..8 {
+    tab.click("Edit your ratings")
+    tab.click("Forget my ratings")
+    tab.hover(css("h1"))
+    var left = 9_900
+    for _ in 0..3 {
+      tab.set_frame_rate(1)
+      wait(1s * [0, 3, 30][dice.below(3)])
+      tab.set_frame_rate(60)
+      responsive = dice.below(left + 1)
+      wait(Duration.from_ms(responsive))
+      left -= responsive
+    }
+
+    wait(Duration.from_ms(left))
+    tab.click("Undo")
+    expect baskets(tab) == ["Al Cy", "Bo Di"]
+  }
+}
+
+test "Undo stays while it's pointed at or has the focus, and then goes by itself" {
+  tab = open_grown()
+  plant(tab, "Name,Dune\nFirst,5")
+  plant(tab, two_camps)
+  if each(false, true) { tab.focus("Undo") } else { tab.hover("Undo") }
+  wait(20s)
+  expect tab.is_visible("Undo")
+  tab.hover(css("h1"))
+  tab.focus("Share")
+  wait(20s)
+  expect not tab.is_visible("Undo") and baskets(tab) == ["Al Cy", "Bo Di"]
 }
 
 test "a file can be dropped, and one that isn't text leaves the draft alone" {
