@@ -13,6 +13,7 @@ It's written in Stet, whose pages are experimental. It has only been tried in Ch
 
     stet run --watch    # serves it at http://127.0.0.1:8080
     stet test           # runs the tests, some of which need Chromium
+    stet test --scripts # also runs test/undo.mjs on the built site
     stet prove          # proves the claims
     stet release        # writes the site to site/dist
 
@@ -22,9 +23,9 @@ It's written in Stet, whose pages are experimental. It has only been tried in Ch
   To scroll a wide tree with the arrows, tab to the picture itself.
 - **Paste your ratings** from a spreadsheet, or open a CSV file. The page shows a made-up club until
   you do, and keeps yours in the browser. It keeps one table, so the editor warns you if what you're
-  editing, such as a link's ratings, would replace another. Undo is offered for ten seconds.
-  Changes aren't saved until you grow them, so the browser asks before you leave with any. Opening a
-  file replaces the draft, with no Undo.
+  editing, such as a link's ratings, would replace another. Undo is offered for at least ten seconds
+  in which the page responds. Changes aren't saved until you grow them, so the browser asks before you
+  leave with any. Opening a file replaces the draft, with no Undo.
 - **Turn the table around** to grow a tree of books, with the ratings woven between the two trees.
 - **Allow for harsh and generous raters** groups members by which books they prefer, however high
   or low they mark. Flipping it regrows the members' tree, and puts its saw at the first cut. It
@@ -241,7 +242,7 @@ It's all in site/src, and the styles are in site/styles.
 | The rules, with no vars or views | ratings, sheet, reading, slips, offsets, gaps, growing, tree, labels, harvest, notches, joins, kinship, guesses, links, words |
 | Lemmas for their claims | proofs/offsets, proofs/gaps, proofs/growing, proofs/guesses |
 | Shapes and layout | frame, limbs, scene, cloth, lettering, spines |
-| State | club, sawyer, growth, screen |
+| State | club, undo, sawyer, growth, screen |
 | Views | app, toolbar, orchard, scenery, branches, saw, cards, loom, weave, editor, preview, portrait, sharing |
 
 It uses Stet's look, icons, dialog, menus, toasts, tooltips, uploads and extra/data_table. It leaves

@@ -2,11 +2,11 @@
 // browser, or else the sample.
 import router
 import storage
-import widgets/toasts
 import ./gaps { Measure }
 import ./links
 import ./reading { Source }
 import ./sample
+import ./undo
 
 pub type Origin = shared | own | made_up
 
@@ -83,7 +83,7 @@ pub action plant(next: Source, allows: Bool) {
   if changes_choice { @own_choice.set(allows) }
   leave_link()
   if not is_replacing { return }
-  if await toasts.show_with_button("Your earlier ratings were replaced.", "Undo") {
+  if await undo.offer("Your earlier ratings were replaced.") {
     if changes_choice { @own_choice.set(not allows) }
 
     // If the ratings have changed again since, the newest get their own Undo.
