@@ -82,6 +82,24 @@ test "a member with no ratings is warned of, with no word of tabs" {
   expect warnings(tab) == ["1 member has no ratings: “Cy”."]
 }
 
+const in_link = " A link will hold its title."
+
+test "a note in the top line is warned of, as a book with no ratings" {
+  tab = start_typing("")
+  replace_text(tab, "Name\tDune\tEmma\tZoom password: owl42\nAda\t5\t3\t\nBea\t4\t3\t")
+  expect warnings(tab) == ["1 book has no ratings: “Zoom password: owl42”.{in_link}"]
+  expect tab.is_enabled("Grow the tree")
+}
+
+test "a line that's typed with commas needs tabs, whether it's a book or a member" {
+  tab = start_typing("Book\tAda\tBea\tCy\nDune\t5\t4\t1\nEmma\t2\t2\t5\nCirce,4,4,2")
+  advice = " “Circe,4,4,2”{needs_tabs}"
+  tab.click(books_in_rows)
+  expect warnings(tab) == ["1 book has no ratings: “Circe,4,4,2”.{in_link}{advice}"]
+  tab.click(books_in_rows)
+  expect warnings(tab) == ["1 member has no ratings: “Circe,4,4,2”.{advice}"]
+}
+
 // Lines that give a member no rating, where → is the separator.
 table Unrated | line: Str        | who: Str     | has_commas: Bool {
   bare        | "Bo"             | "Bo"         | false
@@ -133,7 +151,8 @@ test "a paste with no heading over the names is warned of, and not guessed at" {
 
 test "so is a title that its commas have split" {
   tab = start_typing("Name,Eat, Pray, Love,Dune,Emma\nAda,1,5,2\nBea,1,5,2")
-  expect warnings(tab) == [wrong_headings]
+  expect warnings(tab)
+    == [wrong_headings, "2 books have no ratings: “Dune”, “Emma”. A link will hold their titles."]
   tab.click("Grow the tree")
   expect tab.texts(css(".best b")) == ["Pray"]
 }

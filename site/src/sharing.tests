@@ -86,6 +86,14 @@ test "a link carries DNF marks but no other note, and the page says so" {
   expect friend.texts(css(".suggestions b")) == ["Sula"]
 }
 
+test "a book with no ratings stays in the table and in its link" {
+  tab = open_grown()
+  plant(tab, "Name\tDune\tEmma\tZoom password: owl42\nAda\t5\t3\t\nBea\t4\t3\t")
+  tab.click("Turn the table around")
+  expect tab.texts(css(".names li")) == ["Dune", "Emma", "Zoom password: owl42"]
+  expect send_link(tab).texts(css(".names")) == tab.texts(css(".names"))
+}
+
 test "a link opens with the baskets that were sawn" {
   tab = open_grown()
   plant(tab, with_notes)
