@@ -100,7 +100,7 @@ test "a line that's typed with commas needs tabs, whether it's a book or a membe
   expect warnings(tab) == ["1 member has no ratings: “Circe,4,4,2”.{advice}"]
 }
 
-// Lines that give a member no rating, where → is the separator.
+// Lines that have no rating, where → is the separator.
 table Unrated | line: Str        | who: Str     | has_commas: Bool {
   bare        | "Bo"             | "Bo"         | false
   surname     | "\"Smith, Jo\""  | "Smith, Jo"  | false
@@ -112,25 +112,40 @@ table Unrated | line: Str        | who: Str     | has_commas: Bool {
   marked      | "\"Ivy, dnf\""   | "Ivy, dnf"   | true
 }
 
-test "however members come to have no ratings, they're counted and the first three are named" {
+// The warning of two or more.
+fn have_none(names: [Str], are_books: Bool) -> Text {
+  first = names[..min(names.size, 3)].map(name => "“{name}”").join(", ")
+  "{names.size} {if are_books { "books" } else { "members" }} have no ratings"
+    + "{if names.size > 3 { ", such as" } else { ":" }} {first}."
+    + if are_books { " A link will hold their titles." } else { "" }
+}
+
+test "however members or books come to have no ratings, they're counted and the first three named" {
   set_time_limit(2m)
   tab = start_typing("Name,a,b\nAda,0,4")
   tab.click("A 0 means that they haven't rated it")
+  has_books_in_rows = each(false, true)
+  if has_books_in_rows { tab.click(books_in_rows) }
   var dice = random.new(1)
   for round in 0..30 {
     separator = ["\t", ",", "\t", ";"][round % 4]
     var lines = Unrated.all.list()
     dice.shuffle(edit lines)
     lines.truncate(2 + dice.below(4))
-    text = "Name→a→b\nAda→0→4\n" + lines.map(unrated => unrated.line).join("\n")
-    names = lines[..min(lines.size, 3)].map(unrated => "“{unrated.who}”").join(", ")
-    var warning = "{lines.size} members have no ratings{if lines.size > 3 { ", such as" } else { ":" }} {names}."
+
+    // A heading isn't a line, so its comma calls for no tabs.
+    notes: [Str] = ["Catch, 22", "Notes", "Email"][..1 + dice.below(3)]
+    text = "Name→a→b→\"{notes.join("\"→\"")}\"\nAda→0→4{"→".repeat(notes.size)}\n"
+      + lines.map(unrated => unrated.line).join("\n")
+    var down = have_none(lines.map(unrated => unrated.who), has_books_in_rows)
     if separator == "\t" and lines.first_where(unrated => unrated.has_commas) is some(typed) {
-      warning += " “{typed.who}”{needs_tabs}"
+      down += " “{typed.who}”{needs_tabs}"
     }
 
+    across = have_none(["a"] + notes, not has_books_in_rows)
     replace_text(tab, text.replace("→", separator))
-    expect warnings(tab).filter(shown => not shown.starts_with("Counted as blank")) == [warning]
+    expect warnings(tab).filter(shown => not shown.starts_with("Counted as blank"))
+      == if has_books_in_rows { [across, down] } else { [down, across] }
   }
 }
 
