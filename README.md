@@ -32,11 +32,11 @@ It's written in Stet, whose pages are experimental. It has only been tried in Ch
   starts off, and the browser keeps your choice, for your own ratings and the made-up club.
 - **Watch it grow** plays the joins one at a time.
 - **Pick a name** to see who is closest, and what their basket suggests that they read next.
-- **Share** copies the baskets as text, or a link. The link holds all the names, ratings and DNF
-  marks, but no other cell, such as a note. It opens on the tree that you were looking at, with both
-  saws and the switch where you left them. An older link opens with the switch off, and at the first
-  cut if it holds no saws. The made-up club has no link of its own, so there it copies the page's
-  address.
+- **Share** copies the baskets as text, or a link. The link holds all the names, titles, ratings
+  and DNF marks, but no other cell, such as a note among the ratings. Any heading is a title, so a note
+  in the top line does go into it. It opens on the tree that you were looking at, with both saws and
+  the switch where you left them. An older link opens with the switch off, and at the first cut if it
+  holds no saws. The made-up club has no link of its own, so there it copies the page's address.
 - **In a link,** a flip of the switch lasts until you leave or reload it, and your own choice is left
   alone. If you edit its ratings and grow them, they become yours with the switch as it's showing.
   Undo brings back both.
@@ -63,10 +63,12 @@ It's written in Stet, whose pages are experimental. It has only been tried in Ch
   be under the wrong headings. Empty cells count, but empty lines and Markdown's dashes don't.
 - The preview warns of ratings above the smallest of 5, 10 and 100 that four ratings in five don't
   exceed. It counts them, and gives the first three, member by member. They still count as written.
-- It warns of members who have no ratings, with their number and the first three names. In a paste
-  with tabs, a line with commas is all one name. If a rating, a DNF or a blank follows one of its
-  commas, the warning adds that the line needs tabs. There's no warning for a book with no ratings,
-  even if your rows are books.
+- Any heading after the first is a title, even a note. If your rows are books, it's a member's name.
+- The preview warns of members, and of books, that have no ratings, with their number and the first
+  three. They stay in the table and in links, and it says that a link will hold those titles.
+- In a paste with tabs, a line with commas is all one name or title. If a rating, a DNF or a blank
+  follows one of its commas, that warning adds that the line needs tabs.
+- No warning changes how a paste is read, or stops it from being grown.
 - Two members are as far apart as their ratings differ, on average, over the books that both rated.
   Two groups pool all such pairs of ratings. One shared book is enough, so the page shows how many
   ratings each distance rests on.

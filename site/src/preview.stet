@@ -5,6 +5,7 @@ import extra/data_table
 import ./ratings { Ratings, show }
 import ./reading { Reading }
 import ./slips
+import ./words { Subject }
 
 data Line { name: Text, cells: List<Text> }
 Line is fields.Fields
@@ -63,13 +64,19 @@ fn warn_of_strays(table: Ratings) -> Text? {
     + "unlike most. {examples.join("; ")}."
 }
 
-fn warn_of_unrated(found: Reading) -> Text? {
-  names = slips.names_without_ratings(found.sheet.table)
+fn warn_of_unrated(found: Reading, subject: Subject) -> Text? {
+  (table, are_books) = (found.sheet.table, subject == :books)
+  names = slips.names_without_ratings(if are_books { table.turned() } else { table })
   if names.is_empty() { return none }
   examples = first_few(names).map(name => "“{name}”")
-  var text = "{names.size.with_noun("member has", "members have")} no ratings"
+  var text = "{names.size.with_noun("{subject.one} has", "{subject.many} have")} no ratings"
   text += "{if names.size > examples.size { ", such as" } else { ":" }} {examples.join(", ")}."
-  if names.first_where(name => found.needs_tabs(name)) is some(line) {
+  if are_books {
+    text += " A link will hold {if names.size == 1 { "its title" } else { "their titles" }}."
+  }
+
+  are_lines = are_books == found.has_books_in_rows
+  if are_lines and names.first_where(name => found.needs_tabs(name)) is some(line) {
     text += " “{line}” looks like a line parted by commas. The line needs tabs, like the others."
   }
 
@@ -95,7 +102,8 @@ pub view Preview(found: Reading) {
   <p class="summary" role="status">{summary(found.sheet.table)}</p>
   <Warning text={warn_of_headings(found)}/>
   <Warning text={warn_of_strays(found.sheet.table)}/>
-  <Warning text={warn_of_unrated(found)}/>
+  <Warning text={warn_of_unrated(found, :members)}/>
+  <Warning text={warn_of_unrated(found, :books)}/>
   <Warning text={warn_of_skipped(found.skipped)}/>
   <data_table.Table
     table={@table}

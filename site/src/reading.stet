@@ -17,6 +17,7 @@ pub data Reading {
   sheet: Sheet,
   skipped: List<Text>,
   has_zeros: Bool,
+  has_books_in_rows: Bool,
   separator: csv.Separator,
   // Whether another line has as many cells as the top one, counting the empty ones at their ends.
   fits_headings: Bool,
@@ -153,6 +154,7 @@ pub fn read(source: Source) -> Reading fails Problem {
     sheet: if source.has_books_in_rows { pasted.turned() } else { pasted },
     skipped,
     has_zeros,
+    has_books_in_rows: source.has_books_in_rows,
     separator,
     fits_headings: as_pasted[1..].any(line => line.size == as_pasted[0].size),
   }
