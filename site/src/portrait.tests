@@ -158,6 +158,13 @@ test "a guess is held to the club's highest rating, and not to the member's" {
     == ["d A guess of 3.8 from 2 ratings in this basket"]
 }
 
+test "a guess isn't rounded up past the highest rating" {
+  (last, shown) = each(("4", "4.75"), ("3", "4.75"), ("2.85", "4.6"))
+  tab = open_allowing("Name,A,B,C,D\nAda,4.75,4.5,4.25,\nBea,3,2.75,2.5,{last}")
+  expect look_at(tab, "Ada", ".suggestions li")
+    == ["D A guess of {shown} from 1 rating in this basket"]
+}
+
 test "a member with no offset is suggested nothing, even with everyone in one basket" {
   tab = open_allowing("{harsh_club}\nEve,5,4,,")
   tab.press_in("Saw for the members", "home")
