@@ -105,7 +105,9 @@ It's written in Stet, whose pages are experimental. It has only been tried in Ch
 - Each rating from a basket-mate who has an offset is moved onto the member's own scale, and rounded
   to a hundredth. Their average, to a hundredth, is the guess. Up to three books are suggested whose
   guess reaches the top third of the member's own range. The highest guess is first, then the one from
-  more ratings, then the table's order. One above the club's highest rating is shown as that rating.
+  more ratings, then the table's order.
+- A guess is shown to a tenth. If that would be above the club's highest rating, it's shown as that
+  rating, such as 4.75.
 - Halves round up. For a guess it's the moved rating that's rounded, so 4 less an offset of 0.125 is
   3.88. In the closer look it's the offset's size, so one marks 0.13 higher and the other 0.13 lower.
 - The labels, the weave and the preview have the ratings as written. The books' tree, its labels and

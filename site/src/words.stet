@@ -28,7 +28,8 @@ pub fn average(total: Int, count: Int) -> Text {
 
 // A guess is never shown above the highest rating that the club has used.
 pub fn guess(hundredths: Int, scale: Scale) -> Text {
-  "A guess of {average(min(hundredths, scale.highest), 1)}"
+  shown = min(10 * ratings.rounded(hundredths, 10), scale.highest)
+  "A guess of {if shown % 10 == 0 { average(shown, 1) } else { two_places(shown) }}"
 }
 
 // A distance such as "0.82 stars".
