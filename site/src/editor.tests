@@ -33,6 +33,15 @@ test "the preview shows how the text was read" {
   expect tab.texts(css(".preview td")) == ["Dune", "4.5", "", "Emma", "", "2"]
 }
 
+test "a number that's only just off the scale is a reported blank" {
+  tab = start_typing("Name,Dune,Emma\nAda,-0.001,3\nBea,4,100.004")
+  expect tab.texts(css(".summary"))
+    == ["2 members and 2 books, with 2 ratings from 3 to 4 and 2 blanks."]
+  expect tab.is_visible(
+    "Counted as blank: 2 cells that aren't ratings, such as “-0.001”, “100.004”."
+  )
+}
+
 test "zeros can be made blanks" {
   tab = start_typing("Name,Dune,Emma\nAl,5,0\nBo,1,1\nCy,5,5")
   tab.click("A 0 means that they haven't rated it")
