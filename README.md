@@ -55,7 +55,8 @@ It's written in Stet, whose pages are experimental. It has only been tried in Ch
   in capitals or not. Or it's drawn, as ★★★½ or two or more asterisks. A 0 is a rating unless you say
   it isn't.
 - An empty cell or a dash is a blank. So is anything else, and the preview says so. That includes a
-  lone *, which marks a footnote, and "4/5", which may be a date or another scale.
+  number that's below 0 or above 100, however slightly, a lone *, which marks a footnote, and "4/5",
+  which may be a date or another scale.
 - DNF, in capitals or not and alone in its cell, says that a member gave a book up. It's a blank for
   the trees, the labels and the weave. But that book is never suggested to that member, nor that
   member under the book's "Who might like it". The next best takes the place.

@@ -328,8 +328,18 @@ fn without_unit(text: Str) -> Text {
 }
 
 fn read_number(text: Str) -> F64? {
-  whole = text.strip_suffix("½") else return text.replace(",", ".").to_float()
+  whole = text.strip_suffix("½") else return read_decimal(text.replace(",", "."))
   F64(try whole.trim().parse_digits(10)) + 0.5
+}
+
+// It's none if it's off the scale, however slightly. A float rounds the nearest of those to 0 or
+// 100, so there the digits other than 0 decide.
+fn read_decimal(text: Str) -> F64? {
+  number = try text.to_float()
+  digits = text.cut('e').0.bytes.filter(byte => byte is '1'..='9')
+  is_below = text.starts_with("-") and not digits.is_empty()
+  is_above = number > 100.0 or (number == 100.0 and digits is ['1', _, ..])
+  if is_below or is_above { none } else { number }
 }
 
 // Reads a rating that's drawn, such as "★★★½" or "★★☆☆☆". Hollow stars alone aren't a rating, and
