@@ -49,6 +49,18 @@ test "zeros can be made blanks" {
   expect baskets(tab) == ["Al Cy", "Bo"]
 }
 
+test "a table of only zeros is refused while they're blanks, and that can be unticked" {
+  zeros_are_blank = "A 0 means that they haven't rated it"
+  tab = start_typing("Name,Dune\nAda,0\nBea,0")
+  tab.click(zeros_are_blank)
+  expect tab.is_disabled("Grow the tree") and tab.has_text(role(:alert), "no ratings here yet")
+  expect tab.count(css(".summary")) == 0 and tab.is_focused(zeros_are_blank)
+  tab.click(zeros_are_blank)
+  expect tab.has_text(css(".summary"), "with 2 ratings from 0 to 0")
+  tab.click("Grow the tree")
+  expect baskets(tab) == ["Ada Bea"]
+}
+
 test "text that isn't a table can't be grown, and the page says why" {
   tab = start_typing("")
   expect tab.is_disabled("Grow the tree") and tab.is_visible("Paste some ratings to begin.")
