@@ -102,6 +102,11 @@ pub fn read(source: Source) -> Reading fails Problem {
     is_marked_as(result.sheet, split_cells(source.text, result.separator), source)
   }
 
+  // There's a rating to grow a tree from.
+  claim if succeeds {
+    result.sheet.table.rows.any(row => row.any(cell => cell is not none))
+  }
+
   // No rating is lost off the end of a line.
   claim if succeeds {
     lines = split_cells(source.text, result.separator)
