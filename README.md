@@ -53,7 +53,7 @@ It's written in Stet, whose pages are experimental. It has only been tried in Ch
   and its opening bars count as such a column. In it, `\|` is a bar inside a cell.
 - A rating is a number from 0 to 100, such as 4.5 or 4½. It may be followed by ★, "star" or "stars",
   in capitals or not. Or it's drawn, as ★★★½ or two or more asterisks. A 0 is a rating unless you say
-  it isn't.
+  it isn't. A table with no ratings is refused, and so is one of only zeros that you said are blanks.
 - An empty cell or a dash is a blank. So is anything else, and the preview says so. That includes a
   number that's below 0 or above 100, however slightly, a lone *, which marks a footnote, and "4/5",
   which may be a date or another scale.

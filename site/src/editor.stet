@@ -69,6 +69,10 @@ pub view Editor() {
 
 view Form() {
   live outcome = try_reading(@draft)
+  live has_zeros = match @outcome {
+    :ready(found) => found.has_zeros
+    :refused(problem) => problem == :only_zeros
+  }
 
   fn submit() {
     if @outcome is not :ready(_) { return }
@@ -83,8 +87,10 @@ view Form() {
       "Leave a cell blank if someone hasn't read a book. It all stays in your browser."
     </p>
     <Field/>
+    // The choice that had a table refused has to stay, so that it can be unticked.
+    if @outcome is :ready(_) or @has_zeros { <Choices has_zeros={@has_zeros}/> }
     match @outcome {
-      :ready(found) => <Findings found={found}/>
+      :ready(found) => <Preview found={found}/>
       :refused(:empty) => <p class="muted">{reading.Problem.empty.message()}</p>
       :refused(problem) => <p class="alert danger" role="alert">{problem.message()}</p>
     }
@@ -146,17 +152,16 @@ view Field() {
   </uploads.DropZone>
 }
 
-// Shows how the text was understood, with the choices that could change that.
-view Findings(found: Reading) {
+// The choices that could change how the text is understood.
+view Choices(has_zeros: Bool) {
   <label>
     <input type="checkbox" checked={edit @draft.has_books_in_rows}/>
     "My rows are books, and my columns are members"
   </label>
-  if found.has_zeros {
+  if has_zeros {
     <label>
       <input type="checkbox" checked={edit @draft.is_zero_blank}/>
       "A 0 means that they haven't rated it"
     </label>
   }
-  <Preview found={found}/>
 }

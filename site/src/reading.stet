@@ -28,6 +28,7 @@ pub type Problem =
   | no_columns
   | no_rows
   | no_ratings
+  | only_zeros
   | too_large
   | long_row(Text)
   | quotes(Int)
@@ -37,7 +38,8 @@ pub fn Problem.message(self) -> Text {
     :empty => "Paste some ratings to begin."
     :no_columns => "The first line needs the titles, with commas or tabs between them."
     :no_rows => "Add a line under the titles for each member: a name, and then their ratings."
-    :no_ratings => "There are no ratings here yet. A rating is a number from 0 to 100."
+    :no_ratings | :only_zeros =>
+      "There are no ratings here yet. A rating is a number from 0 to 100."
     :too_large => "A tree has room for {most_names} members and {most_names} books."
     :long_row(name) =>
       "The line for {name} has more cells than the first line. Is a heading missing?"
@@ -152,11 +154,15 @@ pub fn read(source: Source) -> Reading fails Problem {
   }
 
   table = Ratings { row_names, column_names: distinct_names(header[1..], "Column"), rows }
-  if table.given().is_empty() and not has_zeros { fail Problem.no_ratings }
   dnf = lines[1..].map(line => dnf_marks(line, header.size - 1))
   pasted = Sheet { table, dnf }
+  sheet = if source.has_books_in_rows { pasted.turned() } else { pasted }
+  if sheet.table.rows.all(row => row.all(cell => cell is none)) {
+    fail if has_zeros { Problem.only_zeros } else { Problem.no_ratings }
+  }
+
   Reading {
-    sheet: if source.has_books_in_rows { pasted.turned() } else { pasted },
+    sheet,
     skipped,
     has_zeros,
     has_books_in_rows: source.has_books_in_rows,

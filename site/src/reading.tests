@@ -311,7 +311,13 @@ test "however a table is written, its blanks stay blank and its ratings stay whe
   table = style.punctuate(club.table())
   if table.given().is_empty() { return }
   text = style.write(if has_books_in_rows { table.turned() } else { table })
-  reading = read(Source { text, has_books_in_rows, is_zero_blank })
+  source = Source { text, has_books_in_rows, is_zero_blank }
+  if is_zero_blank and table.given().all(rating => rating == 0) {
+    expect read(source) fails Problem.only_zeros
+    return
+  }
+
+  reading = read(source)
   rows =
     table.rows.map(row => row.map(cell => if is_zero_blank and cell == 0 { none } else { cell }))
   expect reading.sheet.table == Ratings { ..table, rows }

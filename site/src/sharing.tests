@@ -271,7 +271,7 @@ test "a link has the same table, and nothing that would be missing from the prev
   is_zero_blank: Bool,
 ) {
   table = members.table()
-  if table.given().is_empty() { return }
+  if table.given().all(rating => is_zero_blank and rating == 0) { return }
   var text = "secret\t" + table.column_names.join("\t")
   for member, row in table.rows {
     cells = row.map(cell => cell.map(rating => ratings.show(rating)) else "secret")
