@@ -4,11 +4,6 @@ A web page that grows a book club's ratings into a tree of similar tastes. Saw i
 the branches drop into baskets of like-minded members, each labeled with its favorite and the
 books that set it apart.
 
-**A question for the owner:** may a book that only one of a basket's members rated be its favorite?
-The ticket asked for the highest average, but SPEC.md says that a label uses only books that two of
-its members rated. The favorite is on the label, so SPEC.md's rule is kept: a lone 5 loses to two
-4s, and a basket of one has no favorite.
-
 It's written in Stet, whose pages are experimental. It has only been tried in Chromium.
 
     stet run --watch    # serves it at http://127.0.0.1:8080
@@ -80,8 +75,9 @@ It's written in Stet, whose pages are experimental. It has only been tried in Ch
   that's the one with the highest average there. Averages are compared exactly, from the ratings as
   written, with the switch on or off. A tie goes to the book with more ratings in the basket, and then
   to the table's order. It needn't stand out, or have been rated outside the basket.
-- A basket in which no two members rated the same book has no favorite, and no tag. A basket of books
-  has a "Biggest fan", who has to have rated two of them, by the same rules.
+- A book that only one of a basket's members rated can't be its favorite, so a lone 5 loses to two
+  4s. A basket in which no two members rated the same book has no favorite, and no tag. A basket of
+  books has a "Biggest fan", who has to have rated two of them, by the same rules.
 - A book sets a basket apart if the basket's average differs from everyone else's by an eighth of
   the range of ratings. A label has up to three that are higher and two that are lower, and favors
   those that more people rated. The favorite may be among them.
@@ -118,23 +114,31 @@ It's written in Stet, whose pages are experimental. It has only been tried in Ch
 
 - There's room for 200 members and 200 books. At that size, turning the table takes several seconds,
   and so does flipping the switch while it's turned.
-- If a heading is missing or split in two, but some line still has as many cells as the top one,
-  the ratings shift with no warning. So do those on a single line that has lost a cell.
+- Ratings are rounded to a hundredth as they're read, with no warning. That can decide a favorite
+  when two averages are within a hundredth. An average is shown to a tenth, so two 4.75s read as 4.8.
+- The top line is always headings. If it's left out, the first member's ratings become titles.
+- Ratings that have shifted get no warning if another line has as many cells as the top one. That can
+  happen with a heading that's missing or split in two, or with one line that has lost a cell.
+- A name that's there twice makes two members or books, such as "Ada" and "Ada (2)". A sheet's own
+  sums, such as a line of averages or a column of books read, count as members or books too.
+- Only a lone DNF is a mark. A cell such as "DNF at p. 50" or "2/5" is a plain blank, so that book may
+  still be suggested.
+- If a table has a margin, as Markdown does, and one name reads as a rating, all its names are taken
+  for ratings. The lines are then called "Row 2" and so on.
 - A table in which nobody rated two books can be split at a stray semicolon, in place of its real
-  separator.
+  separator. Tabs that come before the commas are taken as the separator, which makes ",5" a half.
 - With commas, a title whose quotation mark isn't closed can pair with a later one on its line. The
-  titles between them are then read as one.
+  titles between them are then read as one. Stray marks can pair across lines too, and make one line
+  of several. Curly quotation marks don't hold a title together.
+- A right-to-left title can swap sides with its figure.
+- A million empty lines take many seconds to read, and may be too much to save.
 - Saved ratings and links are kept as text, and are read by the rules above each time that they open.
 
 ## Its rules
 
 These are proved for every table as it was read, which is what the preview shows. So check the
-preview, since reading a paste is mostly only tested:
-
-- Each of its rows is a member, and each column is a book. A name that's there twice makes two
-  members, "Ada" and "Ada (2)", and a row of averages is a member too.
-- Each rating is rounded to a hundredth. The rules, even the exact averages, use the rounded ones.
-- A cell such as "2/5" or "DNF at p. 50" is a plain blank, so that book may still be suggested.
+preview and the limits above, since reading a paste is mostly only tested. The rules, even the exact
+averages, use the ratings as they were rounded.
 
 Unless a rule names the switch, it holds with the switch on or off. It then holds for the books' tree
 too, with the words swapped, since turning the table is proved to keep each cell with its member and
@@ -201,8 +205,9 @@ guesses)
 - At most three books are suggested. Each one's guess is the average of the moved ratings from just
   those in the basket who have an offset, and reaches the top third of the member's own range.
 
-Three smaller things are proved too (kinship, slips):
+Four smaller things are proved too (reading, kinship, slips):
 
+- A paste is only accepted if its table has a rating. That's checked on every reading.
 - The closer look at a member lists everyone else once, with the true distance, offset and number of
   books in common.
 - The check for whether a member has three books in common with anyone is right.
@@ -219,13 +224,17 @@ The rest is only tested:
 - Splitting a paste into cells, which cells are ratings and what numbers they stand for, and which
   pastes are refused. Generated tables are written out with several separators, margins, line ends,
   decimal marks, blanks and stray marks, and in Markdown, and read back.
-- Which ratings, members and cells the preview warns of.
+- Which headings, ratings, members, books and cells the preview warns of.
 - Where the first cut is, and that a step of the saw skips no cut.
 - The baskets' titles, and the order of the members in a closer look.
 - That the best of the unread books are the ones suggested, or that any are. The suggestions are
   compared with a plain model, with the switch on and off.
 - How an average, an offset or a guess is worded, that the spines all differ, that the tags fit in
   the picture, and that the ruler stays in view.
+- That the closer look and the preview cut nothing off, and that a tag tells a series apart. These are
+  measured in Chromium, with names of many lengths, in windows of several widths.
+- That Undo outlasts a freeze. One test draws the freezes, and test/undo.mjs causes a real one with
+  200 members by 200 books.
 - That the page passes the right table, switch, tree and height to the proved functions, and all
   that it draws and says. For generated clubs, page tests go through every cut of both trees, and
   check the names, labels and weave against the ratings. The sample's answers came from a separate
