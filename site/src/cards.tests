@@ -1,7 +1,7 @@
 // The made-up club's answers were worked out from sample.csv by a separate program.
 import test_tabs { BrowserTab, css, wait }
 import ./tables
-import ./visits { flip, harsh_club, link_to, open_grown, patchy_club, potters }
+import ./visits { flip, harsh_club, link_to, open_grown, patchy_club, plant, potters }
 
 with test_tabs
 
@@ -56,6 +56,32 @@ test "a basket with no label says why" {
   tab.press("end")
   expect tab.count(css(".crop-card p", text: "One of a kind. A label needs two members.")) == 14
   expect tab.count(css(".tag")) == 0 and tab.is_disabled("More baskets of members")
+}
+
+test "a favorite that nobody else rated sets nothing apart, and a lone book has no label" {
+  tab = open_grown()
+  plant(tab, "Name,Dune,Emma\nAda,5,\nBea,5,\nCy,,3")
+  expect tab.texts(css("{first_card} :is(.names, .best div, p)")) == [
+    "Ada Bea",
+    "Dune, 5.0 from 2 here",
+    "No book sets them apart. That takes two ratings here that stand out from the rest.",
+  ]
+
+  tab.click("Turn the table around")
+  tab.click("Skip")
+  expect tab.texts(css(".caption")) == ["Every book falls alone."]
+  expect tab.texts(css(".crop-card p")) == ["One of a kind. A label needs two books."; 2]
+}
+
+test "when the books' colors come round again, their baskets' titles are numbered" {
+  tab = open_grown()
+  plant(tab, "Name,A,B,C,D,E,F,G,H,I\nAda,1,2,3,4,5,6,7,8,9")
+  tab.click("Turn the table around")
+  tab.click("Skip")
+  tab.press_in("Saw for the books", "end")
+  titles = tab.texts(css(".crop-card h3"))
+  expect titles.size == 9 and Set.of(titles).size == 9
+  expect titles.has("The sand basket") and titles.has("The sand basket 2")
 }
 
 test "the toolbar steps the saw, and says how far apart the baskets are" {

@@ -23,6 +23,19 @@ test "pasted ratings grow a tree with a saw of its own, and are there after a re
   expect baskets(tab) == ["Al Cy", "Bo Di"] and tab.is_visible("Edit your ratings")
 }
 
+test "the sample can be started from, and is then one's own club" {
+  tab = open_grown()
+  made_up = baskets(tab)
+  tab.click("Paste your ratings")
+  tab.click("Start from the sample")
+  expect tab.texts(css(".summary"))
+    == ["14 members and 16 books, with 190 ratings from 1 to 5 and 34 blanks."]
+  expect not tab.is_visible("Start from the sample")
+  tab.click("Grow the tree")
+  expect baskets(tab) == made_up and made_up.size == 5
+  expect tab.has_text(css(".masthead"), "Your book club")
+}
+
 test "the preview shows how the text was read" {
   tab = start_typing("Name,Dune,Emma\nAl,4.5,DNF\nBo,,2")
   expect tab.texts(css(".summary"))

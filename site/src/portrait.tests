@@ -28,6 +28,13 @@ test "a suggestion comes from the member's own basket, and a stranger's distance
     == ["Cy", "0.00 stars", "2", "Bo", "4.00 stars", "2", "Di", "Unknown", "0"]
 }
 
+test "a club that rates above 5 is measured in points, on the ruler and in a closer look" {
+  tab = open_grown()
+  plant(tab, "Name,Dune,Emma\nAda,9,2\nBea,8,2\nCy,2,9")
+  expect tab.texts(css(".ruler text")) == ["0", "2", "4", "6", "points", "apart"]
+  expect look_at(tab, "Ada", neighbors) == ["Bea 0.50 points 2", "Cy 7.00 points 2"]
+}
+
 test "picking a book shows who might like it" {
   tab = open_grown()
   plant(tab, club)
@@ -149,6 +156,25 @@ test "with the switch on, what to read next is guessed on the member's own scale
 
   plant(tab, text.replace("4,,,", "4,,,DNF"))
   expect look_at(tab, "Ada", ".suggestions b") == ["Sula"]
+}
+
+test "a suggestion needs the top third of the club's range, and a guess that of the member's" {
+  tab = open_grown()
+  plant(tab, "Name,A,B,C,D,E\nAda,2,3,4,,\nBea,1,2,3,5,3")
+  expect look_at(tab, "Ada", ".suggestions li") == ["D 5.0 from 1 rating in this basket"]
+  flip(tab)
+  expect look_at(tab, "Ada", ".suggestions li") == [
+    "D A guess of 5.0 from 1 rating in this basket",
+    "E A guess of 4.0 from 1 rating in this basket",
+  ]
+}
+
+test "an average of 4.445 is rounded once, and a guess is rounded to a hundredth first" {
+  tab = open_grown(link_to("Name,a,b,c,d\nAda,1,3,5,\nBea,1,3,5,4.44\nCy,1,3,5,4.45"))
+  expect look_at(tab, "Ada", ".suggestions li") == ["d 4.4 from 2 ratings in this basket"]
+  flip(tab)
+  expect look_at(tab, "Ada", ".suggestions li")
+    == ["d A guess of 4.5 from 2 ratings in this basket"]
 }
 
 test "a guess is held to the club's highest rating, and not to the member's" {

@@ -202,6 +202,28 @@ test "however a paste is set out, it's warned of just when no line has the top l
   }
 }
 
+test "a paste with every kind of slip gets its five warnings in order" {
+  tab = start_typing(
+    "Name,Dune,Emma,Circe,Notes,Sula\nAda,5,4,3\nBea,45,2,on loan to my sister in Leeds\nCy"
+  )
+  expect tab.texts(css(".summary"))
+    == ["3 members and 5 books, with 5 ratings from 2 to 45 and 10 blanks."]
+  expect warnings(tab) == [
+    wrong_headings,
+    "Counted as written: 1 rating above 5, unlike most. Bea gave Dune 45.",
+    "1 member has no ratings: “Cy”.",
+    "2 books have no ratings: “Notes”, “Sula”. A link will hold their titles.",
+    "Counted as blank: 1 cell that isn't a rating, such as “on loan to my siste…”.",
+  ]
+}
+
+test "a dot, a question mark and NA are blanks that get no warning" {
+  tab = start_typing("Name,A,B,C,D\nAda,.,?,NA,4\nBea,1,2,3,4")
+  expect tab.texts(css(".summary"))
+    == ["2 members and 4 books, with 5 ratings from 1 to 4 and 3 blanks."]
+  expect warnings(tab).is_empty()
+}
+
 test "the titles of a series are whole, on a desktop and on a phone" {
   tab = start_typing("")
   replace_text(tab, potter_club)

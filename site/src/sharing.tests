@@ -66,6 +66,15 @@ fn copied_address(tab: BrowserTab) -> Text {
 // Copies the page's link, and opens it in another browser.
 fn send_link(tab: BrowserTab) -> BrowserTab { open_tab(copied_address(tab), browser: "phone") }
 
+test "the made-up club's link is just the page's address" {
+  tab = open_grown()
+  tab.click("Share")
+  tab.click("Copy a link to these ratings")
+  link = tab.copied() else ""
+  expect link.starts_with("http") and link.ends_with("/") and not link.has('#')
+  expect tab.is_visible("Copied a link to this page.")
+}
+
 test "a copied link grows the same tree in another browser" {
   tab = open_grown()
   plant(tab, two_camps)
@@ -121,6 +130,29 @@ test "a link from before they held the saws opens on the members' first cut" {
       + "iLCJoYXNfYm9va3NfaW5fcm93cyI6ZmFsc2UsImlzX3plcm9fYmxhbmsiOmZhbHNlfQ"
   )
   expect tab.texts(css(".names")) == ["Al Cy", "Bo Di"]
+}
+
+test "a link that holds both saws and the switch opens as it was sent, and is copied the same" {
+  address = "/#club=eyJ0ZXh0IjoiTmFtZSxBLEIsQ1xuQWRhLDUsNCw1XG5CZWEsMywyLDNcbkN5LDQsNSw0XG4iLCJo"
+    + "YXNfYm9va3NfaW5fcm93cyI6ZmFsc2UsImlzX3plcm9fYmxhbmsiOmZhbHNlLCJjdXRzIjp7ImlzX3R1cm5lZCI6dHJ1"
+    + "ZSwibWVtYmVycyI6NDQsImJvb2tzIjotMiwiaXNfYWxsb3dpbmciOnRydWV9fQ"
+  tab = open_grown(address)
+  expect tab.is_checked(switch) and tab.texts(css(".names")) == ["A", "C", "B"]
+  expect copied_address(tab) == address
+  tab.click("Turn it back")
+  expect tab.texts(css(".names")) == ["Ada Bea", "Cy"]
+  expect tab.has_text(css(".caption"), "more than 0.44 stars")
+}
+
+test "leaving a link for the same ratings only moves the members' saw if it moves the switch" {
+  (is_allowing, after) = each((false, "4 baskets of members"), (true, "2 baskets of members"))
+  tab = open_grown()
+  plant(tab, harsh_club)
+  cuts = Cuts { is_turned: false, members: -1, books: none, is_allowing }
+  tab.visit("/#{links.pack(Source { text: harsh_club }, cuts)}")
+  expect tab.is_visible("4 baskets of members")
+  tab.click("Leave the link")
+  expect tab.is_visible(after)
 }
 
 test "a link's saws aren't applied to one's own ratings" {
