@@ -49,9 +49,10 @@ It's written in Stet, whose pages are experimental. It has only been tried in Ch
 - A rating is a number from 0 to 100, such as 4.5 or 4½. It may be followed by ★, "star" or "stars",
   in capitals or not. Or it's drawn, as ★★★½ or two or more asterisks. A 0 is a rating unless you say
   it isn't. A table with no ratings is refused, and so is one of only zeros that you said are blanks.
-- An empty cell or a dash is a blank. So is anything else, and the preview says so. That includes a
-  number that's below 0 or above 100, however slightly, a lone *, which marks a footnote, and "4/5",
-  which may be a date or another scale.
+- An empty cell, a dash, ".", "?", "NA" and "N/A", in capitals or not, are blanks that the preview
+  doesn't report. Anything else is a blank that it does report. That includes a number that's below 0
+  or above 100, however slightly, a lone *, which marks a footnote, and "4/5", which may be a date or
+  another scale.
 - DNF, in capitals or not and alone in its cell, says that a member gave a book up. It's a blank for
   the trees, the labels and the weave. But that book is never suggested to that member, nor that
   member under the book's "Who might like it". The next best takes the place.
@@ -71,6 +72,12 @@ It's written in Stet, whose pages are experimental. It has only been tried in Ch
 - The closest two join first, and a tie goes to the pair with more in common. Branches with no book
   in common join last, by a rope. Forks at the same height, to a hundredth, are sawn together, so
   some numbers of baskets can't be had.
+- The first cut parts every rope. Of the stretches of bare wood between one height of forks and the
+  next, it tries the upper half, and goes through the middle of the one that's longest for its height.
+  If the forks are all at one height, it parts only the ropes.
+- With the switch off, up to three books that a member hasn't rated are suggested, if their average
+  in the basket reaches the top third of the club's range. One rating is enough. The highest average
+  is first, to a hundredth, then the one from more ratings, then the table's order.
 - A label begins with the basket's favorite. Of the books that at least two of its members rated,
   that's the one with the highest average there. Averages are compared exactly, from the ratings as
   written, with the switch on or off. A tie goes to the book with more ratings in the basket, and then
