@@ -1,10 +1,10 @@
 // Reads the ratings that someone has pasted from a spreadsheet, or typed.
-import csv
 import json { Json }
 import unicode
 import ./cells { Cell, read_cell }
 import ./ratings { Rating, Ratings, Row, are_distinct }
 import ./sheet { Sheet }
+import ./splitting { Grid }
 
 // A tree with more twigs than this is too slow to grow and too wide to look at.
 pub const most_names = 200
@@ -19,7 +19,7 @@ pub data Reading {
   skipped: List<Text>,
   has_zeros: Bool,
   has_books_in_rows: Bool,
-  separator: csv.Separator,
+  grid: Grid,
   // Whether another line has as many cells as the top one, counting the empty ones at their ends.
   fits_headings: Bool,
 }
@@ -46,10 +46,6 @@ pub fn Problem.message(self) -> Text {
       "The line for {name} has more cells than the first line. Is a heading missing?"
     :quotes(line) => "Line {line} can't be read. Does it have a quotation mark that isn't closed?"
   }
-}
-
-spec fn split_cells(text: Str, mark: csv.Separator) -> List<List<Text>> fails Problem {
-  tidied(split_lines(text, mark))
 }
 
 // Whether `found` is what a line says in one of its cells. A cell that's empty or missing is a
@@ -96,14 +92,10 @@ spec fn are_named_as(found: [Text], written: [Text]) -> Bool {
 }
 
 pub fn read(source: Source) -> Reading fails Problem {
-  claim if succeeds { result.separator == find_separator(source.text) }
-  claim if succeeds {
-    is_copy_of(result.sheet.table, split_cells(source.text, result.separator), source)
-  }
+  claim if succeeds { result.grid == splitting.split(source.text) }
+  claim if succeeds { is_copy_of(result.sheet.table, result.grid.lines, source) }
 
-  claim if succeeds {
-    is_marked_as(result.sheet, split_cells(source.text, result.separator), source)
-  }
+  claim if succeeds { is_marked_as(result.sheet, result.grid.lines, source) }
 
   // There's a rating to grow a tree from.
   claim if succeeds {
@@ -112,13 +104,13 @@ pub fn read(source: Source) -> Reading fails Problem {
 
   // No rating is lost off the end of a line.
   claim if succeeds {
-    lines = split_cells(source.text, result.separator)
+    lines = result.grid.lines
     every line in lines { line.size <= lines[0].size }
   }
 
   // Nobody's ratings go under another's name, or another title.
   claim if succeeds {
-    lines = split_cells(source.text, result.separator)
+    lines = result.grid.lines
     (members, books) = (result.sheet.table.row_names, result.sheet.table.column_names)
     (down, across) = if source.has_books_in_rows { (books, members) } else { (members, books) }
     are_named_as(down, lines[1..].map(line => line[0])) and are_named_as(across, lines[0][1..])
@@ -129,9 +121,8 @@ pub fn read(source: Source) -> Reading fails Problem {
     are_distinct(result.sheet.table.row_names) and are_distinct(result.sheet.table.column_names)
   }
 
-  separator = find_separator(source.text)
-  as_pasted = split_lines(source.text, separator)
-  lines = tidied(as_pasted)
+  grid = splitting.split(source.text) catch stray { fail Problem.quotes(stray.line) }
+  lines = grid.lines
   header = lines.first() else fail Problem.empty
   if header.size < 2 { fail Problem.no_columns }
   if lines.size < 2 { fail Problem.no_rows }
@@ -167,8 +158,8 @@ pub fn read(source: Source) -> Reading fails Problem {
     skipped,
     has_zeros,
     has_books_in_rows: source.has_books_in_rows,
-    separator,
-    fits_headings: as_pasted[1..].any(line => line.size == as_pasted[0].size),
+    fits_headings: grid.pasted_widths[1..].has(grid.pasted_widths[0]),
+    grid,
   }
 }
 
@@ -180,116 +171,8 @@ pub fn try_read(source: Source) -> Sheet? {
 // Whether a name looks like a whole line that was typed with commas, as "Cy, 2, 5" does and
 // "Smith, Jo" doesn't, where the other lines have tabs.
 pub fn Reading.needs_tabs(self, name: Str) -> Bool {
-  @separator == '\t'
+  @grid.separator == '\t'
     and name.split(',').list()[1..].any(cell => read_cell(cell.trim()) != :unreadable)
-}
-
-// Returns all of each line's cells. Empty lines are left out.
-fn split_lines(text: Str, mark: csv.Separator) -> List<List<Text>> fails Problem {
-  strict = repaired(mark, text, :allow_stray)
-  var reader = csv.reader(strict, mark), lines = List<List<Text>>()
-  while reader.next() catch e { fail Problem.quotes(e.line) } {
-    if reader.row.any(cell => has_swallowed_cells(mark, cell)) { fail Problem.quotes(reader.line) }
-    if reader.row.any(cell => not unicode.trim(cell).is_empty()) { lines.push(reader.row) }
-  }
-
-  is_markdown = mark == '|' and lines.size >= 2 and is_line_of_dashes(lines[1])
-  if is_markdown {
-    lines.remove(1)
-    lines = lines.map(line => with_escaped_bars(line))
-  }
-
-  lines
-}
-
-// Trims each line's cells, and drops the margin and the empty ones at its end.
-fn tidied(lines: [List<Text>]) -> List<List<Text>> {
-  without_margin(lines.map(line => trimmed(line)))
-}
-
-fn is_line_of_dashes(line: [Text]) -> Bool {
-  cells = trimmed(line).filter(cell => not cell.is_empty())
-  cells.size >= 2 and cells.all(cell => cell.has('-') and cell.bytes.all(byte => byte is '-' | ':'))
-}
-
-// In Markdown, a bar that follows a backslash is part of its cell.
-fn with_escaped_bars(pieces: [Text]) -> List<Text> {
-  var cells = List<Text>()
-  for piece in pieces {
-    if cells.last()?.strip_suffix("\\") is some(start) {
-      cells[cells.size - 1] = "{start}|{piece}"
-    } else {
-      cells.push(piece)
-    }
-  }
-
-  cells
-}
-
-// Drops the columns at the left that are empty in every line. If the next has a rating or a DNF,
-// then the last of them is where the names would be, and stays.
-fn without_margin(take lines: List<List<Text>>) -> List<List<Text>> {
-  if lines.size < 2 { return lines }
-  empty = lines.filter_map(line => line.find_where(cell => not cell.is_empty())).min()
-    else panic("no line is empty")
-  if empty == 0 { return lines }
-  has_no_names = lines[1..].any(line => read_cell(line[empty]) is :rated(_) | :dnf)
-  margin = if has_no_names { empty - 1 } else { empty }
-  lines.map(line => line[margin..].list())
-}
-
-fn repaired(mark: csv.Separator, text: Str, quotes: csv.QuoteMode) -> Text {
-  csv.repair(text, mark, csv.Leniency { quotes, trim_around_quotes: true })
-}
-
-// Two stray quotation marks make one cell of all that's between them. That shows as a tab in the
-// middle of a cell, or as marks that each had a cell to themselves, as ditto marks do.
-fn has_swallowed_cells(mark: csv.Separator, cell: Str) -> Bool {
-  if not cell.has(mark) { return false }
-  if mark == '\t' and cell.trim().has(mark) { return true }
-  bytes = cell.bytes.filter(byte => byte != ' ')
-  [bytes[0], bytes[bytes.size - 1]].all(byte => byte == mark or byte is '\r' | '\n')
-}
-
-// A spreadsheet only quotes the mark that parts its cells. The others are left bare in titles,
-// notes and decimals, where they can outnumber it, but they seldom set more than one rating apart.
-// A cell hardly ever has a tab in it, so one rating is enough for those.
-fn find_separator(text: Str) -> csv.Separator {
-  if most_ratings_in_a_line('\t', text) > 0 { return '\t' }
-  marks: [csv.Separator; 3] = [';', '|', ',']
-  counts = marks.map(mark => most_ratings_in_a_line(mark, text))
-
-  // Text with no ratings will be refused, and a guess helps to give the right reason.
-  best = counts.find_where(count => count > 0 and count == counts.max())
-    else return csv.guess_separator(text)
-  marks[best]
-}
-
-// It's 0 if the mark isn't in the top line.
-fn most_ratings_in_a_line(mark: csv.Separator, text: Str) -> Int {
-  if not text.has(mark) { return 0 }
-
-  // An unclosed quote has to be reported, and not taken as a sign that the mark is the wrong one.
-  rows = csv.rows(repaired(mark, text, :allow_stray), mark) catch _ {
-    csv.rows(repaired(mark, text, :off), mark) catch _ { return 0 }
-  }
-
-  top = rows.find_where(row => not trimmed(row).is_empty()) else return 0
-  if rows[top].size < 2 { return 0 }
-  rows[top + 1..].map(row => count_ratings(mark, trimmed(row))).max() else 0
-}
-
-fn count_ratings(mark: csv.Separator, line: [Text]) -> Int {
-  // Tabs that follow another separator only line the cells up.
-  is_lined_up = mark == '\t' and line.any(cell => cell.bytes.last() is some(',' | ';' | '|'))
-  if is_lined_up or line.is_empty() { return 0 }
-  line[1..].count(cell => read_cell(cell) is :rated(_))
-}
-
-fn trimmed(line: [Text]) -> List<Text> {
-  var cells: List<Text> = line.map(cell => unicode.words(cell).join(" "))
-  while cells.last() == "" { _ = cells.pop() }
-  cells
 }
 
 // Gives a name to whatever has none, and numbers a second Sam, so that baskets can't be confused.

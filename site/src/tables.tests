@@ -1,6 +1,7 @@
 // Ways for tests to write a table of ratings.
 import unicode
 import ./ratings { Rating, Ratings, Row }
+import ./reading { Source }
 import ./sheet { Sheet }
 
 // Reads a row such as "5.1", where each digit is a number of stars and a dot is a blank.
@@ -15,6 +16,9 @@ pub fn table_of(rows: [Str]) -> Ratings { named(rows.map(row => row_of(row))) }
 pub fn sheet_of(rows: [Str]) -> Sheet {
   Sheet { table: table_of(rows), dnf: rows.map(row => row.bytes.map(cell => cell == 'x')) }
 }
+
+// The table that a paste is read as.
+pub fn table_in(text: Str) -> Ratings { reading.read(Source { text }).sheet.table }
 
 // The ways that clubs rate, in hundredths. The coarse ones make ties common, and the finest puts
 // forks a hundredth apart.
