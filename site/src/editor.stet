@@ -7,6 +7,7 @@ import ./club
 import ./preview { Preview }
 import ./reading { Reading, Source }
 import ./sample
+import ./slips
 
 const example = "Name, Dune, Emma, Beloved\nAda, 2, 5, 4\nKenji, 5, , 3\nMaya, , 3, 5"
 
@@ -70,7 +71,7 @@ pub view Editor() {
 view Form() {
   live outcome = try_reading(@draft)
   live has_zeros = match @outcome {
-    :ready(found) => found.has_zeros
+    :ready(found) => found.has_zeros()
     :refused(problem) => problem == :only_zeros
   }
 
@@ -90,7 +91,7 @@ view Form() {
     // The choice that had a table refused has to stay, so that it can be unticked.
     if @outcome is :ready(_) or @has_zeros { <Choices has_zeros={@has_zeros}/> }
     match @outcome {
-      :ready(found) => <Preview found={found}/>
+      :ready(found) => <Preview as_read={found.sheet.table} slips={slips.find(@draft, found)}/>
       :refused(:empty) => <p class="muted">{reading.Problem.empty.message()}</p>
       :refused(problem) => <p class="alert danger" role="alert">{problem.message()}</p>
     }

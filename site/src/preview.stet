@@ -2,9 +2,8 @@
 import fields
 import unicode
 import extra/data_table
-import ./ratings { Ratings, show }
-import ./reading { Reading }
-import ./slips
+import ./ratings { Rating, Ratings, show }
+import ./slips { Slip, Stray }
 import ./words { Subject }
 
 data Line { name: Text, cells: List<Text> }
@@ -46,16 +45,20 @@ fn summary(table: Ratings) -> Text {
 
 fn first_few<T>(all: [T]) -> [T] { all[..min(all.size, 3)] }
 
-fn warn_of_headings(found: Reading) -> Text? {
-  if found.fits_headings { return none }
-  "Ratings may be under the wrong headings, since no other line has the same number of cells as "
-    + "the top line. Is a heading missing, or does a title need quotation marks?"
+fn warning(slip: Slip, table: Ratings) -> Text {
+  match slip {
+    :wrong_headings => warning_of_headings
+    :strays(top, above) => warning_of_strays(top, above, table)
+    :unrated(subject, names, needs_tabs) => warning_of_unrated(subject, names, needs_tabs)
+    :skipped(texts) => warning_of_skipped(texts)
+  }
 }
 
-fn warn_of_strays(table: Ratings) -> Text? {
-  top = slips.usual_top(table)
-  strays = slips.strays(table, top)
-  if strays.is_empty() { return none }
+const warning_of_headings = "Ratings may be under the wrong headings, since no other line has the "
+  + "same number of cells as the top line. Is a heading missing, or does a title need quotation "
+  + "marks?"
+
+fn warning_of_strays(top: Rating, strays: [Stray], table: Ratings) -> Text {
   examples = first_few(strays).map(stray => {
     "{table.row_names[stray.member]} gave {table.column_names[stray.book]} {show(stray.rating)}"
   })
@@ -64,53 +67,40 @@ fn warn_of_strays(table: Ratings) -> Text? {
     + "unlike most. {examples.join("; ")}."
 }
 
-fn warn_of_unrated(found: Reading, subject: Subject) -> Text? {
-  (table, are_books) = (found.sheet.table, subject == :books)
-  names = slips.names_without_ratings(if are_books { table.turned() } else { table })
-  if names.is_empty() { return none }
+fn warning_of_unrated(subject: Subject, names: [Text], needs_tabs: Str?) -> Text {
   examples = first_few(names).map(name => "“{name}”")
   var text = "{names.size.with_noun("{subject.one} has", "{subject.many} have")} no ratings"
   text += "{if names.size > examples.size { ", such as" } else { ":" }} {examples.join(", ")}."
-  if are_books {
+  if subject == :books {
     text += " A link will hold {if names.size == 1 { "its title" } else { "their titles" }}."
   }
 
-  are_lines = are_books == found.has_books_in_rows
-  if are_lines and names.first_where(name => found.needs_tabs(name)) is some(line) {
+  if needs_tabs is some(line) {
     text += " “{line}” looks like a line parted by commas. The line needs tabs, like the others."
   }
 
   text
 }
 
-fn warn_of_skipped(skipped: [Text]) -> Text? {
-  if skipped.is_empty() { return none }
+fn warning_of_skipped(skipped: [Text]) -> Text {
   examples = first_few(skipped).map(text => "“{unicode.truncate(text, 20)}”")
   "Counted as blank: {skipped.size.with_noun("cell that isn't a rating", "cells that aren't ratings")}, "
     + "such as {examples.join(", ")}."
 }
 
-view Warning(text: Str?) {
-  if text is some(words) { <p class="alert warning">{words}</p> }
-}
-
-pub view Preview(found: Reading) {
-  live lines = lines_of(found.sheet.table)
-  live columns = columns_of(found.sheet.table)
+pub view Preview(as_read: Ratings, slips: [Slip]) {
+  live lines = lines_of(as_read)
+  live columns = columns_of(as_read)
   live table = data_table.table(@lines, line => line.name, @columns, is_paged: false)
 
-  <p class="summary" role="status">{summary(found.sheet.table)}</p>
-  <Warning text={warn_of_headings(found)}/>
-  <Warning text={warn_of_strays(found.sheet.table)}/>
-  <Warning text={warn_of_unrated(found, :members)}/>
-  <Warning text={warn_of_unrated(found, :books)}/>
-  <Warning text={warn_of_skipped(found.skipped)}/>
+  <p class="summary" role="status">{summary(as_read)}</p>
+  for i, slip in slips key i { <p class="alert warning">{warning(slip, as_read)}</p> }
   <data_table.Table
     table={@table}
     label="The ratings as they were read"
     cards={false}
     class="preview"
-    class.tall-headings={found.sheet.table.column_names.any(title => is_tall(title))}
+    class.tall-headings={as_read.column_names.any(title => is_tall(title))}
   >
     view cell(line, field) { {line.cell(field)} }
   </data_table.Table>

@@ -1,8 +1,8 @@
-// Reads the ratings that someone has pasted from a spreadsheet, or typed.
+// Builds a sheet from the ratings that someone has pasted from a spreadsheet, or typed.
 import json { Json }
 import unicode
 import ./cells { Cell, read_cell }
-import ./ratings { Rating, Ratings, Row, are_distinct }
+import ./ratings { Rating, Ratings, are_distinct }
 import ./sheet { Sheet }
 import ./splitting { Grid }
 
@@ -13,22 +13,19 @@ pub const most_names = 200
 pub data Source { text: Text, has_books_in_rows: Bool = false, is_zero_blank: Bool = false }
 pub Source is Json
 
-// `skipped` has the cells that were neither ratings nor blanks, such as "DNF". They count as blank.
-pub data Reading {
-  sheet: Sheet,
-  skipped: List<Text>,
-  has_zeros: Bool,
-  has_books_in_rows: Bool,
-  grid: Grid,
-  // Whether another line has as many cells as the top one, counting the empty ones at their ends.
-  fits_headings: Bool,
-}
+// The sheet, and what it was made from. cells[y][x] is what grid.lines[y + 1][x + 1] was read as.
+pub data Reading { sheet: Sheet, grid: Grid, cells: List<List<Cell>> }
+
+// Whether a 0 was written, even if it was then taken for a blank.
+pub fn Reading.has_zeros(self) -> Bool { @cells.any(row => row.has(:rated(0))) }
 
 pub type Problem =
   | empty
   | no_columns
   | no_rows
   | no_ratings
+  // Every rating is a 0 that was said to be a blank. It's worded as `no_ratings` is, but tells the
+  // editor to keep that checkbox in view, so that it can be unticked.
   | only_zeros
   | too_large
   | long_row(Text)
@@ -128,39 +125,23 @@ pub fn read(source: Source) -> Reading fails Problem {
   if lines.size < 2 { fail Problem.no_rows }
   if max(header.size, lines.size) - 1 > most_names { fail Problem.too_large }
 
-  var rows = List<Row>(), skipped = List<Text>(), has_zeros = false
   row_names = distinct_names(lines[1..].map(line => line[0]), "Row")
-  for index, line in lines[1..] {
-    invariant rows.size == index
-    invariant every y, row in rows {
-      row.size == header.size - 1 and every x, found in row {
-        is_read_from(found, lines[y + 1], x + 1, source.is_zero_blank)
-      }
-    }
-
-    if line.size > header.size { fail Problem.long_row(row_names[index]) }
-    cells = line[1..].map(text => read_cell(text))
-    skipped.extend(line[1..].filter(text => read_cell(text) is :dnf | :unreadable))
-    has_zeros = has_zeros or cells.has(:rated(0))
-    rows.push(row_of(cells, header.size - 1, source.is_zero_blank))
+  column_names = distinct_names(header[1..], "Column")
+  if lines[1..].find_where(line => line.size > header.size) is some(long) {
+    fail Problem.long_row(row_names[long])
   }
 
-  table = Ratings { row_names, column_names: distinct_names(header[1..], "Column"), rows }
-  dnf = lines[1..].map(line => dnf_marks(line, header.size - 1))
-  pasted = Sheet { table, dnf }
+  cells = lines[1..].map(line => cells_after_name(line, column_names.size))
+  rows = cells.map(row => row.map(cell => rating_in(cell, source.is_zero_blank)))
+  dnf = cells.map(row => row.map(cell => cell == :dnf))
+  pasted = Sheet { table: Ratings { row_names, column_names, rows }, dnf }
   sheet = if source.has_books_in_rows { pasted.turned() } else { pasted }
-  if sheet.table.rows.all(row => row.all(cell => cell is none)) {
-    fail if has_zeros { Problem.only_zeros } else { Problem.no_ratings }
+  found = Reading { sheet, grid, cells }
+  if found.sheet.table.rows.all(row => row.all(cell => cell is none)) {
+    fail if found.has_zeros() { Problem.only_zeros } else { Problem.no_ratings }
   }
 
-  Reading {
-    sheet,
-    skipped,
-    has_zeros,
-    has_books_in_rows: source.has_books_in_rows,
-    fits_headings: grid.pasted_widths[1..].has(grid.pasted_widths[0]),
-    grid,
-  }
+  found
 }
 
 pub fn try_read(source: Source) -> Sheet? {
@@ -168,11 +149,19 @@ pub fn try_read(source: Source) -> Sheet? {
   found.sheet
 }
 
-// Whether a name looks like a whole line that was typed with commas, as "Cy, 2, 5" does and
-// "Smith, Jo" doesn't, where the other lines have tabs.
-pub fn Reading.needs_tabs(self, name: Str) -> Bool {
-  @grid.separator == '\t'
-    and name.split(',').list()[1..].any(cell => read_cell(cell.trim()) != :unreadable)
+// A line that stops early has blanks for the rest.
+fn cells_after_name(line: [Text], size: Size) -> List<Cell> {
+  claim result.size == size
+  claim every x, cell in result { (cell == :dnf) == says_dnf(line, x + 1) }
+
+  List.filled_by(size, x => if line.get(x + 1) is some(text) { read_cell(text) } else { :blank })
+}
+
+fn rating_in(cell: Cell, is_zero_blank: Bool) -> Rating? {
+  claim if result is some(rating) { cell == :rated(rating) }
+  claim if cell is :rated(rating) { (result is none) == (rating == 0 and is_zero_blank) }
+
+  if cell is :rated(rating) and (rating > 0 or not is_zero_blank) { rating } else { none }
 }
 
 // Gives a name to whatever has none, and numbers a second Sam, so that baskets can't be confused.
@@ -199,27 +188,4 @@ fn distinct_names(names: [Text], kind: Str) -> List<Text> {
   }
 
   found
-}
-
-fn dnf_marks(line: [Text], size: Size) -> List<Bool> {
-  claim result.size == size and every x in 0..size { result[x] == says_dnf(line, x + 1) }
-
-  List.filled_by(size, x => line.get(x + 1) is some(text) and read_cell(text) == :dnf)
-}
-
-// A line that stops early has blanks for the rest.
-fn row_of(cells: [Cell], size: Size, is_zero_blank: Bool) -> Row {
-  claim result.size == size
-  claim every i in 0..size {
-    if result[i] is some(rating) { i < cells.size and cells[i] == :rated(rating) }
-  }
-
-  claim every i in 0..min(size, cells.size) {
-    if cells[i] is :rated(rating) { (result[i] is none) == (rating == 0 and is_zero_blank) }
-  }
-
-  List.filled_by(size, i => match cells.get(i) {
-    some(:rated(rating)) if rating > 0 or not is_zero_blank => some(rating)
-    else => none
-  })
 }

@@ -1,3 +1,4 @@
+import ./slips { skipped_cells }
 import ./tables { Club, table_in }
 
 test "ratings can be decimals or drawn stars" {
@@ -9,21 +10,21 @@ test "a number with a half or a star after it is a rating, and a footnote mark i
   text = "Name,Dune,Emma,Circe\nAda,4½,4 ★,1 Star\nBea,3.5 stars,***,2★\nCy,*,4/5,5"
   reading = read(Source { text })
   expect reading.sheet.table.rows == [[450, 400, 100], [350, 300, 200], [none, none, 500]]
-  expect reading.skipped == ["*", "4/5"]
+  expect skipped_cells(reading) == ["*", "4/5"]
 }
 
 test "dashes and short lines are blanks, and other words are blanks that are reported" {
   reading = read(Source { text: ",a,b,c,d,e\nAda,-,N/A,4\nBo,DNF,-1,101,☆☆,nan" })
   expect reading.sheet.table.rows == [tables.row_of("..4.."), tables.row_of(".....")]
-  expect reading.skipped == ["DNF", "-1", "101", "☆☆", "nan"]
+  expect skipped_cells(reading) == ["DNF", "-1", "101", "☆☆", "nan"]
 }
 
 test "a zero is a rating, unless it's said to be a blank" {
   text = ",a,b\nAda,0,4"
   expect read(Source { text }).sheet.table.rows == [tables.row_of("04")]
   expect read(Source { text, is_zero_blank: true }).sheet.table.rows == [tables.row_of(".4")]
-  expect read(Source { text, is_zero_blank: true }).has_zeros
-  expect not read(Source { text: ",a,b\nAda,,4" }).has_zeros
+  expect read(Source { text, is_zero_blank: true }).has_zeros()
+  expect not read(Source { text: ",a,b\nAda,,4" }).has_zeros()
 }
 
 test "books can be in the rows" {
@@ -170,7 +171,7 @@ test "however a table is written, its blanks stay blank and its ratings stay whe
   rows =
     table.rows.map(row => row.map(cell => if is_zero_blank and cell == 0 { none } else { cell }))
   expect reading.sheet.table == Ratings { ..table, rows }
-  expect reading.skipped.is_empty() and reading.has_zeros == table.given().has(0)
+  expect skipped_cells(reading).is_empty() and reading.has_zeros() == table.given().has(0)
 }
 
 table Dashes | text: Str {
@@ -200,7 +201,7 @@ test "however a table is written in Markdown, it reads back the same" (
     line => edge + line.map(cell => space + cell.replace("|", `\|`) + space).join("|") + edge
   )
   reading = read(Source { text: written.join(style.line_end.text) })
-  expect reading.sheet.table == table and reading.skipped.is_empty()
+  expect reading.sheet.table == table and skipped_cells(reading).is_empty()
 }
 
 test "writing DNF in its blanks marks them, and leaves the table as it was" (
@@ -215,7 +216,7 @@ test "writing DNF in its blanks marks them, and leaves the table as it was" (
   reading = read(Source { text: text.replace("N/A", each("DNF", "dnf", "Dnf")), has_books_in_rows })
   dnf = table.rows.map(row => row.map(cell => cell is none))
   expect reading.sheet == Sheet { table, dnf }
-  expect reading.skipped.size == table.rows.size * club.books - table.given().size
+  expect skipped_cells(reading).size == table.rows.size * club.books - table.given().size
 }
 
 // With just one rating on a line, "Ada,4,DNF; 2" looks as much like one table as like another.
@@ -230,7 +231,7 @@ test "once someone has rated two books, a note that ends in a number changes no 
   lines[0] += style.format.separator + "Notes"
   lines[1] += style.format.separator + style.cell(note)
   reading = read(Source { text: lines.join(style.line_end.text) })
-  expect reading.sheet.table.row_names == table.row_names and reading.skipped == [note]
+  expect reading.sheet.table.row_names == table.row_names and skipped_cells(reading) == [note]
   expect reading.sheet.table.rows == table.rows.map(row => row + [none])
 }
 

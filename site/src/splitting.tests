@@ -1,5 +1,6 @@
 // A split is judged by the table that comes of it.
 import ./reading { Problem, Source }
+import ./slips { skipped_cells }
 import ./tables { table_in }
 
 test "commas, tabs and semicolons all separate cells" {
@@ -70,7 +71,7 @@ test "a sheet with a margin, or a Markdown table, keeps its names" {
   found = reading.read(Source { text })
   table = found.sheet.table
   expect table.row_names == ["Ada", "Bea"] and table.column_names == ["Dune", "Emma"]
-  expect table.rows == [[500, 300], [400, none]] and found.skipped.is_empty()
+  expect table.rows == [[500, 300], [400, none]] and skipped_cells(found).is_empty()
 }
 
 test "an empty column isn't skipped if that would make a rating into a name" {
