@@ -1,5 +1,5 @@
 import test_tabs { BrowserTab, becomes_true, css, open_tab, wait }
-import ./visits { flip, link_to, open_grown }
+import ./visits { baskets, flip, link_to, open_grown, start_turning, turn }
 
 with test_tabs
 
@@ -20,16 +20,16 @@ test "odd clubs can be sawn from top to bottom, and turned around" {
   everyone = tab.texts(css(".member"))
   expect everyone.size == text.lines().size - 1
   tab.press_in("Saw for the members", "home")
-  expect tab.texts(css(".names")) == [everyone.join(" ")]
+  expect baskets(tab) == [everyone.join(" ")]
   tab.press("end")
-  expect tab.texts(css(".names")) == everyone
-  tab.click("Turn the table around")
+  expect baskets(tab) == everyone
+  start_turning(tab)
   expect tab.count(css(".cell")) == everyone.size * tab.count(css(".spine"))
 }
 
 test "members with no book in common hang by ropes, and the page says what cutting those does" {
   tab = open_grown(link_to(",a,b\nAl,5\nBo,4\nCy,,1"))
-  expect tab.texts(css(".names")) == ["Al Bo", "Cy"] and tab.count(css(".rope")) == 4
+  expect baskets(tab) == ["Al Bo", "Cy"] and tab.count(css(".rope")) == 4
   expect tab.is_visible("Only branches with no book in common are parted.")
 }
 
@@ -59,8 +59,7 @@ test "the page fits a phone, and the tree stays still while the saw moves" {
 test "every dialog is in the middle of the window, whatever its width" {
   opener = each(css(".masthead .primary"), css(".member", text: "Ada"), css(".spine", text: "Dune"))
   tab = open_grown()
-  tab.click("Turn the table around")
-  tab.click("Skip")
+  turn(tab)
   tab.click(opener)
   for width in [320, 390, 800, 1280, 1920] {
     tab.resize(width, 800)

@@ -1,7 +1,10 @@
 // The made-up club's answers were worked out from sample.csv by a separate program.
 import test_tabs { BrowserTab, css, wait }
+import ./pastes { harsh_club, patchy_club, potters }
 import ./tables
-import ./visits { flip, harsh_club, link_to, open_grown, patchy_club, plant, potters }
+import ./visits {
+  baskets, copied_baskets, flip, link_to, open_grown, plant, receive, start_turning, turn,
+}
 
 with test_tabs
 
@@ -11,7 +14,7 @@ test "the cards list who is in each basket" {
   tab = open_grown()
   expect tab.texts(css(".crop-card h3"))
     == ["The Apples", "The Plums", "The Blueberries", "The Pears", "The Oranges"]
-  expect tab.texts(css(".names"))
+  expect baskets(tab)
     == ["Ada Ines Hugo", "Femi Maya Noor", "Bea Dot Leo", "Kenji Omar Ravi", "Tess Wren"]
   expect tab.texts(css(".crop-card header small")).last() == "2 members"
 }
@@ -67,8 +70,7 @@ test "a favorite that nobody else rated sets nothing apart, and a lone book has 
     "No book sets them apart. That takes two ratings here that stand out from the rest.",
   ]
 
-  tab.click("Turn the table around")
-  tab.click("Skip")
+  turn(tab)
   expect tab.texts(css(".caption")) == ["Every book falls alone."]
   expect tab.texts(css(".crop-card p")) == ["One of a kind. A label needs two books."; 2]
 }
@@ -76,8 +78,7 @@ test "a favorite that nobody else rated sets nothing apart, and a lone book has 
 test "when the books' colors come round again, their baskets' titles are numbered" {
   tab = open_grown()
   plant(tab, "Name,A,B,C,D,E,F,G,H,I\nAda,1,2,3,4,5,6,7,8,9")
-  tab.click("Turn the table around")
-  tab.click("Skip")
+  turn(tab)
   tab.press_in("Saw for the books", "end")
   titles = tab.texts(css(".crop-card h3"))
   expect titles.size == 9 and Set.of(titles).size == 9
@@ -90,10 +91,10 @@ test "the toolbar steps the saw, and says how far apart the baskets are" {
     == ["Branches are parted if their ratings differ by more than 1.03 stars on average."]
   tab.click("Fewer baskets of members")
   expect tab.is_visible("4 baskets of members") and tab.has_text(css(".caption"), "1.34 stars")
-  expect tab.texts(css(".names")).last() == "Kenji Omar Ravi Tess Wren"
+  expect baskets(tab).last() == "Kenji Omar Ravi Tess Wren"
   tab.click("More baskets of members")
   tab.click("More baskets of members")
-  expect tab.texts(css(".names"))[4..] == ["Tess", "Wren"]
+  expect baskets(tab)[4..] == ["Tess", "Wren"]
 }
 
 test "each tag hangs in the middle of its own basket" {
@@ -116,7 +117,7 @@ fn open_in_one_basket(text: Str) -> BrowserTab {
 
 test "a label begins with the favorite, and still lists that book as higher or lower" {
   tab = open_grown(link_to(harsh_club))
-  expect tab.texts(css(".names")) == ["Ada Cy", "Bea Dev"]
+  expect baskets(tab) == ["Ada Cy", "Bea Dev"]
   expect favorites(tab) == ["Dune, 4.5 from 2 here", "Emma, 2.5 from 2 here"]
   expect tab.texts(css(".crop-card h4"))
     == ["Favorite", "Rated higher than the rest", "Favorite", "Rated lower than the rest"]
@@ -127,7 +128,7 @@ test "a label begins with the favorite, and still lists that book as higher or l
 test "with the switch on, a favorite still comes from the ratings as written" {
   tab = open_grown(link_to(harsh_club))
   flip(tab)
-  expect tab.texts(css(".names")) == ["Ada Bea", "Cy Dev"]
+  expect baskets(tab) == ["Ada Bea", "Cy Dev"]
   expect favorites(tab) == ["Dune, 4.0 from 2 here", "Emma, 4.0 from 2 here"]
 }
 
@@ -145,12 +146,12 @@ test "with everyone in one basket, it has the club's favorite, and nothing sets 
 
 test "a club whose first cut is one basket opens with its favorite" {
   tab = open_grown(link_to("Name,Dune,Emma,Circe\nAda,5,5,4\nBea,5,5,4\nCy,DNF,5,4"))
-  expect tab.texts(css(".names")) == ["Ada Bea Cy"] and favorites(tab) == ["Emma, 5.0 from 3 here"]
+  expect baskets(tab) == ["Ada Bea Cy"] and favorites(tab) == ["Emma, 5.0 from 3 here"]
 }
 
 test "a favorite needs no rating from outside, and a member who rated nothing has none" {
   tab = open_grown(link_to(patchy_club))
-  expect tab.texts(css(".names")) == ["Ada Bea", "Cy Dev", "Eve"]
+  expect baskets(tab) == ["Ada Bea", "Cy Dev", "Eve"]
   expect favorites(tab) == ["Circe, 5.0 from 2 here", "Emma, 4.0 from 2 here"]
   expect tab.texts(css(".crop-card:last-child > :not(header)"))
     == ["Eve", "One of a kind. A label needs two members."]
@@ -165,8 +166,8 @@ test "a book that only one of the basket rated isn't its favorite" {
 
 test "a basket of books has a biggest fan" {
   tab = open_grown(link_to(harsh_club))
-  tab.click("Turn the table around")
-  expect tab.texts(css(".names")) == ["Dune Circe", "Emma Sula"]
+  start_turning(tab)
+  expect baskets(tab) == ["Dune Circe", "Emma Sula"]
   expect tab.texts(css(".best h4")) == ["Biggest fan", "Biggest fan"]
   expect favorites(tab) == ["Ada, 5.0 from 2 here", "Cy, 5.0 from 2 here"]
 }
@@ -233,15 +234,13 @@ test "on a phone, tags skip to where the titles of a series differ, and the card
   lines = "Ada,5,4,1,2\nBea,5,4,1,2\nCy,1,2,5,4\nDev,1,2,5,4"
   tab = open_grown(link_to("Name,{titles.join(",")}\n{lines}"))
   tab.resize(390, 800)
-  expect tab.texts(css(".names")) == ["Ada Bea", "Cy Dev"]
+  expect baskets(tab) == ["Ada Bea", "Cy Dev"]
   expect not tab.overflows_horizontally(css(".tag li"))
   words = ["Goblet", "Chamber", "Half-Blood", "Half-Blood", "Deathly", "Goblet"]
   expect tab.count(css(".tag li")) == words.size
   for i, line in tab.texts(css(".tag li")) { expect line.starts_with("…{words[i]}") }
   expect tab.texts(css(".best b")) == [titles[0], titles[2]]
-  tab.click("Share")
-  tab.click("Copy the baskets as text")
-  copied = tab.copied() else ""
+  copied = copied_baskets(tab)
   expect titles.all(title => copied.contains(title))
 }
 
@@ -259,7 +258,7 @@ test "titles that differ by their last letter read differently, on a tag of any 
         text += "\n{member},{if member < 2 { "5,4,1,2" } else { "1,2,5,4" }}"
       }
 
-      visits.receive(tab, text)
+      receive(tab, text)
       lines = tab.texts(css(".tag li"))
       expect lines.map(line => line[line.size - 1..]) == ["A", "B", "C", "C", "D", "A"]
       expect not tab.overflows_horizontally(css(".tag li"))

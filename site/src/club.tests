@@ -1,12 +1,13 @@
 // The switch that allows for harsh and generous raters.
 import test_tabs { BrowserTab, css, open_tab, wait }
-import ./visits { flip, harsh_club, open_allowing, open_grown, plant, switch }
+import ./pastes { harsh_club }
+import ./visits {
+  baskets, copied_baskets, flip, open_allowing, open_grown, plant, start_turning, switch, turn,
+}
 
 with test_tabs
 
 const allowance = "Allowance was made for harsh and generous raters."
-
-fn baskets(tab: BrowserTab) -> List<Text> { tab.texts(css(".names")) }
 
 fn caption(tab: BrowserTab) -> Text { tab.texts(css(".caption")).join("") }
 
@@ -106,8 +107,7 @@ test "a flip ends the telling of the old tree's joins" {
 test "with the table turned, only the members above the weave follow the switch" {
   tab = open_grown()
   plant(tab, harsh_club)
-  tab.click("Turn the table around")
-  tab.click("Skip")
+  turn(tab)
   expect baskets(tab) == ["Dune Circe", "Emma Sula"]
   tab.click("More baskets of books")
   tab.press_in("Saw for the members", "end")
@@ -122,14 +122,10 @@ test "with the table turned, only the members above the weave follow the switch"
 
 test "the copied baskets of members say that the allowance was made, and those of books don't" {
   tab = open_allowing(harsh_club)
-  tab.click("Share")
-  tab.click("Copy the baskets as text")
-  text = tab.copied() else ""
+  text = copied_baskets(tab)
   expect text.starts_with("The Apples: Ada, Bea\n") and text.ends_with("\n\n{allowance}")
-  tab.click("Turn the table around")
-  tab.click("Share")
-  tab.click("Copy the baskets as text")
-  books = tab.copied() else ""
+  start_turning(tab)
+  books = copied_baskets(tab)
   expect books.contains("Dune, Circe") and not books.contains(allowance)
 }
 

@@ -1,26 +1,23 @@
 import json
 import random
 import test_tabs { BrowserTab, css, open_blank_tab, role, wait }
-import ./visits { link_to, open_grown, plant, start_typing }
+import ./pastes { two_camps }
+import ./visits { baskets, link_to, open_grown, plant, save_elsewhere, start_typing }
 
 with test_tabs
 
-const two_camps = "Name,Dune,Emma\nAl,5,1\nBo,1,5\nCy,5,\nDi,2,5"
-
 const warning = css(".editor .replacing")
-
-fn baskets(tab: BrowserTab) -> List<Text> { tab.texts(css(".names")) }
 
 test "pasted ratings grow a tree with a saw of its own, and are there after a reload" {
   tab = open_grown()
   tab.press_in("Saw for the members", "end")
   plant(tab, two_camps)
-  expect baskets(tab) == ["Al Cy", "Bo Di"]
+  expect baskets(tab) == ["Al Zoë", "Bo Di"]
 
   // Only Al rated Emma, so it can't label their basket.
   expect tab.texts(css(".tag")) == ["Dune", "Emma Dune"]
   tab.reload()
-  expect baskets(tab) == ["Al Cy", "Bo Di"] and tab.is_visible("Edit your ratings")
+  expect baskets(tab) == ["Al Zoë", "Bo Di"] and tab.is_visible("Edit your ratings")
 }
 
 test "the sample can be started from, and is then one's own club" {
@@ -105,7 +102,7 @@ test "forgetting the ratings brings back the sample, and can be undone" {
   tab.click("Forget my ratings")
   expect baskets(tab).size == 5
   tab.click("Undo")
-  expect baskets(tab) == ["Al Cy", "Bo Di"]
+  expect baskets(tab) == ["Al Zoë", "Bo Di"]
 }
 
 // A page that only draws once a second stands for a frozen one.
@@ -130,7 +127,7 @@ test "whenever the page freezes, and for however long, Undo lasts ten seconds in
 
     wait(Duration.from_ms(left))
     tab.click("Undo")
-    expect baskets(tab) == ["Al Cy", "Bo Di"]
+    expect baskets(tab) == ["Al Zoë", "Bo Di"]
   }
 }
 
@@ -144,7 +141,7 @@ test "Undo stays while it's pointed at or has the focus, and then goes by itself
   tab.hover(css("h1"))
   tab.focus("Share")
   wait(20s)
-  expect not tab.is_visible("Undo") and baskets(tab) == ["Al Cy", "Bo Di"]
+  expect not tab.is_visible("Undo") and baskets(tab) == ["Al Zoë", "Bo Di"]
 }
 
 test "a file can be dropped, and one that isn't text leaves the draft alone" {
@@ -160,14 +157,24 @@ test "another tab's ratings arrive in the middle of growing" {
   tab = open_grown()
   tab.click("Watch it grow")
   wait(1s)
-  tab.store(:local, "ratings", `{"text":"Name,Dune\nAl,5"}`)
+  save_elsewhere(tab, "Name,Dune\nAl,5")
   wait(2s)
   expect baskets(tab) == ["Al"] and tab.count(css(".basket")) == 1
 }
 
+test "saved ratings open with their choices, or with none" {
+  (saved, due) = each(
+    (`{"text":"Name,Dune\nAl,5"}`, "Al"),
+    (`{"text":"Name,Dune\nAl,5","has_books_in_rows":true,"is_zero_blank":false}`, "Dune"),
+  )
+  tab = open_grown()
+  tab.store(:local, "ratings", saved)
+  expect baskets(tab) == [due]
+}
+
 test "saved text that isn't a table gives the sample" {
   tab = open_grown()
-  tab.store(:local, "ratings", `{"text":"Oops"}`)
+  save_elsewhere(tab, "Oops")
   expect baskets(tab).size == 5
 }
 
@@ -175,7 +182,7 @@ test "an old Undo doesn't lose newer ratings" {
   tab = open_grown()
   plant(tab, "Name,Dune\nFirst,5")
   plant(tab, "Name,Dune\nSecond,5")
-  tab.store(:local, "ratings", `{"text":"Name,Dune\nThird,5"}`)
+  save_elsewhere(tab, "Name,Dune\nThird,5")
   tab.click("Undo")
   expect baskets(tab) == ["First"]
   tab.click("Undo")
@@ -186,7 +193,7 @@ test "the tree grows even if the ratings can't be saved" {
   tab = open_grown()
   tab.set_storage_full(true)
   plant(tab, two_camps)
-  expect baskets(tab) == ["Al Cy", "Bo Di"]
+  expect baskets(tab) == ["Al Zoë", "Bo Di"]
 }
 
 test "editing a link's ratings warns that they would replace one's own" {
@@ -210,7 +217,7 @@ test "a draft that wasn't touched gives way to newer ratings" {
 
 test "saved text that isn't a table can be brought back too" {
   tab = open_grown()
-  tab.store(:local, "ratings", `{"text":"Name,Dune\nAl,5,4"}`)
+  save_elsewhere(tab, "Name,Dune\nAl,5,4")
   plant(tab, two_camps)
   tab.click("Undo")
   tab.click("Paste your ratings")
@@ -239,10 +246,6 @@ fn saved_text(tab: BrowserTab) -> Text {
   source =
     json.try_decode<Source>(tab.stored(:local, "ratings") else "") else panic("nothing is saved")
   source.text
-}
-
-fn save_elsewhere(tab: BrowserTab, text: Str) {
-  tab.store(:local, "ratings", json.encode(Source { text }))
 }
 
 test "in any session, no typing and no saved member is dropped without a warning" (

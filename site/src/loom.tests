@@ -1,20 +1,15 @@
 import test_tabs { BrowserTab, css, wait }
-import ./visits { open_grown, plant }
+import ./visits { baskets, open_grown, plant, start_turning, turn }
 
 with test_tabs
 
-fn turn(tab: BrowserTab) {
-  tab.click("Turn the table around")
-  tab.click("Skip")
-}
-
 test "turning the table grows a tree of books, labeled by their readers" {
   tab = open_grown()
-  tab.click("Turn the table around")
+  start_turning(tab)
   expect tab.count(css(".saw")) == 1
   wait(2s)
   expect tab.count(css(".saw")) == 2
-  expect tab.texts(css(".names")) == [
+  expect baskets(tab) == [
     "Dune The Martian The Hobbit",
     "Gone Girl The Dry In Cold Blood",
     "The Road",
@@ -23,7 +18,7 @@ test "turning the table grows a tree of books, labeled by their readers" {
     "Beloved Pachinko Normal People",
     "Piranesi Circe",
   ]
-  expect tab.texts(css(".spine")).join(" ") == tab.texts(css(".names")).join(" ")
+  expect tab.texts(css(".spine")).join(" ") == baskets(tab).join(" ")
   expect tab.texts(css(".crop-card:first-child .traits b"))
     == ["Omar", "Kenji", "Ravi", "Maya", "Noor"]
 }

@@ -1,7 +1,8 @@
 import test_tabs { BrowserTab, css, role, wait }
+import ./pastes { harsh_club, potter_club, potters }
 import ./tables
 import ./visits {
-  flip, harsh_club, link_to, open_allowing, open_grown, plant, potter_club, potters,
+  baskets, flip, link_to, open_allowing, open_grown, plant, receive, save_elsewhere, start_turning,
 }
 
 with test_tabs
@@ -38,7 +39,7 @@ test "a club that rates above 5 is measured in points, on the ruler and in a clo
 test "picking a book shows who might like it" {
   tab = open_grown()
   plant(tab, club)
-  tab.click("Turn the table around")
+  start_turning(tab)
   tab.click(css(".spine", text: "Solaris"))
   expect tab.is_visible("Who might like it")
   expect tab.texts(css(".suggestions li")) == ["Al 5.0 from 1 rating in this basket"]
@@ -51,12 +52,12 @@ test "a book isn't suggested to whoever gave it up, and nor are they suggested f
   tab = open_grown(link_to(text.replace("dnf", "")))
   cards = tab.texts(css(".crop-card"))
   plant(tab, text)
-  expect tab.texts(css(".names")) == ["Ada Bea", "Cy Dev"] and tab.texts(css(".crop-card")) == cards
+  expect baskets(tab) == ["Ada Bea", "Cy Dev"] and tab.texts(css(".crop-card")) == cards
   tab.click(role(:button, "Ada"))
   expect tab.texts(suggested) == ["Sula 4.0 from 1 rating in this basket"]
   tab.click("Close")
-  tab.click("Turn the table around")
-  expect tab.texts(css(".names")) == ["Dune Circe Sula", "Emma"]
+  start_turning(tab)
+  expect baskets(tab) == ["Dune Circe Sula", "Emma"]
   tab.click(css(".spine", text: "Circe"))
   expect tab.is_visible("Who might like it") and tab.count(suggested) == 0
   tab.click("Close")
@@ -74,13 +75,13 @@ test "new ratings close a portrait, since its member may have gone" {
   tab = open_grown()
   tab.click(role(:button, "Wren"))
   expect tab.count(role(:dialog)) == 1
-  tab.store(:local, "ratings", `{"text":"Name,Dune\nAl,5"}`)
+  save_elsewhere(tab, "Name,Dune\nAl,5")
   expect tab.count(role(:dialog)) == 0
 }
 
 test "a fruit on the loom opens its own member's portrait" {
   tab = open_grown()
-  tab.click("Turn the table around")
+  start_turning(tab)
   tab.click(css(".member", text: "Noor"))
   expect tab.texts(css(".portrait h2")) == ["Noor"]
 }
@@ -128,7 +129,7 @@ test "an offset is told to a hundredth, and is the same size from both sides" {
 
 test "the switch doesn't change a book's closer look" {
   tab = open_grown()
-  tab.click("Turn the table around")
+  start_turning(tab)
   before = look_at(tab, "Dune", ".portrait")
   flip(tab)
   expect look_at(tab, "Dune", ".portrait") == before and before[0].contains("Who might like it")
@@ -200,7 +201,7 @@ test "a member with no offset is suggested nothing, even with everyone in one ba
 test "a book's closer look has the whole titles of its series" {
   tab = open_grown(link_to(potter_club))
   tab.resize(each(1280, 390), 800)
-  tab.click("Turn the table around")
+  start_turning(tab)
   tab.click(role(:button, potters[0]))
   expect tab.texts(css(neighbors)) == ["{potters[1]} 1.00 stars 2", "{potters[2]} 3.50 stars 2"]
   expect not tab.overflows_horizontally(css(".neighbors, .neighbors td"))
@@ -222,7 +223,7 @@ test "no part of a closer look is cut off, whatever its names and titles, and th
   for phrase in tables.phrases {
     for length in [16, 150] {
       [a, b, c, d] = tables.series(phrase, length, 4) else panic("there are four")
-      visits.receive(tab, ",{a},{b},{c},{d}\n{a},5,3,4,\n{b},5,3,4,5")
+      receive(tab, ",{a},{b},{c},{d}\n{a},5,3,4,\n{b},5,3,4,5")
       tab.click(role(:button, a))
       expect tab.texts(css(".portrait h2, .suggestions b, .neighbors td:first-child")) == [a, d, b]
       for width in [360, 390, 1280] {

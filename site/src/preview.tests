@@ -1,7 +1,8 @@
 import random
 import test_tabs { BrowserTab, css, wait }
+import ./pastes { potter_club, potters }
 import ./tables
-import ./visits { potter_club, potters, start_typing }
+import ./visits { baskets, start_typing }
 
 with test_tabs
 
@@ -26,7 +27,7 @@ test "a 45 that was typed for 4.5 is questioned, and still counts" {
   expect warnings(tab) == ["Counted as written: 1 rating above 5, unlike most. Dune gave Bea 45."]
   tab.click(books_in_rows)
   tab.click("Grow the tree")
-  expect tab.texts(css(".names")).sorted() == ["Ada Cy Dev", "Bea"]
+  expect baskets(tab).sorted() == ["Ada Cy Dev", "Bea"]
 }
 
 test "the top of the scale is the smallest that four in five ratings don't exceed" {
@@ -74,7 +75,7 @@ test "a line that's typed with commas under a paste with tabs is warned of, and 
   tab = start_typing("Name\tDune\tEmma\nAda\t5\t3\nBea\t4\t4\nCy, 2, 5")
   expect warnings(tab) == ["1 member has no ratings: “Cy, 2, 5”. “Cy, 2, 5”{needs_tabs}"]
   tab.click("Grow the tree")
-  expect tab.texts(css(".names")) == ["Ada Bea", "Cy, 2, 5"]
+  expect baskets(tab) == ["Ada Bea", "Cy, 2, 5"]
 }
 
 test "a member with no ratings is warned of, with no word of tabs" {

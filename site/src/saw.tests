@@ -1,38 +1,39 @@
 import test_tabs { BrowserTab, css, open_blank_tab, wait }
-import ./visits { link_to, open_grown }
+import ./visits { baskets, link_to, open_grown }
 
 with test_tabs
 
 const track = css(".saw-track")
 const grip = css(".saw-grip")
 
-fn baskets(tab: BrowserTab) -> Int { tab.count(css(".basket")) }
+fn basket_count(tab: BrowserTab) -> Int { tab.count(css(".basket")) }
 
 test "the keys move the saw a fork at a time, and stop at each end" {
   tab = open_grown()
   tab.press_in("Saw for the members", "up")
-  expect baskets(tab) == 4 and tab.attribute("Saw for the members", "aria-valuetext") == "4 baskets"
+  expect basket_count(tab) == 4
+    and tab.attribute("Saw for the members", "aria-valuetext") == "4 baskets"
   tab.press("home")
   tab.press("up")
-  expect baskets(tab) == 1
+  expect basket_count(tab) == 1
   tab.press("down")
-  expect baskets(tab) == 2
+  expect basket_count(tab) == 2
   tab.press("end")
   tab.press("down")
-  expect baskets(tab) == 14 and tab.count(css(".member")) == 14
+  expect basket_count(tab) == 14 and tab.count(css(".member")) == 14
 }
 
 test "branches fall while the saw is dragged, and it stays where it's let go" {
   tab = open_grown()
   tab.point_at(track, 200.0, 2.0)
-  expect baskets(tab) == 5
+  expect basket_count(tab) == 5
   tab.pointer_down()
-  expect baskets(tab) == 1
+  expect basket_count(tab) == 1
   tab.point_at(track, 200.0, 400.0)
-  expect baskets(tab) == 14
+  expect basket_count(tab) == 14
   tab.pointer_up()
   tab.point_at(track, 200.0, 2.0)
-  expect baskets(tab) == 14
+  expect basket_count(tab) == 14
 }
 
 test "wherever the saw is dragged, the baskets and the caption are those of its own height" {
@@ -54,7 +55,7 @@ test "wherever the saw is dragged, the baskets and the caption are those of its 
       else => ("Al | Bo | Cy | Di", "Every member falls alone.")
     }
 
-    expect tab.texts(css(".names")).join(" | ") == names and tab.texts(css(".caption")) == [caption]
+    expect baskets(tab).join(" | ") == names and tab.texts(css(".caption")) == [caption]
   }
 
   expect heights.size == 15
@@ -67,7 +68,7 @@ test "taking hold of the saw doesn't move it, and Escape puts it back" {
   tab.pointer_down()
   expect tab.attribute("Saw for the members", "aria-valuenow") == height
   tab.point_at(track, 200.0, 300.0)
-  expect baskets(tab) == 14
+  expect basket_count(tab) == 14
   tab.press("escape")
   tab.point_at(track, 200.0, 250.0)
   expect tab.attribute("Saw for the members", "aria-valuenow") == height
@@ -80,12 +81,12 @@ test "a finger has to be on the saw, and a drag that's interrupted is undone" {
   tab.click("Skip")
   tab.finger_down(track, 200.0, 250.0)
   tab.finger_up()
-  expect baskets(tab) == 5
+  expect basket_count(tab) == 5
   tab.finger_down(grip, 200.0, 20.0)
   tab.finger_move(track, 200.0, 300.0)
-  expect baskets(tab) == 14
+  expect basket_count(tab) == 14
   tab.cancel_touch()
-  expect baskets(tab) == 5
+  expect basket_count(tab) == 5
 }
 
 test "a saw that was held when the table was turned can be taken hold of again" {
@@ -99,7 +100,7 @@ test "a saw that was held when the table was turned can be taken hold of again" 
   tab.press_in("Turn it back", "enter")
   tab.finger_down(grip, 200.0, 20.0)
   tab.finger_move(track, 200.0, 300.0)
-  expect baskets(tab) == 14
+  expect basket_count(tab) == 14
 }
 
 test "the saw is drawn at its height on the ruler, with the fallen fruit in their baskets" {

@@ -4,12 +4,12 @@
 import test_tabs { BrowserTab, css }
 import ./ratings { Ratings }
 import ./tables { Club }
-import ./visits { flip, open_table }
+import ./visits { baskets, flip, open_table, turn }
 
 with test_tabs
 
-fn baskets_on(tab: BrowserTab) -> List<List<Text>> {
-  tab.texts(css(".names")).map(names => names.split(' ').map(name => "{name}"))
+fn names_by_basket(tab: BrowserTab) -> List<List<Text>> {
+  baskets(tab).map(names => names.split(' ').map(name => "{name}"))
 }
 
 // The ratings that were given in one column, by those who are in a basket or by those who aren't.
@@ -55,11 +55,11 @@ fn check_every_cut(tab: BrowserTab, table: Ratings, saw: Str, twig: Str) {
   tab.press_in(saw, "home")
   var above = List<List<Text>>()
   while above.size < table.rows.size {
-    baskets = baskets_on(tab)
-    names = baskets.flat_map(basket => basket)
+    fallen = names_by_basket(tab)
+    names = fallen.flat_map(basket => basket)
     expect names.sorted() == table.row_names.sorted() and tab.texts(css(twig)) == names
-    expect if above.is_empty() { baskets.size == 1 } else { baskets.size > above.size }
-    for card, basket in baskets {
+    expect if above.is_empty() { fallen.size == 1 } else { fallen.size > above.size }
+    for card, basket in fallen {
       expect above.is_empty() or above.any(large => basket.all(name => large.has(name)))
       if basket.size > 1 {
         check_label(tab, table, card, basket, true)
@@ -67,9 +67,9 @@ fn check_every_cut(tab: BrowserTab, table: Ratings, saw: Str, twig: Str) {
       }
     }
 
-    expect tab.texts(css(".best div")) == baskets.filter_map(basket => favorite_line(table, basket))
+    expect tab.texts(css(".best div")) == fallen.filter_map(basket => favorite_line(table, basket))
     expect tab.count(css(".crop-card:has(.traits):not(:has(.names li + li))")) == 0
-    above = baskets
+    above = fallen
     tab.press("down")
   }
 }
@@ -93,8 +93,7 @@ test "so does every cut of the books, with each rating woven where its member an
   table = club.table()
   if table.given().is_empty() { return }
   tab = open_table(table)
-  tab.click("Turn the table around")
-  tab.click("Skip")
+  turn(tab)
   check_every_cut(tab, table.turned(), "Saw for the books", ".spine")
 
   members = tab.texts(css(".member")).filter_map(name => table.row_names.find(name))

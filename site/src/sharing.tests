@@ -1,20 +1,16 @@
 import codec
 import json
 import test_tabs { BrowserTab, css, open_tab, role }
+import ./pastes { harsh_club, patchy_club, two_camps }
+import ./ratings
 import ./reading { Source }
 import ./tables { Club }
-import ./visits { flip, harsh_club, link_to, open_allowing, open_grown, patchy_club, plant, switch }
-import ./ratings
+import ./visits {
+  baskets, copied_baskets, finish_growing, flip, link_to, open_allowing, open_grown, open_table,
+  plant, start_turning, switch,
+}
 
 with test_tabs
-
-const two_camps = "Name,Dune,Emma\nAl,5,1\nBo,1,5\nZoë,5,\nDi,2,5"
-
-fn copied_baskets(tab: BrowserTab) -> Text {
-  tab.click("Share")
-  tab.click("Copy the baskets as text")
-  tab.copied() else panic("nothing was copied")
-}
 
 test "the baskets are copied with their labels" {
   tab = open_grown()
@@ -42,7 +38,7 @@ test "the favorite is copied just under the names, with the switch on too" {
 
 test "a basket of books is copied with its biggest fan" {
   tab = open_grown(link_to(harsh_club))
-  tab.click("Turn the table around")
+  start_turning(tab)
   expect copied_baskets(tab).lines()[..4] == [
     "The sand basket: Dune, Circe",
     "Biggest fan: Ada",
@@ -55,9 +51,13 @@ test "a basket with no favorite is copied as just its names" {
   expect copied_baskets(open_grown(link_to(patchy_club))).ends_with("\n\nThe Blueberries: Eve")
 }
 
-fn copied_address(tab: BrowserTab) -> Text {
+fn copy_link_on(tab: BrowserTab) {
   tab.click("Share")
   tab.click("Copy a link to these ratings")
+}
+
+fn copied_address(tab: BrowserTab) -> Text {
+  copy_link_on(tab)
   link = tab.copied() else ""
   expect link.starts_with("http")
   "/#{link.cut('#').1 else ""}"
@@ -68,8 +68,7 @@ fn send_link(tab: BrowserTab) -> BrowserTab { open_tab(copied_address(tab), brow
 
 test "the made-up club's link is just the page's address" {
   tab = open_grown()
-  tab.click("Share")
-  tab.click("Copy a link to these ratings")
+  copy_link_on(tab)
   link = tab.copied() else ""
   expect link.starts_with("http") and link.ends_with("/") and not link.has('#')
   expect tab.is_visible("Copied a link to this page.")
@@ -78,7 +77,7 @@ test "the made-up club's link is just the page's address" {
 test "a copied link grows the same tree in another browser" {
   tab = open_grown()
   plant(tab, two_camps)
-  expect send_link(tab).texts(css(".names")) == ["Al Zoë", "Bo Di"]
+  expect baskets(send_link(tab)) == ["Al Zoë", "Bo Di"]
 }
 
 const with_notes =
@@ -98,9 +97,9 @@ test "a link carries DNF marks but no other note, and the page says so" {
 test "a book with no ratings stays in the table and in its link" {
   tab = open_grown()
   plant(tab, "Name\tDune\tEmma\tZoom password: owl42\nAda\t5\t3\t\nBea\t4\t3\t")
-  tab.click("Turn the table around")
+  start_turning(tab)
   expect tab.texts(css(".names li")) == ["Dune", "Emma", "Zoom password: owl42"]
-  expect send_link(tab).texts(css(".names")) == tab.texts(css(".names"))
+  expect baskets(send_link(tab)) == baskets(tab)
 }
 
 test "a link opens with the baskets that were sawn" {
@@ -108,20 +107,20 @@ test "a link opens with the baskets that were sawn" {
   plant(tab, with_notes)
   tab.click("More baskets of members")
   friend = send_link(tab)
-  expect friend.texts(css(".names")) == ["Ada Bea", "Cy", "Dev"]
+  expect baskets(friend) == ["Ada Bea", "Cy", "Dev"]
   friend.click("Fewer baskets of members")
-  expect friend.texts(css(".names")) == ["Ada Bea", "Cy Dev"]
+  expect baskets(friend) == ["Ada Bea", "Cy Dev"]
 }
 
 test "a link that's copied while the table is turned opens turned" {
   tab = open_grown()
   plant(tab, with_notes)
-  tab.click("Turn the table around")
+  start_turning(tab)
   tab.click("More baskets of books")
   friend = send_link(tab)
-  expect friend.texts(css(".names")) == ["Dune Circe", "Sula", "Emma"]
+  expect baskets(friend) == ["Dune Circe", "Sula", "Emma"]
   friend.click("Turn it back")
-  expect friend.texts(css(".names")) == ["Ada Bea", "Cy Dev"]
+  expect baskets(friend) == ["Ada Bea", "Cy Dev"]
 }
 
 test "a link from before they held the saws opens on the members' first cut" {
@@ -129,7 +128,7 @@ test "a link from before they held the saws opens on the members' first cut" {
     "/#club=eyJ0ZXh0IjoiTmFtZSxEdW5lLEVtbWFcbkFsLDUsMVxuQm8sMSw1XG5DeSw1LFxuRGksMiw1XG4"
       + "iLCJoYXNfYm9va3NfaW5fcm93cyI6ZmFsc2UsImlzX3plcm9fYmxhbmsiOmZhbHNlfQ"
   )
-  expect tab.texts(css(".names")) == ["Al Cy", "Bo Di"]
+  expect baskets(tab) == ["Al Cy", "Bo Di"]
 }
 
 test "a link that holds both saws and the switch opens as it was sent, and is copied the same" {
@@ -137,10 +136,10 @@ test "a link that holds both saws and the switch opens as it was sent, and is co
     + "YXNfYm9va3NfaW5fcm93cyI6ZmFsc2UsImlzX3plcm9fYmxhbmsiOmZhbHNlLCJjdXRzIjp7ImlzX3R1cm5lZCI6dHJ1"
     + "ZSwibWVtYmVycyI6NDQsImJvb2tzIjotMiwiaXNfYWxsb3dpbmciOnRydWV9fQ"
   tab = open_grown(address)
-  expect tab.is_checked(switch) and tab.texts(css(".names")) == ["A", "C", "B"]
+  expect tab.is_checked(switch) and baskets(tab) == ["A", "C", "B"]
   expect copied_address(tab) == address
   tab.click("Turn it back")
-  expect tab.texts(css(".names")) == ["Ada Bea", "Cy"]
+  expect baskets(tab) == ["Ada Bea", "Cy"]
   expect tab.has_text(css(".caption"), "more than 0.44 stars")
 }
 
@@ -164,7 +163,7 @@ test "a link's saws aren't applied to one's own ratings" {
   tab.click("Skip")
   expect tab.count(css(".names")) == 4 and tab.is_visible("↕ Drag the saw")
   tab.click("Leave the link")
-  expect tab.texts(css(".names")) == ["Al Zoë", "Bo Di"]
+  expect baskets(tab) == ["Al Zoë", "Bo Di"]
   tab.back()
   expect tab.count(css(".names")) == 4
 }
@@ -182,15 +181,15 @@ test "a link carries the switch, and a flip there leaves one's own choice alone"
   tab.click("More baskets of members")
   friend = open_tab("/", browser: "phone")
   plant(friend, each(two_camps, harsh_club))
-  own = friend.texts(css(".names"))
+  own = baskets(friend)
   friend.visit(copied_address(tab))
-  expect friend.texts(css(".names")) == ["Ada Bea", "Cy", "Dev"] and friend.is_checked(switch)
+  expect baskets(friend) == ["Ada Bea", "Cy", "Dev"] and friend.is_checked(switch)
   flip(friend)
-  expect friend.texts(css(".names")) == ["Ada Cy", "Bea Dev"]
+  expect baskets(friend) == ["Ada Cy", "Bea Dev"]
   flip(friend)
-  expect friend.texts(css(".names")) == ["Ada Bea", "Cy Dev"]
+  expect baskets(friend) == ["Ada Bea", "Cy Dev"]
   friend.click("Leave the link")
-  expect friend.texts(css(".names")) == own and not friend.is_checked(switch)
+  expect baskets(friend) == own and not friend.is_checked(switch)
   friend.reload()
   expect not friend.is_checked(switch)
 }
@@ -203,7 +202,7 @@ test "a link that was flipped and left opens as it was sent again" {
   tab.click("Leave the link")
   expect tab.is_checked(switch)
   tab.back()
-  expect tab.texts(css(".names")) == ["Ada Bea", "Cy", "Dev"] and tab.is_checked(switch)
+  expect baskets(tab) == ["Ada Bea", "Cy", "Dev"] and tab.is_checked(switch)
 }
 
 test "a link from before the switch opens with it off, whatever one's own choice" {
@@ -213,9 +212,9 @@ test "a link from before the switch opens with it off, whatever one's own choice
   cuts = each("", `,"cuts":{"is_turned":false,"members":null,"books":null}`)
   tab.visit("/#club={codec.base64_url(`{"text":` + json.encode(harsh_club) + cuts + "}")}")
   expect tab.is_visible("Leave the link") and not tab.is_checked(switch)
-  expect tab.texts(css(".names")) == ["Ada Cy", "Bea Dev"]
+  expect baskets(tab) == ["Ada Cy", "Bea Dev"]
   tab.click("Leave the link")
-  expect tab.is_checked(switch) and tab.texts(css(".names")) == ["Ada Bea", "Cy Dev"]
+  expect tab.is_checked(switch) and baskets(tab) == ["Ada Bea", "Cy Dev"]
 }
 
 test "a link's ratings that are made one's own keep their switch, and Undo brings back both" {
@@ -224,9 +223,9 @@ test "a link's ratings that are made one's own keep their switch, and Undo bring
   tab.visit(link_to(harsh_club))
   flip(tab)
   plant(tab, "{harsh_club}\nEve,5,4,,")
-  expect tab.is_checked(switch) and tab.texts(css(".names")) == ["Ada Bea", "Cy Dev", "Eve"]
+  expect tab.is_checked(switch) and baskets(tab) == ["Ada Bea", "Cy Dev", "Eve"]
   tab.click("Undo")
-  expect not tab.is_checked(switch) and tab.texts(css(".names")) == ["Al Zoë", "Bo Di"]
+  expect not tab.is_checked(switch) and baskets(tab) == ["Al Zoë", "Bo Di"]
 }
 
 type Move =
@@ -252,10 +251,6 @@ fn make(tab: BrowserTab, move: Move) {
   finish_growing(tab)
 }
 
-fn finish_growing(tab: BrowserTab) {
-  if tab.is_visible("Skip") { tab.click("Skip") }
-}
-
 // The members' saw is there even when the cards are the books'.
 fn cuts_on(tab: BrowserTab) -> (List<Text>, Text?, Bool) {
   finish_growing(tab)
@@ -274,7 +269,7 @@ test "however the trees were sawn, a link shows the sender's baskets, in a new t
   set_time_limit(6m)
   table = Club { ..members, others: members.others[..min(members.others.size, 5)] }.table()
   if table.given().is_empty() { return }
-  tab = visits.open_table(table)
+  tab = open_table(table)
   for move in before { make(tab, move) }
   sent = cuts_on(tab)
   friend = send_link(tab)
@@ -318,8 +313,7 @@ test "a link has the same table, and nothing that would be missing from the prev
 
 test "names that a link would garble aren't shared" {
   tab = open_grown(link_to("\t\t|\n;\t4,5\tDNF\n|4|\t\t"))
-  tab.click("Share")
-  tab.click("Copy a link to these ratings")
+  copy_link_on(tab)
   expect tab.copied() is none and tab.has_text(css(".toast"), "would garble")
 }
 
@@ -327,9 +321,9 @@ test "opening a link leaves one's own ratings alone" {
   tab = open_grown()
   plant(tab, "Name,Dune\nMine,5")
   tab.visit(link_to("Name,Dune\nTheirs,5"))
-  expect tab.texts(css(".names")) == ["Theirs"]
+  expect baskets(tab) == ["Theirs"]
   tab.click("Leave the link")
-  expect tab.texts(css(".names")) == ["Mine"] and tab.count(css(".link-notice")) == 0
+  expect baskets(tab) == ["Mine"] and tab.count(css(".link-notice")) == 0
 }
 
 test "shared ratings that are edited become one's own" {
@@ -339,7 +333,7 @@ test "shared ratings that are edited become one's own" {
   tab.type("Ratings", "Name,Dune\nMine,5")
   tab.click("Grow the tree")
   tab.reload()
-  expect tab.texts(css(".names")) == ["Mine"]
+  expect baskets(tab) == ["Mine"]
 }
 
 test "a link that was cut short says so" {

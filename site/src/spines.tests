@@ -1,16 +1,16 @@
-const potters: List<Text> = [
-  "Harry Potter and the Goblet of Fire",
-  "Harry Potter and the Half-Blood Prince",
-]
+import ./pastes { potters }
+
+const goblet = potters[0]
+const prince = potters[2]
 
 test "the books of a series skip to where they differ, and other titles are only cut short" {
-  expect shorten(potters + ["Dune", "The Left Hand of Darkness"], 17)
+  expect shorten([goblet, prince, "Dune", "The Left Hand of Darkness"], 17)
     == ["…Goblet of Fire", "…Half-Blood Prin…", "Dune", "The Left Hand of…"]
-  expect shorten(potters, 11) == ["…Goblet of…", "…Half-Bloo…"]
+  expect shorten([goblet, prince], 11) == ["…Goblet of…", "…Half-Bloo…"]
 }
 
 test "a series is told apart even if its capitals aren't kept the same" {
-  expect shorten([potters[0], "Harry Potter And The Cursed Child"], 15)
+  expect shorten([goblet, "Harry Potter And The Cursed Child"], 15)
     == ["…Goblet of Fire", "…Cursed Child"]
 }
 
@@ -21,7 +21,7 @@ test "a short difference keeps some of what came before it" {
   ]
 
   expect shorten(parts, 17) == ["Harry Potter an…1", "Harry Potter an…2"]
-  expect shorten(parts + [potters[0]], 17)
+  expect shorten(parts + [goblet], 17)
     == ["Deathly Hallows…1", "Deathly Hallows…2", "…Goblet of Fire"]
 }
 

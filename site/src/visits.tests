@@ -1,4 +1,4 @@
-// Ways for page tests to begin.
+// The steps that page tests share.
 import json
 import test_tabs { BrowserTab, css, open_tab }
 import ./links
@@ -30,25 +30,31 @@ pub fn plant(tab: BrowserTab, text: Str) {
 
 pub const switch = "Allow for harsh and generous raters"
 
-// Ada and Bea like the same books, but Bea marks two stars lower.
-pub const harsh_club =
-  "Name,Dune,Emma,Circe,Sula\nAda,5,4,5,4\nBea,3,2,3,2\nCy,4,5,4,5\nDev,1,3,2,3"
-
-// Only Ada and Bea rated Circe, and Eve rated nothing.
-pub const patchy_club = "Name,Dune,Emma,Circe\nAda,4,2,5\nBea,4,2,5\nCy,1,4,\nDev,1,4,\nEve,,,"
-
-pub const potters: List<Text> = [
-  "Harry Potter and the Goblet of Fire",
-  "Harry Potter and the Chamber of Secrets",
-  "Harry Potter and the Half-Blood Prince",
-]
-
-pub const potter_club = "Name,{potters.join(",")}\nAda,5,4,1\nBea,5,4,2"
-
 // Flips the switch, and skips any growth that follows.
 pub fn flip(tab: BrowserTab) {
   tab.click(switch)
+  finish_growing(tab)
+}
+
+pub fn finish_growing(tab: BrowserTab) {
   if tab.is_visible("Skip") { tab.click("Skip") }
+}
+
+// Turns the table, and leaves the books' tree growing.
+pub fn start_turning(tab: BrowserTab) { tab.click("Turn the table around") }
+
+pub fn turn(tab: BrowserTab) {
+  start_turning(tab)
+  tab.click("Skip")
+}
+
+// The names on each card, as in "Ada Bea".
+pub fn baskets(tab: BrowserTab) -> List<Text> { tab.texts(css(".names")) }
+
+pub fn copied_baskets(tab: BrowserTab) -> Text {
+  tab.click("Share")
+  tab.click("Copy the baskets as text")
+  tab.copied() else panic("nothing was copied")
 }
 
 // Opens the page on some ratings of its own, with the switch on.
@@ -61,9 +67,14 @@ pub fn open_allowing(text: Str) -> BrowserTab {
 
 pub fn link_to(text: Str) -> Text { "/#{links.pack(Source { text })}" }
 
-// Has another tab save some ratings, which is quicker than pasting them.
-pub fn receive(tab: BrowserTab, text: Str) {
+// Has another tab save some ratings.
+pub fn save_elsewhere(tab: BrowserTab, text: Str) {
   tab.store(:local, "ratings", json.encode(Source { text }))
+}
+
+// Grows a tree from another tab's ratings, which is quicker than pasting them.
+pub fn receive(tab: BrowserTab, text: Str) {
+  save_elsewhere(tab, text)
   tab.click("Skip")
 }
 
