@@ -1,4 +1,4 @@
-import ./tables { Club, half_up, sheet_of }
+import ./tables { Club, half_up, sheet_of, with_marks }
 
 fn figures(found: [Guess]) -> List<(Int, Int, Int)> {
   found.map(guess => (guess.book, guess.rating, guess.raters))
@@ -23,13 +23,6 @@ test "a moved rating's half goes up, whichever way it's moved" {
 test "of equal guesses, the one from more ratings is first, and then the table's order" {
   given = sheet_of(["135....", "1355555", "135..5."])
   expect best(given, 0, [0, 1, 2]).map(found => found.book) == [5, 3, 4]
-}
-
-fn with_marks(table: Ratings, is_given_up: [Bool]) -> Sheet {
-  dnf = table.rows.map(
-    row => List.filled_by(row.size, book => row[book] is none and is_given_up[book])
-  )
-  Sheet { table, dnf }
 }
 
 // The slow, plain way, from the ticket's words.

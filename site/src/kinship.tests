@@ -37,9 +37,7 @@ test "the suggestions are the best three that a member has neither rated nor giv
   is_given_up: [Bool; 12],
 ) {
   table = club.table()
-  dnf = table.rows.map(
-    row => List.filled_by(row.size, book => row[book] is none and is_given_up[book])
-  )
+  marked = tables.with_marks(table, is_given_up)
   (lowest, highest) = (table.given().min() else 0, table.given().max() else 0)
   everyone = List.filled_by(table.rows.size, member => member)
   for member in everyone {
@@ -51,7 +49,7 @@ test "the suggestions are the best three that a member has neither rated nor giv
       if 3 * average >= lowest + 2 * highest { ranked.push((-average, -given.size, book)) }
     }
 
-    expect suggestions(Sheet { table, dnf }, member, everyone).map(found => found.book)
+    expect suggestions(marked, member, everyone).map(found => found.book)
       == ranked.sorted()[..min(ranked.size, 3)].map(entry => entry.2)
   }
 }

@@ -1,4 +1,4 @@
-import ./tables { Club }
+import ./tables { Club, lines_spelled, rating_or, text_of }
 
 test "a link gives back what was packed" (source: Source, cuts: Cuts?) {
   link = unpack(pack(source, cuts)) else panic("it wasn't read")
@@ -19,18 +19,16 @@ test "a link has the names, titles, ratings and DNF marks, and no other cell" (
 ) {
   table = club.table()
   if table.given().is_empty() { return }
-  var text = "secret," + table.column_names.join(","), due = "Name," + table.column_names.join(",")
-  for member, row in table.rows {
-    text += "\n{table.row_names[member]}"
-    due += "\n{table.row_names[member]}"
-    for book, cell in row {
-      note = notes[(member + book) % 7]
-      text += ",{cell.map(rating => show(rating)) else note.pasted}"
-      due += ",{cell.map(rating => show(rating)) else note.shared}"
-    }
-  }
+  pasted = lines_spelled(table, "secret", (cell, member, book) => {
+    rating_or(cell, notes[(member + book) % 7].pasted)
+  })
 
-  expect without_notes(Source { text }) == Source { text: due + "\n" }
+  due = lines_spelled(table, "Name", (cell, member, book) => {
+    rating_or(cell, notes[(member + book) % 7].shared)
+  })
+
+  expect without_notes(Source { text: text_of(pasted, ",") })
+    == Source { text: text_of(due, ",") + "\n" }
 }
 
 const awkward: List<Text> = [",", ";", "|", "\"", " ", "4", "a"]

@@ -1,5 +1,5 @@
 import ./slips { skipped_cells }
-import ./tables { Club, table_in }
+import ./tables { Club, lines_of, lines_spelled, table_in, text_of }
 
 test "ratings can be decimals or drawn stars" {
   table = table_in(";a;b;c;d;e;f\nAda;3.25;4,5;★★★½;★★☆☆☆;⭐️⭐️;100")
@@ -57,13 +57,7 @@ test "there's room for 200 members and 200 books, and no more" {
 test "a table that's written out reads back the same" (club: Club) {
   table = club.table()
   if table.given().is_empty() { return }
-  var text = "\t" + table.column_names.join("\t")
-  for index, row in table.rows {
-    cells = row.map(cell => cell.map(rating => ratings.show(rating)) else "")
-    text += "\n{table.row_names[index]}\t{cells.join("\t")}"
-  }
-
-  expect table_in(text) == table
+  expect table_in(text_of(lines_of(table, corner: ""))) == table
 }
 
 // How a spreadsheet, or a person, might write a table out.
@@ -132,12 +126,7 @@ fn Style.rating(self, rating: Rating?) -> Text {
 
 fn Style.lines(self, table: Ratings) -> List<Text> {
   corner = if @has_tall_heading { "Book\nMember" } else { "" }
-  var lines: List<Text> = [@line([corner] + table.column_names)]
-  for index, row in table.rows {
-    lines.push(@line([table.row_names[index]] + row.map(rating => @rating(rating))))
-  }
-
-  lines
+  lines_spelled(table, corner, (cell, _, _) => @rating(cell)).map(cells => @line(cells))
 }
 
 fn Style.write(self, table: Ratings) -> Text { @lines(table).join(@line_end.text) }
@@ -190,12 +179,8 @@ test "however a table is written in Markdown, it reads back the same" (
 ) {
   table = style.punctuate(club.table())
   if table.given().is_empty() { return }
-  var lines: List<List<Text>> = [["Name"] + table.column_names]
-  lines.push(dashes[..club.books + 1].map(cell => "{cell.text}"))
-  for index, row in table.rows {
-    lines.push([table.row_names[index]] + row.map(rating => style.rating(rating)))
-  }
-
+  var lines = lines_spelled(table, "Name", (cell, _, _) => style.rating(cell))
+  lines.insert(1, dashes[..club.books + 1].map(cell => "{cell.text}"))
   (edge, space) = (if has_outer_bars { "|" } else { "" }, style.padding.text)
   written = lines.map(
     line => edge + line.map(cell => space + cell.replace("|", `\|`) + space).join("|") + edge
@@ -243,19 +228,14 @@ test "a table with ditto marks in it is refused, or else has every other cell in
   dittos: List<(u8, u8)>,
 ) {
   var table = club.table()
-  var lines: List<List<Text>> = [["Name"] + table.column_names]
-  for index, row in table.rows {
-    cells = row.map(cell => cell.map(rating => ratings.show(rating)) else "")
-    lines.push([table.row_names[index]] + cells)
-  }
-
+  var lines = lines_of(table)
   for ditto in dittos[..min(dittos.size, 4)] {
     (member, book) = (Int(ditto.0) % table.rows.size, Int(ditto.1) % club.books)
     lines[member + 1][book + 1] = padding.text + "\"" + padding.text
     table.rows[member][book] = none
   }
 
-  text = lines.map(line => line.join(format.separator)).join(line_end.text)
+  text = text_of(lines, format.separator, line_end.text)
   found = table_in(text) catch problem {
     expect not dittos.is_empty() or problem == :no_ratings
     return

@@ -2,9 +2,8 @@ import codec
 import json
 import test_tabs { BrowserTab, css, open_tab, role }
 import ./pastes { harsh_club, patchy_club, two_camps }
-import ./ratings
 import ./reading { Source }
-import ./tables { Club }
+import ./tables { Club, lines_of, text_of }
 import ./visits {
   baskets, copied_baskets, finish_growing, flip, link_to, open_allowing, open_grown, open_table,
   plant, start_turning, switch,
@@ -299,12 +298,7 @@ test "a link has the same table, and nothing that would be missing from the prev
 ) {
   table = members.table()
   if table.given().all(rating => is_zero_blank and rating == 0) { return }
-  var text = "secret\t" + table.column_names.join("\t")
-  for member, row in table.rows {
-    cells = row.map(cell => cell.map(rating => ratings.show(rating)) else "secret")
-    text += "\n{table.row_names[member]}\t{cells.join("\t")}"
-  }
-
+  text = text_of(lines_of(table, corner: "secret", blank: "secret"))
   pasted = Source { text, has_books_in_rows, is_zero_blank }
   shared = copied_source(open_grown("/#{links.pack(pasted)}"))
   expect reading.read(shared).sheet.table == reading.read(pasted).sheet.table

@@ -1,6 +1,6 @@
 // Ways for tests to write a table of ratings.
 import unicode
-import ./ratings { Rating, Ratings, Row }
+import ./ratings { Rating, Ratings, Row, show }
 import ./reading { Source }
 import ./sheet { Sheet }
 
@@ -19,6 +19,40 @@ pub fn sheet_of(rows: [Str]) -> Sheet {
 
 // The table that a paste is read as.
 pub fn table_in(text: Str) -> Ratings { reading.read(Source { text }).sheet.table }
+
+// Marks every blank of the books that were given up as a DNF.
+pub fn with_marks(table: Ratings, is_given_up: [Bool]) -> Sheet {
+  dnf = table.rows.map(
+    row => List.filled_by(row.size, book => row[book] is none and is_given_up[book])
+  )
+  Sheet { table, dnf }
+}
+
+// A table's lines as a spreadsheet has them, with `corner` over the names. `spell` writes a cell,
+// and is also given its member and its book.
+pub fn lines_spelled(
+  table: Ratings,
+  corner: Str,
+  spell: fn(Rating?, Int, Int) -> Text,
+) -> List<List<Text>> {
+  var lines: List<List<Text>> = [["{corner}"] + table.column_names]
+  for member, row in table.rows {
+    cells = List.filled_by(row.size, book => spell(row[book], member, book))
+    lines.push([table.row_names[member]] + cells)
+  }
+
+  lines
+}
+
+pub fn lines_of(table: Ratings, corner: Str = "Name", blank: Str = "") -> List<List<Text>> {
+  lines_spelled(table, corner, (cell, _, _) => rating_or(cell, blank))
+}
+
+pub fn rating_or(cell: Rating?, blank: Str) -> Text { cell.map(rating => show(rating)) else blank }
+
+pub fn text_of(lines: [List<Text>], separator: Str = "\t", line_end: Str = "\n") -> Text {
+  lines.map(line => line.join(separator)).join(line_end)
+}
 
 // The ways that clubs rate, in hundredths. The coarse ones make ties common, and the finest puts
 // forks a hundredth apart.

@@ -2,8 +2,9 @@
 import json
 import test_tabs { BrowserTab, css, open_tab }
 import ./links
-import ./ratings { Ratings, show }
+import ./ratings { Ratings }
 import ./reading { Source }
+import ./tables { lines_of, text_of }
 
 // Opens the page, and skips the tree's growth.
 pub fn open_grown(address: Str = "/") -> BrowserTab {
@@ -79,12 +80,4 @@ pub fn receive(tab: BrowserTab, text: Str) {
 }
 
 // Opens the page on a table, by way of the text that a spreadsheet would give.
-pub fn open_table(table: Ratings) -> BrowserTab {
-  var text = "Name\t" + table.column_names.join("\t")
-  for member, row in table.rows {
-    cells = row.map(cell => cell.map(rating => show(rating)) else "")
-    text += "\n{table.row_names[member]}\t{cells.join("\t")}"
-  }
-
-  open_grown(link_to(text))
-}
+pub fn open_table(table: Ratings) -> BrowserTab { open_grown(link_to(text_of(lines_of(table)))) }
