@@ -100,7 +100,7 @@ test "a tree that's wider than the window can be scrolled with the keys" {
   expect keys_scroll(tab, ".orchard > svg")
 }
 
-test "so can whatever is too wide on the other screens, in a small window or a large one" {
+test "a wide loom or preview can be scrolled with the keys, in a small window or a large one" {
   tab = open_grown(link_to(wide_club()))
   tab.resize(each(500, 1280), 800)
   (opener, start, content) = each(

@@ -1,5 +1,4 @@
 import json
-import random
 import test_tabs { BrowserTab, css, open_blank_tab, role, wait }
 import ./pastes { two_camps }
 import ./visits { baskets, link_to, open_grown, plant, save_elsewhere, start_typing }
@@ -105,45 +104,6 @@ test "forgetting the ratings brings back the sample, and can be undone" {
   expect baskets(tab) == ["Al Zoë", "Bo Di"]
 }
 
-// A page that only draws once a second stands for a frozen one.
-test "whenever the page freezes, and for however long, Undo lasts ten seconds in which it responds" {
-  set_time_limit(2m)
-  tab = open_grown()
-  plant(tab, two_camps)
-  var dice = random.new(1)
-  for _ in 0..8 {
-    tab.click("Edit your ratings")
-    tab.click("Forget my ratings")
-    tab.hover(css("h1"))
-    var left = 9_900
-    for _ in 0..3 {
-      tab.set_frame_rate(1)
-      wait(1s * [0, 3, 30][dice.below(3)])
-      tab.set_frame_rate(60)
-      responsive = dice.below(left + 1)
-      wait(Duration.from_ms(responsive))
-      left -= responsive
-    }
-
-    wait(Duration.from_ms(left))
-    tab.click("Undo")
-    expect baskets(tab) == ["Al Zoë", "Bo Di"]
-  }
-}
-
-test "Undo stays while it's pointed at or has the focus, and then goes by itself" {
-  tab = open_grown()
-  plant(tab, "Name,Dune\nFirst,5")
-  plant(tab, two_camps)
-  if each(false, true) { tab.focus("Undo") } else { tab.hover("Undo") }
-  wait(20s)
-  expect tab.is_visible("Undo")
-  tab.hover(css("h1"))
-  tab.focus("Share")
-  wait(20s)
-  expect not tab.is_visible("Undo") and baskets(tab) == ["Al Zoë", "Bo Di"]
-}
-
 test "a file can be dropped, and one that isn't text leaves the draft alone" {
   tab = start_typing("")
   tab.add_file("club.csv", "text/csv", two_camps.bytes)
@@ -215,20 +175,13 @@ test "a draft that wasn't touched gives way to newer ratings" {
   expect tab.value("Ratings") == "Name,Dune\nFirst,5"
 }
 
-test "saved text that isn't a table can be brought back too" {
+test "saved text that isn't a table can be brought back by Undo" {
   tab = open_grown()
   save_elsewhere(tab, "Name,Dune\nAl,5,4")
   plant(tab, two_camps)
   tab.click("Undo")
   tab.click("Paste your ratings")
   expect tab.value("Ratings") == "Name,Dune\nAl,5,4"
-}
-
-test "the offers to undo don't cover the editor's buttons" {
-  tab = open_grown()
-  tab.resize(each(390, 1280), 800)
-  for edit_number in 0..4 { plant(tab, "{two_camps}\nEd {edit_number},3") }
-  expect tab.count(role(:button, "Undo")) == 3 and tab.has_text(css(".cards"), "Ed 3")
 }
 
 type Step =

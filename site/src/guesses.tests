@@ -25,7 +25,7 @@ test "of equal guesses, the one from more ratings is first, and then the table's
   expect best(given, 0, [0, 1, 2]).map(found => found.book) == [5, 3, 4]
 }
 
-// The slow, plain way, from the ticket's words.
+// The slow, plain way, from the rules in README.md.
 fn plain_best(given: Sheet, member: Int, basket: [Int]) -> List<(Int, Int, Int)> {
   own = given.table.rows[member].filter_map(cell => cell).map(rating => Int(rating))
   var ranked = List<(Int, Int, Int)>()

@@ -82,7 +82,7 @@ test "a blank doesn't drag a favorite down, and a 0 does" {
   expect favorite_of(["45", "45", "40"], [0, 1, 2]) == 0
 }
 
-test "one member's passion isn't a favorite either" {
+test "one member's passion isn't a favorite" {
   expect favorite_of(["54", ".4", "51"], [0, 1]) == 1
   expect favorite_of(["5.", ".4", "54"], [0, 1]) is none
   expect favorite_of(["51", "51"], [0]) is none

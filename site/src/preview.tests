@@ -165,7 +165,7 @@ test "a paste with no heading over the names is warned of, and not guessed at" {
   expect tab.is_disabled("Grow the tree")
 }
 
-test "so is a title that its commas have split" {
+test "a title that its commas have split is warned of, and not guessed at" {
   tab = start_typing("Name,Eat, Pray, Love,Dune,Emma\nAda,1,5,2\nBea,1,5,2")
   expect warnings(tab)
     == [wrong_headings, "2 books have no ratings: “Dune”, “Emma”. A link will hold their titles."]

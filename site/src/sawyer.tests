@@ -86,9 +86,7 @@ test "every cut of the members has each once, only divides, and is labeled from 
   check_every_cut(tab, table, "Saw for the members", ".member")
 }
 
-test "so does every cut of the books, with each rating woven where its member and book cross" (
-  club: Club,
-) {
+test "every cut of the books keeps the rules, and each rating is woven in its place" (club: Club) {
   set_time_limit(6m)
   table = club.table()
   if table.given().is_empty() { return }

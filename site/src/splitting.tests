@@ -26,7 +26,7 @@ test "commas in titles, names and decimals aren't taken for the separator" {
   expect table_in(text.replace("|", separator)).rows == [[none, none], [none, none], [none, 0]]
 }
 
-test "tabs that line up the cells, and a semicolon in a title, aren't taken for it either" {
+test "tabs that line up the cells, and a semicolon in a title, aren't taken for the separator" {
   table = table_in(each("Name,\ta,\tb\nAda,\t,\t4", "Name;\ta;\tb\nAda;\t;\t4", ",a; or,b\nAda,,4"))
   expect table.row_names == ["Ada"] and table.rows == [tables.row_of(".4")]
 }
