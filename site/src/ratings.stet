@@ -51,21 +51,20 @@ pub fn Ratings.scale(self) -> Scale {
       and @rows.any(row => row.has(some(result.highest)))
   }
 
-  given = @given()
-  Scale { lowest: given.min() else 0, highest: given.max() else 0 }
+  scale_of(@rows.flat_map(row => row))
 }
 
-// The lowest and the highest rating that one member has used.
-pub fn scale_of(row: [Rating?]) -> Scale {
-  claim every cell in row {
+// The lowest and the highest rating in some cells, such as one member's.
+pub fn scale_of(cells: [Rating?]) -> Scale {
+  claim every cell in cells {
     if cell is some(rating) { result.lowest <= rating <= result.highest }
   }
 
-  claim if row.any(cell => cell is not none) {
-    row.has(some(result.lowest)) and row.has(some(result.highest))
+  claim if cells.any(cell => cell is not none) {
+    cells.has(some(result.lowest)) and cells.has(some(result.highest))
   }
 
-  given = row.filter_map(cell => cell)
+  given = cells.filter_map(cell => cell)
   Scale { lowest: given.min() else 0, highest: given.max() else 0 }
 }
 
