@@ -133,6 +133,12 @@ pub fn read(source: Source) -> Reading fails Problem {
 
   cells = lines[1..].map(line => cells_after_name(line, column_names.size))
   rows = cells.map(row => row.map(cell => rating_in(cell, source.is_zero_blank)))
+  prove every y, row in rows {
+    every x, rating in row {
+      is_read_from(rating, lines[y + 1], x + 1, source.is_zero_blank)
+    }
+  }
+
   dnf = cells.map(row => row.map(cell => cell == :dnf))
   pasted = Sheet { table: Ratings { row_names, column_names, rows }, dnf }
   sheet = if source.has_books_in_rows { pasted.turned() } else { pasted }
@@ -153,6 +159,9 @@ pub fn try_read(source: Source) -> Sheet? {
 fn cells_after_name(line: [Text], size: Size) -> List<Cell> {
   claim result.size == size
   claim every x, cell in result { (cell == :dnf) == says_dnf(line, x + 1) }
+  claim every x, cell in result {
+    cell == if x + 1 < line.size { read_cell(line[x + 1]) } else { :blank }
+  }
 
   List.filled_by(size, x => if line.get(x + 1) is some(text) { read_cell(text) } else { :blank })
 }
