@@ -1,11 +1,7 @@
-// What the ratings say about one member: who is like them, and what they might read next.
+// Who is like one member, and who can't be compared with them.
 import ./gaps { Gap, Measure }
-import ./labels { Trait, is_true_to }
 import ./offsets { Offset, books_in_common }
 import ./ratings { Ratings }
-import ./sheet { Sheet }
-
-pub const most_suggestions = 3
 
 // `offset` is how much higher the neighbor marks. `in_common` counts even the books that were too
 // few for a gap.
@@ -56,32 +52,4 @@ pub fn has_no_offset(table: Ratings, member: Int) -> Bool {
   }
 
   true
-}
-
-// The books that a member hasn't rated or given up, and that their basket put in the top third of
-// the scale.
-pub fn suggestions(given: Sheet, member: Int, basket: [Int]) -> List<Trait> {
-  claim every found in result {
-    given.table.rows[member].get(found.book) == some(none) and found.inside.raters >= 1
-  }
-
-  claim every found in result { is_true_to(found, given.table, basket) }
-
-  // Nobody is sent back to a book that they gave up.
-  claim every found in result { not given.dnf[member][found.book] }
-
-  table = given.table
-  scale = table.scale()
-  var liked = List<Trait>()
-  for book, rating in table.rows[member] {
-    if rating is not none or given.dnf[member][book] { continue }
-    found = labels.trait_of(table, basket, book)
-    if found.inside.raters >= 1 and 3 * (scale.highest - found.inside.average()) <= scale.width() {
-      liked.push(found)
-    }
-  }
-
-  liked.sort_by(found => (-found.inside.average(), -found.inside.raters))
-  liked.truncate(most_suggestions)
-  liked
 }

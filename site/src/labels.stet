@@ -17,7 +17,7 @@ spec fn is_below(a: Tally, b: Tally) -> Bool { a.total * b.raters < b.total * a.
 pub fn Tally.average(self) -> Int { rounded(@total, @raters) }
 
 // What the claims mean by a tally. It goes through the club's members, so none can count twice.
-spec fn is_tally(
+pub spec fn is_tally(
   counted: Tally,
   table: Ratings,
   book: Int,
@@ -69,7 +69,7 @@ pub data Label { favorite: Trait?, higher: List<Trait>, lower: List<Trait> }
 pub fn Label.sets_apart(self) -> Bool { not (@higher.is_empty() and @lower.is_empty()) }
 
 // Whether a trait's figures are those of the ratings that were given, with no blank among them.
-pub spec fn is_true_to(found: Trait, table: Ratings, members: [Int]) -> Bool {
+spec fn is_true_to(found: Trait, table: Ratings, members: [Int]) -> Bool {
   0 <= found.book < table.column_names.size
     and is_tally(found.inside, table, found.book, members, true)
     and is_tally(found.outside, table, found.book, members, false)

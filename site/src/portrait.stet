@@ -3,10 +3,10 @@ import fields
 import icons { Icon }
 import extra/data_table
 import widgets/dialog
-import ./guesses
 import ./harvest { Crop }
 import ./kinship
 import ./sawyer { sawyer }
+import ./suggestions
 import ./words
 
 pub view Portrait(work: sawyer) {
@@ -33,22 +33,8 @@ pub view Portrait(work: sawyer) {
   </dialog.Dialog>
 }
 
-data Suggestion { key book: Int, figure: Text, raters: Int }
-
 view Suggestions(work: sawyer, member: Int, crop: Crop) {
-  live liked = match work.measure {
-    :as_written => kinship.suggestions(work.sheet, member, crop.basket.members)
-      .map(found => Suggestion {
-        book: found.book,
-        figure: words.average(found.inside.total, found.inside.raters),
-        raters: found.inside.raters,
-      })
-    :allowing => guesses.best(work.sheet, member, crop.basket.members).map(found => Suggestion {
-      book: found.book,
-      figure: words.guess(found.rating, work.scale),
-      raters: found.raters,
-    })
-  }
+  live liked = suggestions.best(work.sheet, member, crop.basket.members, work.measure)
 
   <h3>
     {if work.subject == :members { "What to read next" } else { "Who might like it" }}
@@ -58,10 +44,15 @@ view Suggestions(work: sawyer, member: Int, crop: Crop) {
   } else {
     <ul class="suggestions" class.guessed={work.measure == :allowing}>
       for found in @liked {
+        figure = match work.measure {
+          :as_written => words.average(found.tally.total, found.tally.raters)
+          :allowing => words.guess(found.tally.average(), work.scale)
+        }
+
         <li>
           <b>{work.table.column_names[found.book]}</b>
           <small>
-            "{found.figure} from {found.raters.with_noun("rating", "ratings")} in this basket"
+            "{figure} from {found.tally.raters.with_noun("rating", "ratings")} in this basket"
           </small>
         </li>
       }

@@ -1,5 +1,5 @@
 // Why a guess moves with its member's own ratings, and with nobody else's.
-part of guesses
+part of suggestions
 
 proof fn own_scale_follows_a_shift(own: Row, next: Row, amount: Int) {
   require offsets.is_shifted(own, next, amount)
