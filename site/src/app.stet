@@ -4,7 +4,7 @@ import widgets/tooltips
 import ./cards { Cards }
 import ./club
 import ./editor { Editor }
-import ./links { Cuts }
+import ./links { Settings }
 import ./loom { Loom }
 import ./orchard { Orchard }
 import ./portrait { Portrait }
@@ -58,7 +58,7 @@ view Page() {
 view Trees(pasted: Sheet) {
   live members = sawyer(pasted, :members, club.measure)
   live books = sawyer(pasted.turned(), :books, :as_written)
-  live cuts = Cuts {
+  live settings = Settings {
     is_turned: @is_turned,
     members: @members.placed,
     books: @books.placed,
@@ -66,9 +66,9 @@ view Trees(pasted: Sheet) {
   }
 
   task follow_link {
-    restart on club.sent_cuts
+    restart on club.sent_settings
 
-    sent = club.sent_cuts else return
+    sent = club.sent_settings else return
     @is_turned = sent.is_turned
     @members.start_at(sent.members)
     @books.start_at(sent.books)
@@ -78,7 +78,7 @@ view Trees(pasted: Sheet) {
     restart on club.measure
 
     // The switch moves when it's flipped, and also when a link is opened, whose saw must be kept.
-    @members.start_at(if club.is_flipped { none } else { club.sent_cuts?.members })
+    @members.start_at(if club.is_flipped { none } else { club.sent_settings?.members })
     if @is_turned { @members.growth.finish() } else { @members.growth.play(false) }
   }
 
@@ -90,11 +90,11 @@ view Trees(pasted: Sheet) {
   }
 
   if @is_turned {
-    <Toolbar work={@books} cuts={@cuts}/>
+    <Toolbar work={@books} settings={@settings}/>
     <Loom members={@members} books={@books}/>
     <Cards work={@books}/>
   } else {
-    <Toolbar work={@members} cuts={@cuts}/>
+    <Toolbar work={@members} settings={@settings}/>
     <Orchard work={@members}/>
     <Cards work={@members}/>
   }

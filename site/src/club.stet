@@ -35,7 +35,7 @@ pub live origin: Origin = if @shared_sheet is not none {
 
 pub live source = if @origin == :shared { @shared_source } else { @saved.value }
 pub live sheet = @shared_sheet else @own_sheet else sample.read()
-pub live sent_cuts = if @origin == :shared { @link?.cuts } else { none }
+pub live sent_settings = if @origin == :shared { @link?.settings } else { none }
 pub live is_link_broken = links.is_packed(router.fragment()) and @origin != :shared
 
 // A link brings its own setting of the switch. A flip there isn't saved, and lasts until it's left.
@@ -50,7 +50,7 @@ task forget_flip {
 }
 
 pub live is_allowing = if @origin == :shared {
-  @flipped else @sent_cuts?.is_allowing else false
+  @flipped else @sent_settings?.is_allowing else false
 } else {
   @own_choice.value
 }

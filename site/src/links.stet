@@ -9,17 +9,18 @@ import ./sheet { Sheet }
 
 const prefix = "club="
 
-// Which tree is in view, and the height of each saw. A saw that has none is at its first cut. Older
-// links don't say whether the members' tree allows for harsh and generous raters.
-pub data Cuts { is_turned: Bool, members: Int?, books: Int?, is_allowing: Bool = false }
-pub Cuts is Json
+// How the sender had the page: which tree was in view, the height of each saw, and the switch. A
+// saw that has no height is at its first cut. Older links don't have the switch.
+pub data Settings { is_turned: Bool, members: Int?, books: Int?, is_allowing: Bool = false }
+pub Settings is Json
 
-// Older links have just the fields of a source.
-pub data Link { source: format.Flat<Source>, cuts: Cuts? = none }
-pub Link is Json
+// The oldest links have just the fields of a source. The next added only the saws, which is why the
+// settings are still written as "cuts".
+pub data Link { source: format.Flat<Source>, settings: Settings? = none }
+pub Link is Json { settings as "cuts" }
 
-pub fn pack(source: Source, cuts: Cuts? = none) -> Text {
-  prefix + codec.base64_url(json.encode(Link { source: format.Flat(source), cuts }))
+pub fn pack(source: Source, settings: Settings? = none) -> Text {
+  prefix + codec.base64_url(json.encode(Link { source: format.Flat(source), settings }))
 }
 
 pub fn is_packed(fragment: Str) -> Bool { fragment.starts_with(prefix) }

@@ -1,8 +1,8 @@
 import ./tables { Club, lines_spelled, rating_or, text_of }
 
-test "a link gives back what was packed" (source: Source, cuts: Cuts?) {
-  link = unpack(pack(source, cuts)) else panic("it wasn't read")
-  expect link.source.value == source and link.cuts == cuts
+test "a link gives back what was packed" (source: Source, settings: Settings?) {
+  link = unpack(pack(source, settings)) else panic("it wasn't read")
+  expect link.source.value == source and link.settings == settings
 }
 
 table Note | pasted: Str             | shared: Str {

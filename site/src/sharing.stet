@@ -6,7 +6,7 @@ import widgets/toasts
 import ./club
 import ./harvest { Crop }
 import ./labels { Trait }
-import ./links { Cuts }
+import ./links { Settings }
 import ./sawyer { sawyer }
 import ./words
 
@@ -20,7 +20,7 @@ action copy_text(text: Text, success: Text) {
   }
 }
 
-fn copy_link(cuts: Cuts) {
+fn copy_link(settings: Settings) {
   page_address = "{window.location.origin}{window.location.pathname}"
   if club.origin == :made_up {
     return copy_text(page_address, "Copied a link to this page.")
@@ -30,7 +30,7 @@ fn copy_link(cuts: Cuts) {
     else return toasts.show("A link would garble the punctuation in these names.", kind: :error)
 
   copy_text(
-    "{page_address}#{links.pack(source, cuts)}",
+    "{page_address}#{links.pack(source, settings)}",
     "Copied. Anyone with the link can see the names, ratings and DNF marks.",
   )
 }
@@ -53,14 +53,14 @@ fn line_of(heading: Str, traits: [Trait], titles: [Text]) -> Text {
   "\n{heading}: {traits.map(found => titles[found.book]).join("; ")}"
 }
 
-pub view ShareMenu(work: sawyer, cuts: Cuts) {
+pub view ShareMenu(work: sawyer, settings: Settings) {
   <menus.Menu class="ghost" aria-label="Share">
     view label() {
       <Icon name={icons.share_2}/>
       <span class="wide-only">"Share"</span>
     }
     <menus.MenuItem on.click={copy_baskets(work)}>"Copy the baskets as text"</menus.MenuItem>
-    <menus.MenuItem on.click={copy_link(cuts)}>"Copy a link to these ratings"</menus.MenuItem>
+    <menus.MenuItem on.click={copy_link(settings)}>"Copy a link to these ratings"</menus.MenuItem>
   </menus.Menu>
 }
 

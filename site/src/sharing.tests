@@ -146,8 +146,8 @@ test "leaving a link for the same ratings only moves the members' saw if it move
   (is_allowing, after) = each((false, "4 baskets of members"), (true, "2 baskets of members"))
   tab = open_grown()
   plant(tab, harsh_club)
-  cuts = Cuts { is_turned: false, members: -1, books: none, is_allowing }
-  tab.visit("/#{links.pack(Source { text: harsh_club }, cuts)}")
+  settings = Settings { is_turned: false, members: -1, books: none, is_allowing }
+  tab.visit("/#{links.pack(Source { text: harsh_club }, settings)}")
   expect tab.is_visible("4 baskets of members")
   tab.click("Leave the link")
   expect tab.is_visible(after)
@@ -157,7 +157,7 @@ test "a link's saws aren't applied to one's own ratings" {
   tab = open_grown()
   plant(tab, two_camps)
   tab.visit(
-    "/#{links.pack(Source { text: with_notes }, Cuts { is_turned: false, members: -1, books: none })}"
+    "/#{links.pack(Source { text: with_notes }, Settings { is_turned: false, members: -1, books: none })}"
   )
   tab.click("Skip")
   expect tab.count(css(".names")) == 4 and tab.is_visible("↕ Drag the saw")
@@ -169,8 +169,8 @@ test "a link's saws aren't applied to one's own ratings" {
 
 test "a height that no saw could reach leaves it at the nearest end" {
   (height, end) = each((Int.max_value(), "aria-valuemax"), (Int.min_value(), "aria-valuemin"))
-  cuts = Cuts { is_turned: false, members: height, books: height }
-  tab = open_grown("/#{links.pack(Source { text: two_camps }, cuts)}")
+  settings = Settings { is_turned: false, members: height, books: height }
+  tab = open_grown("/#{links.pack(Source { text: two_camps }, settings)}")
   saw = "Saw for the members"
   expect tab.attribute(saw, "aria-valuenow") == tab.attribute(saw, end)
 }

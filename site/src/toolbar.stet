@@ -1,11 +1,11 @@
 // Says what a saw has done, and moves it by buttons.
 import icons { Icon }
-import ./links { Cuts }
+import ./links { Settings }
 import ./sawyer { sawyer }
 import ./sharing { ShareMenu }
 import ./words
 
-pub view Toolbar(work: sawyer, cuts: Cuts) {
+pub view Toolbar(work: sawyer, settings: Settings) {
   live count = work.crops.size
   live many = work.subject.many
   live caption = match work.growth.join {
@@ -53,6 +53,6 @@ pub view Toolbar(work: sawyer, cuts: Cuts) {
         "Skip"
       }
     </button>
-    <ShareMenu work={work} cuts={cuts}/>
+    <ShareMenu work={work} settings={settings}/>
   </div>
 }
