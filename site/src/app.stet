@@ -1,6 +1,7 @@
 import icons { Icon }
 import widgets/toasts
 import widgets/tooltips
+import ./allowance
 import ./cards { Cards }
 import ./club
 import ./editor { Editor }
@@ -34,8 +35,8 @@ view Page() {
           <input
             type="checkbox"
             role="switch"
-            checked={club.is_allowing}
-            on.change={club.allow(checked)}
+            checked={allowance.is_on}
+            on.change={allowance.flip_to(checked)}
           />
           "Allow for harsh and generous raters"
         </label>
@@ -56,13 +57,13 @@ view Page() {
 }
 
 view Trees(pasted: Sheet) {
-  live members = sawyer(pasted, :members, club.measure)
+  live members = sawyer(pasted, :members, allowance.measure)
   live books = sawyer(pasted.turned(), :books, :as_written)
   live settings = Settings {
     is_turned: @is_turned,
     members: @members.placed,
     books: @books.placed,
-    is_allowing: club.is_allowing,
+    is_allowing: allowance.is_on,
   }
 
   task follow_link {
@@ -74,11 +75,17 @@ view Trees(pasted: Sheet) {
     @books.start_at(sent.books)
   }
 
-  task sprout_members {
-    restart on club.measure
+  // The switch gives the members a new tree, which starts at its first cut. If a link moved the
+  // switch, the saw is left to `follow_link`, so the two never both place it.
+  task follow_switch {
+    restart on allowance.measure
 
-    // The switch moves when it's flipped, and also when a link is opened, whose saw must be kept.
-    @members.start_at(if club.is_flipped { none } else { club.sent_settings?.members })
+    if not allowance.is_as_sent { @members.start_at(none) }
+  }
+
+  task sprout_members {
+    restart on allowance.measure
+
     if @is_turned { @members.growth.finish() } else { @members.growth.play(false) }
   }
 
@@ -112,7 +119,7 @@ view Explanation() {
     <p>
       <b>"Blanks aren't dislikes. "</b>
       "Two people are only compared on books that they both rated. Branches with "
-      {if club.is_allowing { "too few books" } else { "none" }}
+      {if allowance.is_on { "too few books" } else { "none" }}
       " in common are tied on at the very top, with dotted rope."
     </p>
     <p>

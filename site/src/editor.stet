@@ -3,10 +3,12 @@ import icons { Icon }
 import router
 import uploads
 import widgets/dialog
+import ./allowance
 import ./club
 import ./preview { Preview }
 import ./reading { Reading, Source }
 import ./sample
+import ./saving
 import ./slips
 
 const example = "Name, Dune, Emma, Beloved\nAda, 2, 5, 4\nKenji, 5, , 3\nMaya, , 3, 5"
@@ -77,7 +79,7 @@ view Form() {
 
   fn submit() {
     if @outcome is not :ready(_) { return }
-    club.plant(@draft, club.is_allowing)
+    saving.plant(@draft, allowance.is_on)
     close(false)
   }
 
@@ -95,7 +97,7 @@ view Form() {
       :refused(:empty) => <p class="muted">{reading.Problem.empty.message()}</p>
       :refused(problem) => <p class="alert danger" role="alert">{problem.message()}</p>
     }
-    if club.has_saved_other_than(@original) {
+    if saving.has_saved_other_than(@original) {
       <p class="alert warning replacing" role="alert">
         "Growing this tree will replace the ratings that are saved in this browser, which aren't the "
         "ones that you're editing."
@@ -107,7 +109,7 @@ view Form() {
           type="button"
           class="ghost"
           on.click={
-            club.forget()
+            saving.forget()
             close(false)
           }
         >

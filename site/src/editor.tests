@@ -7,18 +7,6 @@ with test_tabs
 
 const warning = css(".editor .replacing")
 
-test "pasted ratings grow a tree with a saw of its own, and are there after a reload" {
-  tab = open_grown()
-  tab.press_in("Saw for the members", "end")
-  plant(tab, two_camps)
-  expect baskets(tab) == ["Al Zoë", "Bo Di"]
-
-  // Only Al rated Emma, so it can't label their basket.
-  expect tab.texts(css(".tag")) == ["Dune", "Emma Dune"]
-  tab.reload()
-  expect baskets(tab) == ["Al Zoë", "Bo Di"] and tab.is_visible("Edit your ratings")
-}
-
 test "the sample can be started from, and is then one's own club" {
   tab = open_grown()
   made_up = baskets(tab)
@@ -94,16 +82,6 @@ test "the browser asks before a reload loses a draft, even one that's been put a
   expect tab.browser_messages() == ["Leave site?"]
 }
 
-test "forgetting the ratings brings back the sample, and can be undone" {
-  tab = open_grown()
-  plant(tab, two_camps)
-  tab.click("Edit your ratings")
-  tab.click("Forget my ratings")
-  expect baskets(tab).size == 5
-  tab.click("Undo")
-  expect baskets(tab) == ["Al Zoë", "Bo Di"]
-}
-
 test "a file can be dropped, and one that isn't text leaves the draft alone" {
   tab = start_typing("")
   tab.add_file("club.csv", "text/csv", two_camps.bytes)
@@ -111,49 +89,6 @@ test "a file can be dropped, and one that isn't text leaves the draft alone" {
   tab.drop_files("Ratings", ["club.csv"])
   tab.drop_files("Ratings", ["club.xlsx"])
   expect tab.value("Ratings") == two_camps and tab.has_text(role(:alert), "isn't UTF-8")
-}
-
-test "another tab's ratings arrive in the middle of growing" {
-  tab = open_grown()
-  tab.click("Watch it grow")
-  wait(1s)
-  save_elsewhere(tab, "Name,Dune\nAl,5")
-  wait(2s)
-  expect baskets(tab) == ["Al"] and tab.count(css(".basket")) == 1
-}
-
-test "saved ratings open with their choices, or with none" {
-  (saved, due) = each(
-    (`{"text":"Name,Dune\nAl,5"}`, "Al"),
-    (`{"text":"Name,Dune\nAl,5","has_books_in_rows":true,"is_zero_blank":false}`, "Dune"),
-  )
-  tab = open_grown()
-  tab.store(:local, "ratings", saved)
-  expect baskets(tab) == [due]
-}
-
-test "saved text that isn't a table gives the sample" {
-  tab = open_grown()
-  save_elsewhere(tab, "Oops")
-  expect baskets(tab).size == 5
-}
-
-test "an old Undo doesn't lose newer ratings" {
-  tab = open_grown()
-  plant(tab, "Name,Dune\nFirst,5")
-  plant(tab, "Name,Dune\nSecond,5")
-  save_elsewhere(tab, "Name,Dune\nThird,5")
-  tab.click("Undo")
-  expect baskets(tab) == ["First"]
-  tab.click("Undo")
-  expect baskets(tab) == ["Third"]
-}
-
-test "the tree grows even if the ratings can't be saved" {
-  tab = open_grown()
-  tab.set_storage_full(true)
-  plant(tab, two_camps)
-  expect baskets(tab) == ["Al Zoë", "Bo Di"]
 }
 
 test "editing a link's ratings warns that they would replace one's own" {
@@ -173,15 +108,6 @@ test "a draft that wasn't touched gives way to newer ratings" {
   tab.press_in("Ratings", "escape")
   tab.click("Edit your ratings")
   expect tab.value("Ratings") == "Name,Dune\nFirst,5"
-}
-
-test "saved text that isn't a table can be brought back by Undo" {
-  tab = open_grown()
-  save_elsewhere(tab, "Name,Dune\nAl,5,4")
-  plant(tab, two_camps)
-  tab.click("Undo")
-  tab.click("Paste your ratings")
-  expect tab.value("Ratings") == "Name,Dune\nAl,5,4"
 }
 
 type Step =
