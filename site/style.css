@@ -3,6 +3,7 @@
 @import "./styles/orchard.css";
 @import "./styles/saw.css";
 @import "./styles/cards.css";
+@import "./styles/tags.css";
 @import "./styles/loom.css";
 @import "./styles/dialogs.css";
 

@@ -1,60 +1,10 @@
-// The baskets' labels: a short tag on each in the picture, and a card with the figures behind it.
+// A card for each basket, with its members, its label and the figures behind that.
 import ./harvest { Crop }
 import ./kinship
 import ./labels { Tally, Trait }
 import ./ratings { Scale }
 import ./sawyer { sawyer }
-import ./scene { Scene }
-import ./spines
 import ./words
-
-// How much of a title a tag has room for: `usual` letters, and `sure` of even the widest.
-data Fit { usual: Int, sure: Int }
-
-// The sizes are those in cards.css. The padding and a mark take some of the room, and so does the
-// ellipsis of a title that's cut. A narrow tag has two lines for each title.
-fn fit_of(room: F64, is_narrow: Bool) -> Fit {
-  (font_size, padding, lines) = if is_narrow { (10.0, 4.0, 2.0) } else { (15.0, 16.0, 1.0) }
-  ems = (room - padding) / font_size
-  Fit {
-    usual: ((lines * ems - 1.1) / 0.58).to_int_clamped(8, 1000),
-    sure: (ems - 2.1).to_int_clamped(0, 1000),
-  }
-}
-
-// Has room for the favorite, and the strongest like and dislike among the other books.
-pub view Tag(crop: Crop, best: Trait, work: sawyer, layout: Scene) {
-  live room = F64(crop.names.size) * layout.frame.slot - 3.0
-  live is_narrow = @room < 120.0
-  live fit = fit_of(@room, @is_narrow)
-  live titles = work.table.column_names
-
-  <ul
-    class="tag"
-    class.narrow={@is_narrow}
-    aria-hidden="true"
-    style.left="{(layout.frame.edge(crop.basket.start) + layout.frame.edge(crop.basket.end())) / 2.0}px"
-    style.top="{layout.rim() + 30.0}px"
-    style.max-width="{@room}px"
-  >
-    <TagLine class="favorite" book={best.book} titles={@titles} fit={@fit}/>
-    if labels.strongest_besides(crop.label.higher, best) is some(found) {
-      <TagLine class="higher" book={found.book} titles={@titles} fit={@fit}/>
-    }
-    if labels.strongest_besides(crop.label.lower, best) is some(found) {
-      <TagLine class="lower" book={found.book} titles={@titles} fit={@fit}/>
-    }
-  </ul>
-}
-
-// The styles cut a title wherever its room ends. If that might leave it reading like another, it's
-// shortened as a spine is, and the styles show all of what's left.
-view TagLine(book: Int, titles: [Text], fit: Fit, ...li) {
-  live has_lookalike = spines.has_lookalike(titles, book, fit.sure)
-  live title = if @has_lookalike { spines.shorten(titles, fit.usual)[book] } else { titles[book] }
-
-  <li class.shortened={@has_lookalike} ...><span>{@title}</span></li>
-}
 
 pub view Cards(work: sawyer) {
   <section class="cards" aria-label="Baskets of {work.subject.many}">

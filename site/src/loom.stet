@@ -1,12 +1,12 @@
 // The table turned around: two trees, with the ratings woven between them.
 import ./branches { Member, Wood }
 import ./cloth { Cloth }
+import ./fitting
 import ./frame { Frame }
 import ./limbs
 import ./saw { Saw, SawControl }
 import ./sawyer { sawyer }
 import ./screen
-import ./spines
 import ./weave { Legend, Slits, Weave }
 
 // Mirrors a drawing in its diagonal, which lays a hanging tree on its side.
@@ -82,8 +82,8 @@ view Spines(books: sawyer, layout: Cloth) {
   live left = layout.books.bottom + cloth.drop
   live length = layout.members.left - 8.0 - @left
   live thickness = layout.books.slot - 3.0
-  live letters = ((@length - 14.0) / 7.0).to_int_clamped(4, 40)
-  live labels = spines.shorten(books.table.row_names, @letters)
+  live letters = fitting.letters_on_spine(@length)
+  live labels = fitting.shorten(books.table.row_names, @letters)
 
   for crop in books.crops {
     for i, title in crop.names key i {

@@ -1,6 +1,5 @@
 // The members' tree, where it stands in the orchard.
 import ./branches { Member, Sapling, Wood }
-import ./cards { Tag }
 import ./harvest { Crop }
 import ./limbs { Limb }
 import ./notches
@@ -10,6 +9,7 @@ import ./sawyer { sawyer }
 import ./scene { Scene }
 import ./scenery
 import ./screen
+import ./tags { Tag }
 
 pub view Orchard(work: sawyer) {
   live layout = Scene(work.tree, screen.room)

@@ -1,38 +1,8 @@
-/* The baskets' tags and cards. */
+/* The baskets' cards. The tags share their marks, and the way that they appear. */
 .higher::before { content: "▲" / ""; color: var(--liked); }
 .lower::before { content: "▼" / ""; color: var(--disliked); }
 .higher::before, .lower::before { margin-right: 0.5em; font-size: 0.75em; }
 .favorite::before { content: "♥\FE0E" / ""; margin-right: 0.25em; color: var(--loved); font-size: 1.2em; line-height: 0; }
-
-.tag {
-  position: absolute;
-  width: max-content;
-  margin: 0;
-  padding: 7px 8px 6px;
-  border-radius: 4px;
-  background: #fffaea;
-  box-shadow: 0 2px 4px #0004;
-  color: var(--ink);
-  --loved: #c2306b;
-  --liked: #3c8133;
-  --disliked: #b5452c;
-  font: 600 15px/1.25 var(--font-heading);
-  list-style: none;
-  /* One that's too tall for the lawn moves up its basket. */
-  translate: -50% min(0px, 80px - 100%);
-  rotate: -1.5deg;
-}
-
-.tag:nth-of-type(even) { rotate: 1.2deg; }
-.tag li { margin: 0; overflow: hidden; text-overflow: ellipsis; white-space: nowrap; }
-
-/* A narrow tag lets each title wrap once, and is set tight so that all three still fit. */
-.tag.narrow { padding: 3px 2px; font-size: 10px; line-height: 1.2; text-align: center; }
-.tag.narrow li { display: -webkit-box; -webkit-box-orient: vertical; -webkit-line-clamp: 2; white-space: normal; }
-.tag.narrow li::before { margin-right: 0.1em; }
-
-/* Its last letter may be what tells it from another, so it wraps if its letters are wide. */
-.tag li.shortened { display: block; overflow-wrap: anywhere; white-space: normal; }
 
 .cards {
   display: grid;
@@ -77,7 +47,7 @@ button.chip:hover { filter: brightness(1.08); text-decoration: underline; }
 .traits .elsewhere { fill: var(--sheet); stroke: var(--muted-foreground); stroke-width: 1.5; }
 
 @media (prefers-reduced-motion: no-preference) {
-  .tag, .crop-card { animation: appear 0.4s; }
+  .crop-card { animation: appear 0.4s; }
 }
 
 @keyframes appear { from { opacity: 0; } }

@@ -29,6 +29,7 @@
 .spine.joining { --fruit: #ffd54a; }
 .spine rect { fill: var(--fruit); stroke: color-mix(in srgb, var(--fruit) 65%, #3a2008); }
 .spine path { stroke: #3a200844; stroke-width: 1.5; }
+/* `spine_letter` in fitting.stet is the width of a usual letter at this size. */
 .spine text { font: 600 13.5px var(--font-heading); }
 
 .legend { position: absolute; top: 0; left: 0; padding: 24px 24px 0; color: var(--muted-foreground); }

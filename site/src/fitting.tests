@@ -43,6 +43,14 @@ test "spines that still match are numbered" {
   expect shorten(titles, 11) == ["…Omnibus", "…Overture", "…Omnib… (2)", "Sin Ci…Rats"]
 }
 
+test "a tag only shortens a title that could read like another, even one that isn't on it" {
+  titles: List<Text> = [goblet, "The Left Hand of Darkness", prince]
+  expect on_tag(titles, [1, 0], fit_of_tag(200.0)) == [
+    TagTitle { text: "The Left Hand of Darkness", is_shortened: false },
+    TagTitle { text: "Harr…Goblet of Fire", is_shortened: true },
+  ]
+}
+
 const pieces: List<Text> = [
   "The Chronicles of ",
   "the chronicles of ",

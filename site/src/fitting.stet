@@ -1,5 +1,57 @@
-// Shortens titles to fit their spines or tags, so that the books of a series can be told apart.
+// Fits titles onto spines and tags, so that the books of a series can still be told apart.
 import unicode
+
+// In pixels: a usual letter of the font that loom.css gives a spine, and the bands at its two ends.
+const spine_letter = 7.0
+const spine_bands = 14.0
+
+pub fn letters_on_spine(length: F64) -> Int {
+  ((length - spine_bands) / spine_letter).to_int_clamped(4, 40)
+}
+
+// These repeat tags.css. The sizes are in pixels, and the padding is that of both sides.
+pub table TagStyle | font_size: F64 | padding: F64 | lines_per_title: F64 {
+  wide             | 15.0           | 16.0         | 1.0
+  narrow           | 10.0           | 4.0          | 2.0
+}
+
+const narrowest_wide_tag = 120.0
+
+// What's on a tag's line, in ems. No letter is much wider than one.
+const mark_width = 1.1
+const ellipsis_width = 1.0
+const usual_letter_width = 0.58
+
+// How much of a title a tag has room for: `usual` letters, and `sure` of even the widest.
+pub data TagFit { style: TagStyle, usual: Int, sure: Int }
+
+pub fn fit_of_tag(room: F64) -> TagFit {
+  style: TagStyle = if room < narrowest_wide_tag { :narrow } else { :wide }
+  ems = (room - style.padding) / style.font_size
+  TagFit {
+    style,
+    usual: ((style.lines_per_title * ems - mark_width) / usual_letter_width).to_int_clamped(
+      8,
+      1000,
+    ),
+    sure: (ems - (mark_width + ellipsis_width)).to_int_clamped(0, 1000),
+  }
+}
+
+pub data TagTitle { text: Text, is_shortened: Bool }
+
+// Returns the titles of a tag's books. The styles cut a title wherever its room ends. If that might
+// leave it reading like another, it's shortened here, and the styles show all of what's left.
+pub fn on_tag(titles: [Text], books: [Int], fit: TagFit) -> List<TagTitle> {
+  is_alike = books.map(book => has_lookalike(titles, book, fit.sure))
+
+  // How one title is shortened depends on all the others, so that's done once for the whole tag.
+  shortened = if is_alike.has(true) { shorten(titles, fit.usual) } else { List<Text>() }
+  List.filled_by(books.size, i => TagTitle {
+    text: if is_alike[i] { shortened[books[i]] } else { titles[books[i]] },
+    is_shortened: is_alike[i],
+  })
+}
 
 // Returns each title in at most `letters` columns, with no two the same.
 pub fn shorten(titles: [Text], letters: Int) -> List<Text> {
@@ -21,7 +73,7 @@ pub fn shorten(titles: [Text], letters: Int) -> List<Text> {
 }
 
 // Whether another title begins with the same `letters` columns as the one at `place`.
-pub fn has_lookalike(titles: [Text], place: Int, letters: Int) -> Bool {
+fn has_lookalike(titles: [Text], place: Int, letters: Int) -> Bool {
   opening = unicode.truncate(titles[place], letters, ellipsis: "").lower_ascii()
   titles.count(title => title.lower_ascii().starts_with(opening)) > 1
 }
