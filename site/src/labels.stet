@@ -154,12 +154,10 @@ pub fn label(table: Ratings, members: [Int], scale: Scale) -> Label {
   claim every found in result.higher { is_fair(found, table, members) }
   claim every found in result.lower { is_fair(found, table, members) }
 
-  // No basket is said to dislike a book that it rated as well as the others did, or the reverse.
-  claim every found in result.lower { is_below(found.inside, found.outside) }
-  claim every found in result.higher { is_below(found.outside, found.inside) }
-
   claim result.higher.size <= 3 and is_ranked(result.higher)
   claim result.lower.size <= 2 and is_ranked(result.lower)
+
+  // No basket is said to dislike a book that it rated as well as the others did, or the reverse.
   claim every found in result.higher { is_well_above(found.inside, found.outside, scale) }
   claim every found in result.lower { is_well_above(found.outside, found.inside, scale) }
 

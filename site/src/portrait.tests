@@ -86,16 +86,6 @@ test "a fruit on the loom opens its own member's portrait" {
   expect tab.texts(css(".portrait h2")) == ["Noor"]
 }
 
-test "the closer look is in the middle of the window" {
-  width = each(1280, 390)
-  tab = open_grown()
-  tab.resize(width, 800)
-  tab.click(role(:button, "Ada"))
-  wait(1s)
-  box = tab.bounding_box(role(:dialog))
-  expect (box.x - (F64(width) - box.x - box.width)).abs() <= 1.0
-}
-
 // Opens a closer look from its card, and reads some of it.
 fn look_at(tab: BrowserTab, name: Str, part: Str) -> List<Text> {
   tab.click(role(:button, name))

@@ -82,21 +82,12 @@ pub proof fn shifts_change_no_distance(before: Ratings, after: Ratings, amounts:
   }
 }
 
-proof fn agreement_leaves_no_true_gap(mine: [Rating?], theirs: [Rating?], measure: Measure) {
-  require mine.size == theirs.size
-  require every book in 0..mine.size {
-    mine[book] is none or theirs[book] is none or mine[book] == theirs[book]
-  }
-
-  claim true_gap(mine, theirs, measure).total == 0
-}
-
 pub proof fn agreement_leaves_no_distance(table: Ratings, measure: Measure) {
   claim every mine in table.rows {
     every theirs in table.rows {
       if everyone_agrees(table.rows) { true_gap(mine, theirs, measure).total == 0 }
     }
   } by {
-    if everyone_agrees(table.rows) { agreement_leaves_no_true_gap(mine, theirs, measure) }
+    if everyone_agrees(table.rows) { blanks_never_divide(mine, theirs, measure) }
   }
 }
