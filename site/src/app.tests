@@ -1,5 +1,5 @@
 import test_tabs { BrowserTab, becomes_true, css, open_tab, wait }
-import ./visits { baskets, flip, link_to, open_grown, start_turning, turn }
+import ./visits { baskets, copied_baskets, flip, link_to, open_grown, plant, start_turning, turn }
 
 with test_tabs
 
@@ -11,6 +11,24 @@ test "everyone in the sample hangs from the tree" {
 
   // The tree has 27 limbs, and five of them are in two pieces.
   expect tab.count(css(".limb")) == 32
+}
+
+test "the example in README.md gives the baskets, labels and suggestion that it says" {
+  tab = open_grown()
+  plant(tab, "Name,Dune,Emma,Circe,Sula\nAda,5,1,4,\nBea,5,2,4,5\nCy,1,5,,2\nDev,2,4,3,2")
+  expect copied_baskets(tab) == """
+    The Apples: Ada, Bea
+    Favorite: Dune
+    Rated higher than the rest: Dune; Circe
+    Rated lower than the rest: Emma
+
+    The Blueberries: Cy, Dev
+    Favorite: Emma
+    Rated higher than the rest: Emma
+    Rated lower than the rest: Dune; Sula
+    """
+  tab.click(css(".member", text: "Ada"))
+  expect tab.texts(css(".suggestions b")) == ["Sula"]
 }
 
 test "odd clubs can be sawn from top to bottom, and turned around" {
