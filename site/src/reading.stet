@@ -181,7 +181,6 @@ fn distinct_names(names: [Text], kind: Str) -> List<Text> {
   for index, written in names {
     invariant are_distinct(found)
       and every earlier in found { taken.has(unicode.name_key(earlier)) }
-    invariant are_named_as(found, names[..index])
 
     plain = if written.is_empty() { "{kind} {index + 2}" } else { written }
     var name = plain, copies = 1

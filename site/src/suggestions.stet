@@ -174,6 +174,13 @@ fn rank_of(book: Int, tally: Tally, highest: Int) -> Rank? {
 
 // The sort is stable, which leaves ties in the table's order.
 fn shortlist(all: [Rank?], range_width: Int) -> List<Int> {
+  claim result.size <= 3
+  claim every book in result {
+    any entry in all {
+      entry is some(rank) and rank.book == book and 3 * rank.shortfall <= range_width
+    }
+  }
+
   var liked = all.filter_map(rank => rank).filter(rank => 3 * rank.shortfall <= range_width)
   liked.sort_by(rank => (rank.shortfall, -rank.raters))
   liked.truncate(most_suggestions)
