@@ -91,7 +91,6 @@ spec fn are_named_as(found: [Text], written: [Text]) -> Bool {
 pub fn read(source: Source) -> Reading fails Problem {
   claim if succeeds { result.grid == splitting.split(source.text) }
   claim if succeeds { is_copy_of(result.sheet.table, result.grid.lines, source) }
-
   claim if succeeds { is_marked_as(result.sheet, result.grid.lines, source) }
 
   // There's a rating to grow a tree from.

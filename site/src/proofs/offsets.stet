@@ -1,4 +1,4 @@
-// Facts about offsets that the proofs of gaps.stet and guesses.stet rest on.
+// Facts about offsets that the proofs of gaps.stet and suggestions.stet rest on.
 part of offsets
 
 pub proof fn offsets_are_mutual(mine: [Rating?], theirs: [Rating?]) {
